@@ -1,0 +1,147 @@
+// Reads one line from inside a screen or a piece. It keeps as much of a faulty line as it can, so
+// that the sketch holds still while someone types.
+import ./kinds { Kind }
+import ./problems { Fault }
+import ./tokens { Token, name_of }
+
+const max_number = 4000
+
+pub data Settings {
+  width: u16? = none,
+  min: u16? = none,
+  grow: u16? = none,
+  height: u16? = none,
+  gap: u16? = none,
+  pad: u16? = none,
+  repeats: u16? = none,
+  stacks: Bool = true,
+  is_primary: Bool = false,
+}
+
+// A line either draws a part or uses a piece, whose blanks its labels fill in.
+pub type Subject = part(Kind) | piece(Text)
+
+pub data Item {
+  subject: Subject,
+  labels: List<Text> = [],
+  settings: Settings = Settings {},
+  link: Text? = none,
+}
+
+pub fn read_item(tokens: [Token], edit faults: List<Fault>) -> Item {
+  require not tokens.is_empty()
+
+  if tokens.last() is some(:unclosed_label(_)) { faults.push(:unclosed_quote) }
+  (details, link) = cut_link(tokens[1..], edit faults)
+  labels = details.filter(token => token is not :word(_)).map(token => token.text())
+  words = details.filter(token => token is :word(_)).map(token => token.text())
+  keyword = tokens[0].text().lower_ascii()
+  if keyword == "use" { return Item { ..read_use(details, edit faults), link } }
+
+  kind = Kind.from_name(keyword) else {
+    faults.push(:unknown_kind(tokens[0].text()))
+    return Item { subject: :part(:column), link }
+  }
+
+  if labels.size > 0 and not takes_label(kind) {
+    faults.push(:misplaced("a label", kind.name))
+  } else if labels.size > 1 and kind != :list {
+    faults.push(:misplaced("a second label", kind.name))
+  }
+
+  Item { subject: :part(kind), labels, settings: read_settings(kind, words, edit faults), link }
+}
+
+fn cut_link(tokens: [Token], edit faults: List<Fault>) -> (List<Token>, Text?) {
+  arrow = tokens.find(:arrow) else return (tokens, none)
+  target = name_of(tokens[arrow + 1..])
+  if target.is_empty() { faults.push(:nameless("->")) }
+  (tokens[..arrow], if target.is_empty() { none } else { target })
+}
+
+fn read_use(tokens: [Token], edit faults: List<Fault>) -> Item {
+  if tokens.is_empty() {
+    faults.push(:nameless("use"))
+    return Item { subject: :part(:column) }
+  }
+
+  name_end = max(1, tokens.find_where(token => token is not :word(_)) else tokens.size)
+  var labels = List<Text>()
+  for token in tokens[name_end..] {
+    if token is :word(word) {
+      faults.push(:unknown_option(word))
+    } else {
+      labels.push(token.text())
+    }
+  }
+
+  Item { subject: :piece(name_of(tokens[..name_end])), labels }
+}
+
+fn takes_label(kind: Kind) -> Bool {
+  kind is not (:row | :column | :card | :avatar | :divider | :space)
+}
+
+type Option = width | min | grow | height | gap | pad | nostack | primary
+
+fn suits(option: Option, kind: Kind) -> Bool {
+  match option {
+    :width | :min | :grow | :height => true
+    :gap | :pad => kind.holds
+    :nostack => kind == :row
+    :primary => kind is :button | :text | :tag | :checkbox | :switch | :card
+  }
+}
+
+fn read_settings(kind: Kind, words: [Text], edit faults: List<Fault>) -> Settings {
+  var settings = Settings {}, unread = words.reversed()
+  if kind == :list and is_number_next(unread) {
+    settings.repeats = read_number("list", 1, edit unread, edit faults)
+  }
+
+  while unread.pop() is some(word) {
+    match Option.from_name(word.lower_ascii()) {
+      none => faults.push(:unknown_option(word))
+      some(option) if suits(option, kind) => settings.set(option, edit unread, edit faults)
+      some(_) => {
+        faults.push(:misplaced("“{word}”", kind.name))
+        if is_number_next(unread) { _ = unread.pop() }
+      }
+    }
+  }
+
+  if settings.width is not none and (settings.min is not none or settings.grow is not none) {
+    faults.push(:fixed_and_stretchy)
+  }
+
+  settings
+}
+
+// `unread` has the words that follow the option, with the next one last.
+fn Settings.set(edit self, option: Option, edit unread: List<Text>, edit faults: List<Fault>) {
+  match option {
+    :width => @width = read_number("width", 1, edit unread, edit faults)
+    :min => @min = read_number("min", 0, edit unread, edit faults)
+    :grow if is_number_next(unread) => @grow = read_number("grow", 1, edit unread, edit faults)
+    :grow => @grow = 1
+    :height => @height = read_number("height", 1, edit unread, edit faults)
+    :gap => @gap = read_number("gap", 0, edit unread, edit faults)
+    :pad => @pad = read_number("pad", 0, edit unread, edit faults)
+    :nostack => @stacks = false
+    :primary => @is_primary = true
+  }
+}
+
+fn is_number_next(unread: [Text]) -> Bool {
+  unread.last() is some(word) and word.bytes.any(byte => byte.is_digit())
+}
+
+fn read_number(option: Str, low: Int, edit unread: List<Text>, edit faults: List<Fault>) -> u16? {
+  if is_number_next(unread) and unread.pop() is some(word) {
+    digits = word.strip_suffix("px") else word
+    if digits.to_int() is some(number) and low <= number <= max_number { return u16.of(number) }
+  }
+
+  faults.push(:bad_number(option, low, max_number))
+  none
+}

@@ -1,0 +1,54 @@
+import ./tokens { split_line }
+
+fn parsed(line: Str) -> (Item, List<Fault>) {
+  var faults = List<Fault>()
+  item = read_item(split_line(line), edit faults)
+  (item, faults)
+}
+
+fn messages(line: Str) -> List<Text> { parsed(line).1.map(fault => fault.message()) }
+
+test "a part has a label, options in any order, and a link" {
+  (item, faults) = parsed(`Button grow "Pay now" min 120px primary -> Thank you`)
+  expect faults == []
+  expect item == Item {
+    subject: :part(:button),
+    labels: ["Pay now"],
+    settings: Settings { grow: 1, min: 120, is_primary: true },
+    link: "Thank you",
+  }
+}
+
+test "rows and lists have options of their own" {
+  expect parsed("row nostack gap 0 pad 8 grow 3 height 90").0.settings
+    == Settings { stacks: false, gap: 0, pad: 8, grow: 3, height: 90 }
+  expect parsed("list 4 width 200").0.settings == Settings { repeats: 4, width: 200 }
+}
+
+test "a piece's name runs up to its first label" {
+  expect parsed(`use Trail card "Ben Lomond" "12 km" -> Trail`).0
+    == Item { subject: :piece("Trail card"), labels: ["Ben Lomond", "12 km"], link: "Trail" }
+  expect parsed(`use "Top bar"`).0 == Item { subject: :piece("Top bar") }
+}
+
+test "a number has to be whole, and in range" {
+  line = "image width " + each("", "0", "-5", "1.5", "50%", "4001", "99999999999999999999")
+  expect messages(line) == ["“width” needs a whole number from 1 to 4000."]
+}
+
+test "each mistake gets one sentence" {
+  expect messages("buton") == ["There's no part called “buton”. Try row, column, text or button."]
+  expect messages("button Save")
+    == ["“Save” isn't an option here. If it's a label, put it in quotes."]
+  expect messages(`button "Save`) == ["This label needs a closing quote."]
+  expect messages(`button "a" "b"`) == ["“button” can't have a second label."]
+  expect messages(`row "a"`) == ["“row” can't have a label."]
+  expect messages("text gap 4") == ["“text” can't have “gap”."]
+  expect messages("button ->") == ["“->” needs a name after it."]
+  expect messages("use") == ["“use” needs a name after it."]
+  expect parsed("image width 50 min 80").1 == [:fixed_and_stretchy]
+}
+
+test "a faulty line keeps its link, so that the link is still checked" {
+  expect parsed(each("buton -> Home", "button wide -> Home", "use -> Home")).0.link == "Home"
+}
