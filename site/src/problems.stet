@@ -10,6 +10,7 @@ pub type Fault =
   | fixed_and_stretchy
   | unclosed_quote
   | nameless(after: Text)
+  | outside_any_screen
 
 pub fn Fault.message(self) -> Text {
   match self {
@@ -20,5 +21,6 @@ pub fn Fault.message(self) -> Text {
     :fixed_and_stretchy => "“width” makes this fixed, so it can't have “min” or “grow” too."
     :unclosed_quote => "This label needs a closing quote."
     :nameless(after) => "“{after}” needs a name after it."
+    :outside_any_screen => "This isn't in a screen. Put a line such as “screen Home” above it."
   }
 }

@@ -1,0 +1,98 @@
+// Reads a whole outline into its screens and pieces.
+import ./items { Item, read_item }
+import ./problems { Fault, Problem }
+import ./tokens { Token, is_blank, name_of, split_line }
+
+pub type Role = screen | piece
+
+// Lines count from 1. One that's directly inside its screen or piece has a depth of 0.
+pub data Line { number: Int, depth: Int, item: Item }
+
+pub data Definition {
+  role: Role,
+  name: Text,
+  line: Int,
+  blanks: List<Text> = [],  // These keep their braces, as in "{title}".
+  body: List<Line> = [],
+}
+
+pub data Outline { definitions: List<Definition> = [], problems: List<Problem> = [] }
+
+// An earlier line that later ones may still be indented under.
+type Ancestor { indent: Int, keyword: Text, holds: Bool }
+
+type Reader { definitions: List<Definition> = [], ancestors: List<Ancestor> = [] }
+
+pub fn read_outline(text: Str) -> Outline {
+  var reader = Reader {}, found = List<Problem>()
+  for index, line in text.lines() {
+    for fault in reader.add_line(index + 1, line) { found.push(Problem { line: index + 1, fault }) }
+  }
+
+  Outline { definitions: reader.definitions, problems: found }
+}
+
+// If a name is defined twice, the first definition is the one that counts.
+pub fn find_named(definitions: [Definition], role: Role, name: Str) -> Size? {
+  claim match result {
+    some(at) =>
+      at < definitions.size and definitions[at].role == role and definitions[at].name == name
+    none => every other in definitions { other.role != role or other.name != name }
+  }
+
+  definitions.find_where(definition => definition.role == role and definition.name == name)
+}
+
+fn Reader.add_line(edit self, number: Int, line: Str) -> List<Fault> {
+  var faults = List<Fault>()
+  words = split_line(line)
+  first = words.first() else return faults
+  keyword = first.text().lower_ascii()
+  if Role.from_name(keyword) is some(role) {
+    @definitions.push(read_header(role, number, words[1..], edit faults))
+    @ancestors.clear()
+  } else if @definitions.is_empty() {
+    faults.push(:outside_any_screen)
+  } else {
+    item = read_item(words, edit faults)
+    holds = item.subject is :part(kind) and kind.holds
+    depth = @nest(Ancestor { indent: indent_of(line), keyword, holds }, edit faults)
+    @definitions[@definitions.size - 1].body.push(Line { number, depth, item })
+  }
+
+  faults
+}
+
+// Returns the new line's depth. One that's under a control is put beside that control.
+fn Reader.nest(edit self, line: Ancestor, edit faults: List<Fault>) -> Int {
+  @ancestors.retain(ancestor => ancestor.indent < line.indent)
+  if @ancestors.last() is some(parent) and not parent.holds {
+    faults.push(:misplaced("lines indented under it", parent.keyword))
+  }
+
+  depth = @ancestors.count(ancestor => ancestor.holds)
+  @ancestors.push(line)
+  depth
+}
+
+fn indent_of(line: Str) -> Int {
+  var indent = 0
+  for c in line.chars {
+    if not is_blank(c) { break }
+    indent += if c == '\t' { 2 } else { 1 }
+  }
+
+  indent
+}
+
+fn read_header(role: Role, line: Int, words: [Token], edit faults: List<Fault>) -> Definition {
+  blanks = words.filter(is_braced).map(word => word.text())
+  name = name_of(words.filter(word => not is_braced(word)))
+  if name.is_empty() { faults.push(:nameless(role.name)) }
+  if role == :screen and not blanks.is_empty() { faults.push(:misplaced("blanks", "screen")) }
+  Definition { role, name: if name.is_empty() { "Untitled" } else { name }, line, blanks }
+}
+
+fn is_braced(token: Token) -> Bool {
+  token is :word(word) and word.starts_with(`{`) and word.ends_with(`}`)
+}

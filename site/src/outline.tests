@@ -1,0 +1,41 @@
+fn depths(text: Str) -> List<(Int, Int)> {
+  read_outline(text).definitions[0].body.map(line => (line.number, line.depth))
+}
+
+test "an outline is split into screens and pieces" {
+  found = read_outline("screen Sign in\n  text\n\n// A note\npiece Top bar \{title} \{user}\n  row")
+  expect found.problems == []
+  expect found.definitions.map(it => "{it.line} {it.role.name} {it.name} {it.body.size}")
+    == ["1 screen Sign in 1", "5 piece Top bar 1"]
+  expect found.definitions[1].blanks == [`{title}`, `{user}`]
+}
+
+test "a line belongs to the nearest one above that's indented less" {
+  expect depths("screen A\n  row\n      card\n       text\n\n    text\n  text")
+    == [(2, 0), (3, 1), (4, 2), (6, 1), (7, 0)]
+}
+
+test "tabs and Windows line endings are understood" {
+  text = "screen A\r\n\trow\r\n\t\ttext\r\n  text\r\n"
+  expect read_outline(text).problems == []
+  expect depths(text) == [(2, 0), (3, 1), (4, 0)]
+}
+
+test "a line under a control is reported, and drawn beside it" {
+  text = "screen A\n  button\n    text"
+  expect read_outline(text).problems
+    == [Problem { line: 3, fault: :misplaced("lines indented under it", "button") }]
+  expect depths(text) == [(2, 0), (3, 0)]
+}
+
+test "a line before any screen is reported, and so is a screen with no name" {
+  expect read_outline("row\nscreen").problems == [
+    Problem { line: 1, fault: :outside_any_screen },
+    Problem { line: 2, fault: :nameless("screen") },
+  ]
+}
+
+test "any text can be read, and its problems are on its own lines" (text: Text) {
+  whole = "screen A\n{text}"
+  expect read_outline(whole).problems.all(problem => 2 <= problem.line <= whole.lines().size)
+}
