@@ -11,6 +11,11 @@ pub type Fault =
   | unclosed_quote
   | nameless(after: Text)
   | outside_any_screen
+  | missing_screen(name: Text)
+  | missing_piece(name: Text)
+  | contains_itself(path: List<Text>)
+  | wrong_label_count(name: Text, wanted: Int, given: Int)
+  | duplicate(name: Text, first_line: Int)
 
 pub fn Fault.message(self) -> Text {
   match self {
@@ -22,5 +27,11 @@ pub fn Fault.message(self) -> Text {
     :unclosed_quote => "This label needs a closing quote."
     :nameless(after) => "“{after}” needs a name after it."
     :outside_any_screen => "This isn't in a screen. Put a line such as “screen Home” above it."
+    :missing_screen(name) => "There's no screen called “{name}”."
+    :missing_piece(name) => "There's no piece called “{name}”."
+    :contains_itself(path) => "“{path[0]}” contains itself: {path.join(" → ")} → {path[0]}."
+    :wrong_label_count(name, wanted, given) =>
+      "“{name}” takes {wanted.with_noun("label", "labels")}, but is given {given}."
+    :duplicate(name, first_line) => "“{name}” is already defined on line {first_line}."
   }
 }
