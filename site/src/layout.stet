@@ -1,0 +1,108 @@
+// Gives each part of a screen its width. Heights are left to the browser.
+import ./parts { Part, Sizing, Sketch }
+import ./shares { Demand, Pixels, share_out }
+
+// A part at one width of the preview. These claims hold for every part, however deep it is.
+pub type Placed {
+  pub readonly sketch: Sketch,
+  pub readonly sizing: Sizing,
+  pub readonly room: Pixels,  // The width that it may take. It's flagged if it takes more.
+  pub readonly width: Pixels,
+  pub readonly is_across: Bool,
+  pub readonly children: List<Placed>,
+  pub readonly has_overflow: Bool,
+}
+  // The children and gaps of a stretchy row add up to its width, and no row's come to more.
+  claim if @is_across {
+    total = @children.sum(child => child.width)
+      + @sizing.gap * max(0, @children.size - 1)
+      + 2 * @sizing.pad
+    if @children.any(child => child.sizing.weight > 0) { total == @width } else { total <= @width }
+  }
+  // Nothing shrinks below its minimum, or squeezes its label.
+  claim @width >= @sizing.min and @width >= @sizing.label_width
+  // Whatever sticks out of its parent is flagged, and so is a fixed part that has had to grow.
+  claim every child in @children {
+    child.width <= @width - 2 * @sizing.pad or child.is_flagged()
+  }
+  claim if @sizing.weight == 0 { @width == @sizing.min or @width > @room }
+  claim @has_overflow == (@width > @room or @children.any(child => child.has_overflow))
+
+pub fn Placed.is_flagged(self) -> Bool { @width > @room }
+
+pub fn Placed.is_stacked(self) -> Bool {
+  @sizing.flow != :down and not @is_across and @children.size > 1
+}
+
+pub spec fn overflows_in(part: Part, room: Int) -> Bool { part.never_fits or room < part.need }
+
+pub fn place(part: Part, offered: Pixels) -> Placed {
+  claim is_placing(part, offered, result)
+  claim if part.sizing.flow == :across_if_it_fits {
+    result.is_across == (part.abreast <= result.width)
+  }
+
+  room = room_for(part, offered)
+  width = max(room, part.least)
+  is_across = part.sizing.flow != :down and part.abreast <= width
+  children = if is_across { place_across(part, width) } else { place_down(part, width) }
+  has_overflow = width > room or children.any(child => child.has_overflow)
+  Placed {
+    sketch: part.sketch,
+    sizing: part.sizing,
+    room,
+    width,
+    is_across,
+    children,
+    has_overflow,
+  }
+}
+
+fn room_for(part: Part, offered: Pixels) -> Pixels {
+  claim result <= offered
+
+  if part.sizing.weight == 0 { min(offered, part.sizing.min) } else { offered }
+}
+
+spec fn is_placing(part: Part, offered: Pixels, placed: Placed) -> Bool {
+  placed.sizing == part.sizing
+    and placed.sketch == part.sketch
+    and placed.children.size == part.children.size
+    and placed.room == room_for(part, offered)
+    and placed.width == max(placed.room, part.least)
+    and placed.has_overflow == overflows_in(part, offered)
+}
+
+fn place_down(part: Part, width: Pixels) -> List<Placed> {
+  proved require width >= 2 * part.sizing.pad
+  claim result.size == part.children.size
+  claim every i in 0..result.size {
+    is_placing(part.children[i], width - 2 * part.sizing.pad, result[i])
+  }
+
+  part.children.map(child => place(child, width - 2 * part.sizing.pad))
+}
+
+fn place_across(part: Part, width: Pixels) -> List<Placed> {
+  proved require part.abreast <= width
+  spec inside = width - part.sizing.gaps(part.children.size) - 2 * part.sizing.pad
+  claim result.size == part.children.size
+  claim result.sum(child => child.width) <= inside
+  claim if result.any(child => child.sizing.weight > 0) {
+    result.sum(child => child.width) == inside
+  }
+
+  claim every i in 0..result.size { result[i].has_overflow == part.children[i].never_fits }
+
+  demands = part.children.map(child => Demand { least: child.need, weight: child.sizing.weight })
+  widths = share_out(width - part.sizing.gaps(demands.size) - 2 * part.sizing.pad, demands)
+  var placed = List<Placed>()
+  for at, child in part.children {
+    invariant placed.size == at and placed.sum(it => it.width) == widths[..at].sum()
+    invariant every i in 0..at { is_placing(part.children[i], widths[i], placed[i]) }
+
+    placed.push(place(child, widths[at]))
+  }
+
+  placed
+}

@@ -1,0 +1,67 @@
+// A screen as a tree of parts, each of which knows how much width it needs.
+import ./kinds { Kind }
+import ./shares { Pixels, Weight }
+
+// What a part looks like, and where it came from. `used_at` has the `use` lines that brought it
+// to its screen, from the outermost in.
+pub data Sketch {
+  kind: Kind,
+  line: Int,
+  used_at: List<Int> = [],
+  label: Text = "",
+  link: Text? = none,
+  height: u16? = none,
+  is_primary: Bool = false,
+}
+
+pub type Flow = down | across_if_it_fits | always_across
+
+// With a weight of 0 a part is fixed, and `min` is the width that it's meant to have.
+pub data Sizing {
+  min: Pixels = 0,
+  weight: Weight = 1,
+  label_width: Pixels = 0,
+  flow: Flow = :down,
+  gap: Pixels = 0,
+  pad: Pixels = 0,
+}
+
+// The width of the gaps in a row of `count` children.
+pub fn Sizing.gaps(self, count: Size) -> Pixels { @gap * max(0, count - 1) }
+
+pub type Part {
+  pub readonly sketch: Sketch,
+  pub readonly sizing: Sizing,
+  pub readonly children: List<Part>,
+  // The width at which its children just fit side by side.
+  pub readonly abreast: Pixels,
+  // It's never drawn narrower than this.
+  pub readonly least: Pixels,
+  // With less room than this, it or something in it overflows.
+  pub readonly need: Pixels,
+  // Whether it, or something in it, is fixed at a width that's too small for its contents.
+  pub readonly never_fits: Bool,
+}
+  claim @abreast
+    == @children.sum(child => child.need) + @sizing.gaps(@children.size) + 2 * @sizing.pad
+  claim @least >= @sizing.min and @least >= @sizing.label_width + 2 * @sizing.pad
+  claim if @sizing.flow == :always_across { @least >= @abreast }
+  claim if @sizing.weight == 0 { @least == @need }
+  claim @need >= @least and every child in @children { @need >= child.need + 2 * @sizing.pad }
+  claim @need == @least or any child in @children { @need == child.need + 2 * @sizing.pad }
+  claim @never_fits
+    == ((@sizing.weight == 0 and @need > @sizing.min) or @children.any(child => child.never_fits))
+
+pub fn Part.new(take sketch: Sketch, sizing: Sizing, take children: List<Part>) -> Part {
+  padding = 2 * sizing.pad
+  abreast = children.sum(child => child.need) + sizing.gaps(children.size) + padding
+  own = max(sizing.min, sizing.label_width + padding)
+  rigid = if sizing.flow == :always_across { max(own, abreast) } else { own }
+  widest_child = children.max_by(child => child.need)?.need else 0
+  need = max(rigid, widest_child + padding)
+
+  // A fixed part grows to hold its contents, so that they don't run over its neighbors.
+  least = if sizing.weight == 0 { need } else { rigid }
+  never_fits = (sizing.weight == 0 and need > sizing.min) or children.any(child => child.never_fits)
+  Part { sketch, sizing, children, abreast, least, need, never_fits }
+}
