@@ -13,8 +13,8 @@ pub table Kind | holds: Bool | stretches: Bool | least: u8 | trim: u8 | pad: u8 
   button       | false       | false           | 0         | 36       | 0
   field        | false       | true            | 120       | 28       | 0
   select       | false       | true            | 120       | 52       | 0
-  checkbox     | false       | false           | 0         | 30       | 0
-  switch       | false       | false           | 0         | 50       | 0
+  checkbox     | false       | true            | 0         | 30       | 0
+  switch       | false       | true            | 0         | 50       | 0
   image        | false       | true            | 48        | 0        | 0
   avatar       | false       | false           | 40        | 0        | 0
   icon         | false       | false           | 24        | 0        | 0

@@ -1,0 +1,63 @@
+// Measures text without a browser, so that an outline has the same widths on every machine.
+// sketch.css draws with Arial, Helvetica or Liberation Sans, whose letters are all this wide.
+
+pub table Face | pixels: Int | is_bold: Bool {
+  body         | 16          | false
+  strong       | 16          | true
+  small        | 13          | true
+  heading      | 24          | true
+}
+
+// These are in hundredths of the font's size, rounded up, for each character from ' ' to '~'.
+const regular_widths: List<u8> = [
+  28, 28, 36, 56, 56, 89, 67, 20, 34, 34, 39, 59, 28, 34, 28, 28, 56, 56, 56, 56, 56, 56, 56, 56,
+  56, 56, 28, 28, 59, 59, 59, 56, 102, 67, 67, 73, 73, 67, 62, 78, 73, 28, 50, 67, 56, 84, 73, 78,
+  67, 78, 73, 67, 62, 73, 67, 95, 67, 67, 62, 28, 28, 28, 47, 56, 34, 56, 56, 50, 56, 56, 28, 56,
+  56, 23, 23, 50, 23, 84, 56, 56, 56, 56, 34, 50, 28, 56, 50, 73, 50, 50, 50, 34, 26, 34, 59,
+]
+
+const bold_widths: List<u8> = [
+  28, 34, 48, 56, 56, 89, 73, 24, 34, 34, 39, 59, 28, 34, 28, 28, 56, 56, 56, 56, 56, 56, 56, 56,
+  56, 56, 34, 34, 59, 59, 59, 62, 98, 73, 73, 73, 73, 67, 62, 78, 73, 28, 56, 73, 62, 84, 73, 78,
+  67, 78, 73, 67, 62, 73, 67, 95, 67, 67, 62, 34, 28, 34, 59, 56, 34, 56, 62, 56, 62, 56, 34, 62,
+  62, 28, 28, 56, 28, 89, 62, 62, 62, 62, 39, 56, 34, 62, 56, 78, 56, 56, 50, 39, 28, 39, 59,
+]
+
+// Chinese, Japanese, Korean and emoji are wide, and a line may break between any two of them.
+fn stands_alone(c: Char) -> Bool { c >= '\u{2e80}' }
+
+// Outside ASCII, this is a guess that errs on the wide side.
+fn Face.hundredths(self, c: Char) -> Int {
+  if c is ' '..='~' {
+    at = Int(c) - Int(' ')
+    return if @is_bold { bold_widths[at] } else { regular_widths[at] }
+  }
+
+  if c >= '\u{2190}' { 125 } else { 75 }
+}
+
+fn Face.to_pixels(self, hundredths: Int) -> Int { (hundredths * @pixels).ceil_div(100) }
+
+pub fn Face.line_width(self, text: Str) -> Int {
+  var total = 0
+  for c in text.chars { total += @hundredths(c) }
+  @to_pixels(total)
+}
+
+// The narrowest that the text can be wrapped to.
+pub fn Face.longest_word(self, text: Str) -> Int {
+  var longest = 0, word = 0
+  for c in text.chars {
+    if c == ' ' or stands_alone(c) { word = 0 }
+    if c != ' ' { word += @hundredths(c) }
+    longest = max(longest, word)
+  }
+
+  @to_pixels(longest)
+}
+
+// "Go" is 78 + 56 hundredths of 16 pixels, or 78 + 62 in bold.
+expect Face.body.line_width("Go") == 22 and Face.strong.line_width("Go") == 23
+expect Face.body.longest_word("iiiii Go a") == 22
+expect Face.body.longest_word("山登り") == 20
+expect Face.heading.line_width("") == 0

@@ -1,0 +1,68 @@
+// Works out a part's sizing from what its line says, and from what its kind does by default.
+import ./items { Settings }
+import ./kinds { Kind }
+import ./lettering { Face }
+import ./parts { Flow, Sizing }
+
+// Unless it's told otherwise, text isn't squeezed narrower than this, where it's hard to read.
+const readable_width = 96
+
+pub fn sizing_of(kind: Kind, label: Str, settings: Settings) -> Sizing {
+  // What the outline states is what the layout is held to.
+  claim if settings.min is some(stated) { result.min >= stated }
+  claim if settings.width is some(stated) { result.weight == 0 and result.min >= stated }
+  claim if settings.width is none and settings.grow is some(weight) { result.weight == weight }
+
+  label_width = kind.trim + narrowest_label(kind, label)
+  weight = if settings.width is not none { 0 } else { settings.grow else u16(kind.stretches) }
+  least: Int = if settings.width is some(width) {
+    max(width, settings.min else 0)
+  } else {
+    max(label_width, settings.min.map(stated => Int(stated)) else usual_min(kind, label))
+  }
+
+  Sizing {
+    min: least,
+    weight,
+    label_width,
+    flow: flow_of(kind, settings.stacks),
+    gap: settings.gap else usual_gap(kind),
+    pad: settings.pad else kind.pad,
+  }
+}
+
+fn usual_min(kind: Kind, label: Str) -> Int {
+  if not wraps(kind) { return kind.least }
+  whole = if kind == :text and label.is_empty() {
+    readable_width
+  } else {
+    face_of(kind).line_width(label)
+  }
+
+  max(kind.least, kind.trim + min(whole, readable_width))
+}
+
+fn narrowest_label(kind: Kind, label: Str) -> Int {
+  // An icon's label only chooses its picture.
+  if kind == :icon { return 0 }
+  if wraps(kind) { face_of(kind).longest_word(label) } else { face_of(kind).line_width(label) }
+}
+
+fn wraps(kind: Kind) -> Bool { kind is :heading | :text | :checkbox | :switch | :image }
+
+fn usual_gap(kind: Kind) -> u16 {
+  if kind == :list { 24 } else { 12 }
+}
+
+table face_of(kind: Kind) -> Face {
+  :heading => :heading
+  :button  => :strong
+  :tag     => :small
+  else     => :body
+}
+
+table flow_of(kind: Kind, stacks: Bool) -> Flow {
+  :row | true  => :across_if_it_fits
+  :row | false => :always_across
+  _    | _     => :down
+}

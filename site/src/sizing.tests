@@ -1,0 +1,27 @@
+fn min_and_weight(kind: Kind, label: Str, settings: Settings) -> (Int, Int) {
+  found = sizing_of(kind, label, settings)
+  (found.min, found.weight)
+}
+
+test "a button is as wide as its label and trim, unless it's told to grow" {
+  expect min_and_weight(:button, "Go", Settings {}) == (23 + 36, 0)
+  expect min_and_weight(:button, "Go", Settings { min: 120 }) == (120, 0)
+  expect min_and_weight(:button, "Go", Settings { min: 10, grow: 2 }) == (59, 2)
+}
+
+test "a stated minimum or width replaces a field's usual minimum" {
+  expect min_and_weight(:field, "Go", Settings {}) == (120, 1)
+  expect min_and_weight(:field, "Go", Settings { min: 60 }) == (60, 1)
+  expect min_and_weight(:field, "Go", Settings { width: 70 }) == (70, 0)
+}
+
+test "text stays readable, and never breaks a word" {
+  sentence = "Go ".repeat(20)
+  expect min_and_weight(:text, "Go", Settings {}) == (22, 1)
+  expect min_and_weight(:text, sentence, Settings {}) == (96, 1)
+  expect min_and_weight(:text, sentence, Settings { min: 0 }) == (22, 1)
+}
+
+test "an icon's name takes no room" {
+  expect min_and_weight(:icon, "settings", Settings {}) == (24, 0)
+}
