@@ -12,6 +12,7 @@ pub data Sketch {
   link: Text? = none,
   height: u16? = none,
   is_primary: Bool = false,
+  is_stand_in: Bool = false,
 }
 
 pub type Flow = down | across_if_it_fits | always_across

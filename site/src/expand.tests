@@ -1,0 +1,67 @@
+import ./outline { read_outline }
+
+fn expanded(text: Str) -> Expansion {
+  definitions = read_outline("screen Test\n{text}").definitions
+  expand_screen(definitions, definitions[0])
+}
+
+fn show(part: Part) -> Text {
+  label = if part.sketch.label.is_empty() { "" } else { " {part.sketch.label}" }
+  link = if part.sketch.link is some(name) { " -> {name}" } else { "" }
+  inside = if part.children.is_empty() { "" } else { " ({part.children.map(show).join(", ")})" }
+  "{part.sketch.kind.name}{label}{link}{inside}"
+}
+
+fn shown(text: Str) -> List<Text> { expanded(text).root.children.map(show) }
+
+test "lines nest by their depth" {
+  expect shown("row\n  card\n    text\n  image\nbutton") == ["row (card (text), image)", "button"]
+}
+
+test "a list repeats its labels and its lines" {
+  expect shown("list 2 \"a\"\n  image") == ["list (text a, image, text a, image)"]
+  expect shown(`list "a" "b"`) == ["list (text a, text b)"]
+  expect shown("list") == ["list (text, text, text)"]
+}
+
+test "a piece's parts take the place of its use, and its outermost ones take the link" {
+  expect shown("row\n  use P -> A\npiece P\n  card\n    text\n  button -> B")
+    == ["row (card -> A (text), button -> B)"]
+}
+
+test "blanks are filled in, and can be handed on to another piece" {
+  text = """
+    use Outer "Ann" "Bo"
+    piece Outer \{a} \{b}
+      use Inner "\{b} and \{a}"
+    piece Inner \{a}
+      text "Hi \{a}, \{b} \{\{a}"
+    """
+  expect shown(text) == [`text Hi Bo and Ann, {b} {Bo and Ann`]
+  sketch = expanded(text).root.children[0].sketch
+  expect sketch.line == 6 and sketch.used_at == [2, 4]
+}
+
+test "a piece that's missing, or inside itself, gets a stand-in" {
+  expect shown("use P") == ["text No piece “P”"]
+  expect shown("use P\npiece P\n  card\n    use Q\npiece Q\n  use P")
+    == ["card (text “P” contains itself)"]
+}
+
+test "a screen is cut short only when it has too many parts" {
+  expect not expanded("list 1499").is_cut_short
+  expect expanded("list 1500").is_cut_short
+  expect expanded("list 4000\n list 4000\n  list 4000\n   use P\npiece P").is_cut_short
+}
+
+test "deep nesting is cut short" {
+  lines = List.filled_by(300, depth => "{" ".repeat(depth)}column")
+  expect not expanded(lines[..40].join("\n")).is_cut_short
+  expect expanded(lines.join("\n")).is_cut_short
+}
+
+test "a label that doubles in each piece stays small" {
+  pieces = List.filled_by(30, i => "piece P{i} \{x}\n  use P{i + 1} \"\{x}\{x}\"").join("\n")
+  root = expanded("use P0 \"ab\"\n{pieces}\npiece P30 \{x}\n  text \"\{x}\"").root
+  expect root.children[0].sketch.label == "{"ab".repeat(1000)}…"
+}
