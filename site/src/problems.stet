@@ -16,6 +16,7 @@ pub type Fault =
   | contains_itself(path: List<Text>)
   | wrong_label_count(name: Text, wanted: Int, given: Int)
   | duplicate(name: Text, first_line: Int)
+  | too_large(max_parts: Int, max_nesting: Int)
 
 pub fn Fault.message(self) -> Text {
   match self {
@@ -33,5 +34,7 @@ pub fn Fault.message(self) -> Text {
     :wrong_label_count(name, wanted, given) =>
       "“{name}” takes {wanted.with_noun("label", "labels")}, but is given {given}."
     :duplicate(name, first_line) => "“{name}” is already defined on line {first_line}."
+    :too_large(parts, levels) =>
+      "This screen is cut short. It can have {parts.with_commas()} parts, nested {levels} deep."
   }
 }

@@ -1,0 +1,33 @@
+// Everything that follows from an outline's text: its screens, and what's wrong with it.
+import ./expand { expand_screen, max_nesting, max_parts }
+import ./outline { find_named, read_outline }
+import ./parts { Part }
+import ./problems { Problem }
+import ./references { check_references, reports_broken_links, reports_loops }
+
+pub data Screen { key name: Text, line: Int, root: Part }
+
+pub data Design { screens: List<Screen>, problems: List<Problem> }
+
+pub fn read_design(text: Str) -> Design {
+  claim reports_broken_links(read_outline(text).definitions, result.problems)
+  claim reports_loops(read_outline(text).definitions, result.problems)
+
+  source = read_outline(text)
+  var screens = List<Screen>(), too_large = List<Problem>()
+  for at, definition in source.definitions {
+    if find_named(source.definitions, :screen, definition.name) != at { continue }
+    expansion = expand_screen(source.definitions, definition)
+    if expansion.is_cut_short {
+      too_large.push(Problem { line: definition.line, fault: :too_large(max_parts, max_nesting) })
+    }
+
+    screens.push(Screen { name: definition.name, line: definition.line, root: expansion.root })
+  }
+
+  Design { screens, problems: source.problems + check_references(source.definitions) + too_large }
+}
+
+pub fn Design.screen_named(self, name: Str) -> read Screen? {
+  @screens.first_where(screen => screen.name == name)
+}

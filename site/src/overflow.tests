@@ -1,0 +1,49 @@
+import ./design { read_design }
+
+fn root_of(body: Str) -> Part { read_design("screen Test\n{body}").screens[0].root }
+
+fn blamed(body: Str, width: Pixels) -> List<Text> {
+  worst_by_line(spills(place(root_of(body), width))).map(it => "{it.sketch.line}: {it.message()}")
+}
+
+test "a row stacks before anything in it overflows" {
+  body = "row\n  image min 200\n  card\n    image min 250"
+
+  // The screen and the card each have 16 pixels of padding on both sides.
+  expect first_overflow(root_of(body)) == :at_or_below(250 + 64 - 1)
+  expect blamed(body, 314) == []
+  expect blamed(body, 313) == ["5: This image needs 250 px, and has 249."]
+}
+
+test "a row that can't stack is to blame, and not its children" {
+  expect blamed("row nostack\n  image width 100\n  image min 100", 243)
+    == ["2: This row can't stack. It needs 212 px, and has 211."]
+}
+
+test "a fixed part that's too small overflows at every width" {
+  body = "column width 100\n  image min 150"
+  expect first_overflow(root_of(body)) == :at_every_width
+  expect blamed(body, 2000) == ["2: This column is fixed at 100 px, but what's in it needs 150."]
+}
+
+test "each line is blamed once, for its worst spill, and the worst line comes first" {
+  expect blamed("image min 170\nuse P\ncard\n  use P\npiece P\n  image min 200", 200) == [
+    "7: This image needs 200 px, and has 136. It's used from line 5.",
+    "2: This image needs 170 px, and has 168.",
+  ]
+}
+
+const sample_parts: List<Text> = ["row", "row nostack", "card", "list 2", "image", `button "Go"`]
+
+test "generated outlines overflow at the widths that are said" (choices: [(u8, u8, u8); 8]) {
+  lines = choices.map(((indent, kind, size)) => {
+    option = ["", "", "min {size}", "grow {size % 3 + 1}", "width {Int(size) + 150}"][size % 5]
+    "{" ".repeat(indent % 4)}{sample_parts[kind % 6]} {option}"
+  })
+
+  root = root_of(lines.join("\n"))
+  first = first_overflow(root)
+  for width in 0..600 by 7 {
+    expect place(root, width).has_overflow == not (first is :at_or_below(limit) and width > limit)
+  }
+}
