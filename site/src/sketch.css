@@ -1,0 +1,111 @@
+/* The fonts here are measured in lettering.stet, and the controls' trim is in kinds.stet. */
+.drawing {
+  --ink: #2b2f38;
+  --pencil: #6a707c;
+  --faint: #d9dbe0;
+  --wash: #f3f3f1;
+  --wobble: 120px 6px 90px 7px / 7px 80px 6px 110px;
+  color: var(--ink);
+  font: 16px/22px Arial, Helvetica, "Liberation Sans", sans-serif;
+  letter-spacing: 0;
+  text-align: left;
+  direction: ltr;
+  isolation: isolate;
+}
+
+/* The browser may neither stretch nor shrink a part. */
+.part { position: relative; display: flex; flex: none; align-items: center; box-sizing: border-box }
+
+.kind-row, .kind-column, .kind-card, .kind-list {
+  flex-direction: column;
+  align-items: flex-start;
+  gap: var(--part-gap);
+  padding: var(--part-pad);
+}
+.across { flex-direction: row; align-items: center }
+.across > :is(.kind-column, .kind-card, .kind-list) { align-self: stretch }
+
+/* A border is drawn on a layer of its own, so that it takes no width. */
+:is(.kind-card, .kind-button, .kind-field, .kind-select, .kind-image, .kind-avatar)::before {
+  content: "";
+  position: absolute;
+  inset: 0;
+  border: 2px solid var(--ink);
+  border-radius: inherit;
+  pointer-events: none;
+}
+.kind-button, .kind-field, .kind-select { min-height: 42px; border-radius: var(--wobble) }
+.kind-button, .kind-field, .kind-select, .kind-link, .kind-tag { white-space: nowrap }
+
+.kind-card { border-radius: 200px 7px 160px 8px / 7px 180px 8px 220px }
+.kind-card.stressed { background: #fdf6d8 }
+
+.kind-list > .part + .part::after {
+  content: "";
+  position: absolute;
+  inset: calc(var(--part-gap) / -2 - 1px) 0 auto;
+  border-top: 2px solid var(--faint);
+}
+
+.kind-heading { font-size: 24px; line-height: 30px; font-weight: bold }
+.kind-link { text-decoration: underline; text-underline-offset: 3px }
+
+/* A stroke thickens the letters without making them any wider. */
+.kind-text.stressed { -webkit-text-stroke: 0.7px }
+
+.dummy-text {
+  flex: 1;
+  height: 44px;
+  --bar: linear-gradient(var(--faint), var(--faint)) no-repeat;
+  background: var(--bar) 0 2px / 100% 8px, var(--bar) 0 18px / 92% 8px, var(--bar) 0 34px / 58% 8px;
+}
+
+.kind-tag {
+  justify-content: center;
+  border-radius: 12px;
+  background: #e8e9ec;
+  font-size: 13px;
+  line-height: 24px;
+  font-weight: bold;
+  min-height: 24px;
+}
+.kind-button { justify-content: center; font-weight: bold; background: white; box-shadow: 0 3px 0 var(--faint) }
+:is(.kind-button, .kind-tag).stressed { background: var(--ink); color: white }
+
+.kind-field, .kind-select { justify-content: space-between; padding: 0 14px; color: var(--pencil); background: white }
+.chevron { flex: none; width: 18px; height: 18px; color: var(--ink) }
+
+.toggle { flex: none; width: 20px; height: 20px; margin-right: 10px; border: 2px solid var(--ink); border-radius: 4px }
+.kind-checkbox.stressed .toggle { background: var(--ink); box-shadow: inset 0 0 0 3px white }
+.kind-switch .toggle {
+  width: 40px;
+  height: 22px;
+  border-radius: 11px;
+  background: radial-gradient(circle at 9px 50%, var(--ink) 6px, transparent 7px);
+}
+.kind-switch.stressed .toggle { background: radial-gradient(circle at 27px 50%, white 6px, var(--ink) 7px) }
+
+.kind-image {
+  --stroke: transparent calc(50% - 1px), #c2c5cc 50%, transparent calc(50% + 1px);
+  justify-content: center;
+  min-height: 120px;
+  border-radius: 5px;
+  text-align: center;
+  background: linear-gradient(to top right, var(--stroke)), linear-gradient(to top left, var(--stroke)), var(--wash);
+}
+.kind-image .words { background: var(--wash); box-shadow: 0 0 0 6px var(--wash); color: var(--pencil) }
+
+.kind-avatar { justify-content: center; aspect-ratio: 1; border-radius: 50%; background: var(--wash) }
+.kind-avatar .picture { width: 55% }
+.picture { width: 100%; height: auto }
+.kind-divider { min-height: 2px; background: var(--faint) }
+
+.stand-in { color: #b4232c; background: #fdecec; outline: 2px dashed; min-height: 42px }
+
+.flagged { outline: 3px solid #e5353f; outline-offset: 1px }
+.spill {
+  position: absolute;
+  inset: -4px 0 -4px auto;
+  background: repeating-linear-gradient(-45deg, #e5353f99 0 3px, #e5353f26 3px 8px);
+  pointer-events: none;
+}

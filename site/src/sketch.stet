@@ -1,0 +1,69 @@
+// Draws a screen that has been laid out. Every width and gap is set from the layout, so the
+// browser only decides the heights.
+import icons { Icon }
+import ./layout { Placed }
+import ./parts { Sketch }
+
+pub view Drawing(root: Placed) {
+  <div class="drawing"><DrawnPart placed={root}/></div>
+}
+
+view DrawnPart(placed: Placed) {
+  sketch = placed.sketch
+
+  <div
+    class="part kind-{sketch.kind.name}"
+    class.across={placed.is_across}
+    class.stressed={sketch.is_primary}
+    class.stand-in={sketch.is_stand_in}
+    class.flagged={placed.is_flagged()}
+    data-line={sketch.line}
+    style.width="{placed.width}px"
+    style.min-height={if sketch.height is some(height) { "{height}px" }}
+    style.--part-gap="{placed.sizing.gap}px"
+    style.--part-pad="{placed.sizing.pad}px"
+  >
+    if sketch.kind.holds {
+      for i, child in placed.children key i { <DrawnPart placed={child}/> }
+    } else {
+      <Control sketch={sketch}/>
+    }
+
+    if placed.is_flagged() {
+      <span class="spill" style.width="{placed.width - placed.room}px"></span>
+    }
+  </div>
+}
+
+view Control(sketch: Sketch) {
+  match sketch.kind {
+    :icon => <Icon class="picture" name={icon_named(sketch.label)}/>
+    :avatar => <Icon class="picture" name={icons.user}/>
+    :text if sketch.label.is_empty() => <span class="dummy-text"></span>
+    :checkbox | :switch => <span class="toggle"></span>
+    else => {}
+  }
+
+  if sketch.kind != :icon and not sketch.label.is_empty() {
+    <span class="words">{sketch.label}</span>
+  }
+  if sketch.kind == :select { <Icon class="chevron" name={icons.chevron_down}/> }
+}
+
+table icon_named(name: Str) -> icons.Drawing {
+  "back"     => icons.arrow_left
+  "bell"     => icons.bell
+  "cart"     => icons.shopping_cart
+  "check"    => icons.circle_check
+  "close"    => icons.x
+  "heart"    => icons.heart
+  "home"     => icons.house
+  "mail"     => icons.mail
+  "map"      => icons.map
+  "menu"     => icons.menu
+  "plus"     => icons.plus
+  "search"   => icons.search
+  "settings" => icons.settings
+  "star"     => icons.star
+  else       => icons.square_dashed
+}
