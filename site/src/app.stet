@@ -1,6 +1,9 @@
 import icons { Icon }
 import extra/panes { Pane, Panes }
+import widgets/tabs
+import widgets/toasts
 import ./document
+import ./tour
 import ./editor { Editor }
 import ./preview { Preview }
 
@@ -22,16 +25,43 @@ view Page() {
         }
       </Panes>
     </main>
+    <toasts.ToastList/>
   </div>
 }
 
 view Sketches() {
-  if document.current.screens.first() is some(screen) {
-    <Preview screen={screen}/>
+  if tour.screen is some(screen) {
+    <div class="sketches">
+      <ScreenBar showing={screen.name}/>
+      <tabs.Panel id="screens" class="screen-panel"><Preview screen={screen}/></tabs.Panel>
+    </div>
   } else {
     <div class="empty">
       <h2>"No screens yet"</h2>
       <p>"Type “screen Home”, and then some rows, text and buttons under it."</p>
     </div>
   }
+}
+
+view ScreenBar(showing: Text) {
+  <div class="screen-bar">
+    <button
+      class="ghost icon"
+      aria-label="Back"
+      disabled={not tour.can_go_back}
+      on.click={tour.go_back()}
+    >
+      <Icon name={icons.arrow_left}/>
+    </button>
+    <tabs.Tabs
+      id="screens"
+      class="screen-tabs"
+      aria-label="Screens"
+      items={document.current.screens.map(screen => screen.name)}
+      selected={showing}
+      on.select={tour.go_to(value)}
+    >
+      view label(name) { {name} }
+    </tabs.Tabs>
+  </div>
 }

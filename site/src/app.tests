@@ -1,10 +1,11 @@
 import test_tabs { css, open_tab }
+import ./helpers { paste_outline }
 
 with test_tabs
 
 test "the sketches follow the outline" {
   tab = open_tab("/")
-  tab.type("Outline", "screen A\n  heading \"Hello\"\n  list 2 \"Row\"")
+  paste_outline(tab, "screen A\n  heading \"Hello\"\n  list 2 \"Row\"")
   expect tab.texts(css("#main .words")) == ["Hello", "Row", "Row"]
   tab.type("Outline", "")
   expect tab.is_visible("No screens yet")
@@ -13,7 +14,7 @@ test "the sketches follow the outline" {
 test "problems are listed by line, until they're mended" {
   tab = open_tab("/")
   expect tab.is_visible("No problems in the outline")
-  tab.type("Outline", "piece P\n  use P\nscreen A\n  use P\n  button -> B")
+  paste_outline(tab, "piece P\n  use P\nscreen A\n  use P\n  button -> B")
   expect tab.is_visible("2 problems in the outline")
   expect tab.texts(css("#problems li"))
     == ["Line 1 “P” contains itself: P → P.", "Line 5 There's no screen called “B”."]
@@ -21,6 +22,6 @@ test "problems are listed by line, until they're mended" {
 
   tab.click(css("#problems li:last-child button"))
   expect tab.is_focused("Outline")
-  tab.type("Outline", "screen A\n  button -> A")
+  paste_outline(tab, "screen A\n  button -> A")
   expect tab.is_visible("No problems in the outline")
 }

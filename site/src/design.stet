@@ -5,7 +5,7 @@ import ./parts { Part }
 import ./problems { Problem }
 import ./references { check_references, reports_broken_links, reports_loops }
 
-pub data Screen { key name: Text, line: Int, root: Part }
+pub data Screen { key name: Text, line: Int, last_line: Int, root: Part }
 
 pub data Design { screens: List<Screen>, problems: List<Problem> }
 
@@ -22,10 +22,20 @@ pub fn read_design(text: Str) -> Design {
       too_large.push(Problem { line: definition.line, fault: :too_large(max_parts, max_nesting) })
     }
 
-    screens.push(Screen { name: definition.name, line: definition.line, root: expansion.root })
+    last_line = definition.body.last()?.number else definition.line
+    screens.push(Screen {
+      name: definition.name,
+      line: definition.line,
+      last_line,
+      root: expansion.root,
+    })
   }
 
   Design { screens, problems: source.problems + check_references(source.definitions) + too_large }
+}
+
+pub fn Design.screen_at(self, line: Int) -> Text? {
+  @screens.first_where(screen => screen.line <= line <= screen.last_line)?.name
 }
 
 pub fn Design.screen_named(self, name: Str) -> read Screen? {

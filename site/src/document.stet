@@ -9,12 +9,13 @@ pub live current = read_design(@text)
 
 // The field is here because only this file can change `text`. JSON's colors suit an outline, since
 // they pick out labels, numbers, comments and capitalized names.
-pub view Field(marks: [code_view.Mark]) {
+pub view Field(marks: [code_view.Mark], ...textarea) {
   <code_view.CodeField
     id="outline"
     aria-label="Outline"
     language="json"
     value={edit @text}
     marks={marks}
+    ...
   />
 }

@@ -1,14 +1,21 @@
 // The outline's field, and the list of what's wrong with it.
+import browser
 import icons { Icon }
 import extra/code_view { Mark }
 import ./document
+import ./tour
 
 pub view Editor() {
   live found = document.current.problems.sorted_by(problem => problem.line)
 
   <div class="editor">
     <div class="sheet">
-      <document.Field marks={marks_on(document.text, @found.map(problem => problem.line))}/>
+      <document.Field
+        marks={marks_on(document.text, @found.map(problem => problem.line))}
+        on.input={follow_caret()}
+        on.keyup={follow_caret()}
+        on.click={follow_caret()}
+      />
     </div>
     <section id="problems" aria-label="Problems">
       <h2 role="status" class.failing={not @found.is_empty()}>
@@ -38,8 +45,15 @@ pub view LineNote(line: Int, message: Str) {
   </li>
 }
 
+fn follow_caret() {
+  field = browser.document.get_element_by_id("outline")?.as<HTMLTextAreaElement>() else return
+  before = String.slice(field.value, 0, field.selection_start)
+  tour.follow_line(before.bytes.count(byte => byte == '\n') + 1)
+}
+
 fn go_to_line(line: Int) {
   lines = document.text.lines()
+  tour.follow_line(line)
   Window.focus("outline")
   Window.place_caret("outline", lines[..min(line, lines.size)].join("\n"))
 }

@@ -109,3 +109,11 @@
   background: repeating-linear-gradient(-45deg, #e5353f99 0 3px, #e5353f26 3px 8px);
   pointer-events: none;
 }
+
+/* A link covers its part, and is covered in turn by the links inside that part. */
+.hotspot { all: unset; position: absolute; z-index: 1; inset: -4px; border-radius: 8px; cursor: pointer; --glow: #2f55d4 }
+.hotspot.broken { --glow: #e5353f; outline: 2px dashed var(--glow) }
+.hotspot:is(:hover, :focus-visible) { background: color-mix(in srgb, var(--glow) 10%, transparent); outline: 2px solid var(--glow) }
+.part:has(> .hotspot):not(:has(.part)) { --ink: #2f55d4 }
+.part:has(> .hotspot):not(:has(.part), .kind-button.stressed, .kind-tag.stressed) { color: #2f55d4 }
+.kind-card:has(> .hotspot)::before { border-color: #2f55d4 }

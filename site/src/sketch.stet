@@ -3,6 +3,7 @@
 import icons { Icon }
 import ./layout { Placed }
 import ./parts { Sketch }
+import ./tour
 
 pub view Drawing(root: Placed) {
   <div class="drawing"><DrawnPart placed={root}/></div>
@@ -23,6 +24,7 @@ view DrawnPart(placed: Placed) {
     style.--part-gap="{placed.sizing.gap}px"
     style.--part-pad="{placed.sizing.pad}px"
   >
+    if sketch.link is some(target) { <Hotspot sketch={sketch} target={target}/> }
     if sketch.kind.holds {
       for i, child in placed.children key i { <DrawnPart placed={child}/> }
     } else {
@@ -33,6 +35,17 @@ view DrawnPart(placed: Placed) {
       <span class="spill" style.width="{placed.width - placed.room}px"></span>
     }
   </div>
+}
+
+view Hotspot(sketch: Sketch, target: Str) {
+  name = if sketch.label.is_empty() { sketch.kind.name } else { sketch.label[..] }
+
+  <button
+    class="hotspot"
+    class.broken={not tour.has_screen(target)}
+    aria-label="{name}, leads to {target}"
+    on.click={tour.go_to(target)}
+  ></button>
 }
 
 view Control(sketch: Sketch) {

@@ -1,0 +1,68 @@
+import test_tabs { BrowserTab, css, role }
+import ./helpers { hotspot, open_with, paste_outline, words }
+
+with test_tabs
+
+const shop = """
+  screen Shop
+    card -> Item
+      image
+      button "Buy" -> Cart
+    link "Help" -> Help
+  screen Item
+    button "Add" -> Cart
+  screen Cart
+    link "Refresh" -> Cart
+  piece Unused
+  """
+
+fn showing(tab: BrowserTab) -> Text { tab.texts(css("[role=tab][aria-selected=true]")).join(",") }
+
+test "links lead through the screens, and Back retraces them" {
+  tab = open_with(shop)
+  expect showing(tab) == "Shop" and tab.is_disabled("Back")
+  tab.click(hotspot(2))
+  expect showing(tab) == "Item" and words(tab) == ["Add"]
+  tab.click(hotspot(7))
+  tab.click(hotspot(9))
+  expect showing(tab) == "Cart"
+  tab.click("Back")
+  expect showing(tab) == "Item"
+  tab.click("Back")
+  expect showing(tab) == "Shop" and tab.is_disabled("Back")
+}
+
+test "a button inside a linked card follows its own link, by pointer or by key" {
+  tab = open_with(shop)
+  tab.click(hotspot(4))
+  expect showing(tab) == "Cart"
+  tab.click("Back")
+  tab.press_in(hotspot(4), "enter")
+  expect showing(tab) == "Cart"
+}
+
+test "a broken link says so, and goes nowhere" {
+  tab = open_with(shop)
+  expect tab.count(css("#main .hotspot.broken")) == 1
+  tab.click(hotspot(5))
+  expect tab.is_visible("That leads to “Help”, but there's no such screen.")
+  expect showing(tab) == "Shop"
+}
+
+test "Back skips a screen that has been deleted" {
+  tab = open_with(shop)
+  tab.click(role(:tab, "Item"))
+  tab.click(role(:tab, "Cart"))
+  paste_outline(tab, shop.replace("screen Item", "piece Item"))
+  tab.click("Back")
+  expect showing(tab) == "Shop" and tab.is_disabled("Back")
+}
+
+test "the preview follows the caret, even while a screen is being renamed" {
+  tab = open_with("screen A\n  text \"😀😀😀😀😀😀\"\nscreen B")
+  expect showing(tab) == "B"
+  tab.press("x")
+  expect showing(tab) == "Bx"
+  tab.press("up")
+  expect showing(tab) == "A"
+}
