@@ -14,3 +14,15 @@ li { list-style: none; margin: 0 }
 /* The code field fills the pane, with no frame of its own. */
 .sheet { container-type: size; --code-min-height: 100cqh; --code-type: var(--primary-text) }
 .sheet :global(.viewer-frame) { border: 0; border-radius: 0; outline: 0; box-shadow: none }
+
+/* This lies over a line of the code field, so it has the field's padding and line height. */
+.blamed {
+  position: absolute;
+  z-index: 3;
+  inset: calc(0.5rem + (var(--line) - 1) * 1.25rem) 0 auto;
+  height: 1.25rem;
+  scroll-margin-block: 5rem;
+  border-left: 3px solid var(--alarm);
+  background: #e5353f2e;
+  pointer-events: none;
+}

@@ -4,6 +4,7 @@ import icons { Icon }
 import extra/code_view { Mark }
 import ./document
 import ./tour
+import ./viewport
 
 pub view Editor() {
   live found = document.current.problems.sorted_by(problem => problem.line)
@@ -16,6 +17,9 @@ pub view Editor() {
         on.keyup={follow_caret()}
         on.click={follow_caret()}
       />
+      for line in viewport.blamed_lines {
+        <div class="blamed" id="blamed-{line}" style.--line={line}></div>
+      }
     </div>
     <section id="problems" aria-label="Problems">
       <h2 role="status" class.failing={not @found.is_empty()}>

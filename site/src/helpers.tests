@@ -24,3 +24,8 @@ pub fn words(tab: BrowserTab) -> List<Text> { tab.texts(css("#main .words")) }
 
 // The link on the part that's written on a line of the outline.
 pub fn hotspot(line: Int) -> Text { css("#main [data-line='{line}'] > .hotspot") }
+
+pub fn set_width(tab: BrowserTab, width: Int) {
+  tab.type("Width", "{width}")
+  tab.press("enter")
+}

@@ -57,6 +57,10 @@ pub fn worst_by_line(all: [Spill]) -> List<Spill> {
   worst.values()
 }
 
+pub fn lines_blamed_at(root: Part, width: Pixels) -> List<Int> {
+  worst_by_line(spills(place(root, width))).map(spill => spill.sketch.line)
+}
+
 pub fn Spill.message(self) -> Text {
   kind = @sketch.kind.name
   source = if @sketch.used_at.last() is some(line) { " It's used from line {line}." } else { "" }

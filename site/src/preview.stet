@@ -1,18 +1,96 @@
-// The current screen, at a phone's width and at a desktop's.
+// The current screen in a frame that can be resized, and beside it at a phone's width.
+import browser
+import extra/panes/divider { Divider }
 import ./design { Screen }
-import ./layout { place }
-import ./shares { Pixels }
+import ./layout { Placed }
+import ./overflow { Overflow, first_overflow }
+import ./scale
 import ./sketch { Drawing }
+import ./verdict { Verdict }
+import ./viewport { Device }
 
 pub view Preview(screen: Screen) {
-  <div id="stage">
-    <div class="frames">
-      <Frame id="phone" screen={screen} width={375}/>
-      <Frame id="main" screen={screen} width={1024}/>
+  <div class="preview">
+    <Toolbar/>
+    <div id="stage" on.mount={watch_width(element)} style.--zoom={F64(viewport.zoom) / 100.0}>
+      if viewport.phone_layout is some(root) {
+        <div class="phone-slot">
+          <p class="caption">"Phone, {viewport.phone_width} px"</p>
+          <Frame id="phone" name={screen.name} root={root}/>
+        </div>
+      }
+
+      if viewport.main_layout is some(root) {
+        <div class="main-slot">
+          <Ruler first={first_overflow(screen.root)}/>
+          <div class="resizable"><Frame id="main" name={screen.name} root={root}/><Handle/></div>
+        </div>
+      }
     </div>
+    <Verdict screen={screen}/>
   </div>
 }
 
-view Frame(screen: Screen, width: Pixels, ...div) {
-  <div class="frame" style.width="{width}px" ...><Drawing root={place(screen.root, width)}/></div>
+fn watch_width(stage: HTMLElement) {
+  ResizeObserver(_ => viewport.set_stage_width(stage.client_width)).observe(stage)
+}
+
+view Toolbar() {
+  <div class="toolbar">
+    <div class="segmented" role="group" aria-label="Device">
+      for device in Device.all {
+        is_chosen =
+          viewport.device == device and (device == :both or viewport.width == device.width)
+        <button class="small" aria-pressed={is_chosen} on.click={viewport.choose(device)}>
+          {device.label}
+        </button>
+      }
+    </div>
+    <label class="width">
+      <input
+        type="number"
+        aria-label="Width"
+        value={Int(viewport.width)}
+        on.change={viewport.set_width(value)}
+      />
+      <span>"px"<span id="zoom" class="wide-only">", shown at {viewport.zoom}%"</span></span>
+    </label>
+  </div>
+}
+
+// It can take the focus, which would otherwise be lost when a link is replaced by the next screen.
+view Frame(name: Text, root: Placed, ...div) {
+  <div class="frame" role="group" aria-label="{name} at {root.room} px" tabindex="-1" ...>
+    <Drawing key={name} root={root}/>
+  </div>
+}
+
+view Handle() {
+  <Divider
+    class="handle"
+    label="Preview's edge"
+    data-width="{viewport.width} px"
+    size={viewport.width}
+    least={scale.narrowest}
+    most={scale.widest}
+    step={10}
+    on.grab={viewport.grab()}
+    on.move={viewport.drag(value)}
+    on.release={viewport.release()}
+  />
+}
+
+view Ruler(first: Overflow) {
+  step = 100 * 50.ceil_div(viewport.zoom)
+
+  <div class="ruler" aria-hidden="true" style.--step="{step}px">
+    match first {
+      :at_every_width => <span class="danger-zone" style.width="100%"></span>
+      :at_or_below(width) => <span class="danger-zone" style.--at="{width}px"><b>{width}</b></span>
+    }
+
+    for tick in 0..40 {
+      <span class="tick" style.--at="{tick * step}px">{tick * step}</span>
+    }
+  </div>
 }

@@ -1,0 +1,94 @@
+import test_tabs { BrowserTab, css }
+import ./helpers { open_with, set_width }
+
+with test_tabs
+
+// The row stacks below 32 + 100 + 12 + 250 = 394, and line 4 overflows below 32 + 250 = 282.
+const pair = "screen A\n  row\n    image width 100\n    image min 250"
+
+fn verdict(tab: BrowserTab) -> List<Text> { tab.texts(css("#verdict :is(strong, p, li)")) }
+
+// Each image's left edge and width, as the browser has really drawn it.
+fn drawn_images(tab: BrowserTab) -> List<Text> {
+  left = tab.bounding_box(css("#main")).x
+  tab.bounding_boxes(css("#main .kind-image")).map(box => "{box.x - left}+{box.width}")
+}
+
+fn grab_handle(tab: BrowserTab) {
+  tab.point_at(css(".handle"), 10.0, 100.0)
+  tab.pointer_down()
+}
+
+// Moves the pointer to where it would hold the handle of a frame that's this wide on the display.
+fn move_edge_to(tab: BrowserTab, x: F64) { tab.point_at(css(".main-slot"), x + 10.0, 136.0) }
+
+test "the browser draws the widths that the page worked out" {
+  tab = open_with(pair)
+  tab.click("Tablet")
+  expect drawn_images(tab) == ["16+100", "128+624"]
+  set_width(tab, 394)
+  expect drawn_images(tab) == ["16+100", "128+250"]
+  set_width(tab, 393)
+  expect drawn_images(tab) == ["16+100", "16+361"]
+  expect tab.bounding_box(css(".danger-zone")).width == 281.0
+}
+
+test "dragging narrower catches at the first overflow, and Escape undoes the drag" {
+  tab = open_with(pair)
+  tab.click("Tablet")
+  grab_handle(tab)
+  move_edge_to(tab, 282.0)
+  expect verdict(tab) == ["Fits at 282 px", "The first overflow is at 281 px, on line 4."]
+  expect tab.count(css(".blamed, .flagged")) == 0
+
+  move_edge_to(tab, 275.0)
+  expect verdict(tab)[0] == "Overflows at 281 px"
+  move_edge_to(tab, 200.0)
+  expect verdict(tab)[2..] == ["Line 4 This image needs 250 px, and has 168."]
+  expect tab.attribute(css(".flagged"), "data-line") == "4"
+  expect tab.bounding_box(css(".spill")).width == 82.0
+
+  tab.press("escape")
+  tab.pointer_up()
+  expect tab.value("Width") == "768" and tab.count(css(".blamed, .flagged")) == 0
+}
+
+test "the edge stays with the pointer when the preview is zoomed out" {
+  tab = open_with(pair)
+  expect tab.bounding_box(css("#main")).width < 800.0
+  grab_handle(tab)
+  move_edge_to(tab, 400.0)
+  tab.pointer_up()
+  expect (tab.bounding_box(css("#main")).width - 400.0).abs() < 2.0
+}
+
+test "the highlight lies on the line to blame, which is scrolled into view" {
+  tab = open_with("screen A\n  use P{"\n".repeat(80)}piece P\n  image min 300{"\n".repeat(80)}")
+  tab.click("Show me")
+  expect tab.value("Width") == "331"
+  band = tab.bounding_box(css(".blamed"))
+  number = tab.bounding_box(css(".sheet span:not(:has(*))", text: "300"))
+  expect band.y <= number.y and number.y + number.height <= band.y + band.height
+  expect band.overlaps(tab.bounding_box(css(".sheet")))
+}
+
+test "an overflow on the phone is flagged too" {
+  tab = open_with("screen A\n  image min 500")
+  expect verdict(tab) == [
+    "Fits at 1100 px",
+    "The first overflow is at 531 px, on line 2.",
+    "Line 2 On the phone: This image needs 500 px, and has 343.",
+  ]
+  expect tab.count(css("#phone .flagged")) == 1 and tab.count(css("#blamed-2")) == 1
+}
+
+test "a width that's blank or out of range is put right" {
+  tab = open_with("screen A")
+  set_width(tab, 5)
+  set_width(tab, -7)
+  expect tab.value("Width") == "32"
+  tab.type("Width", "")
+  tab.click("Outline")
+  expect tab.value("Width") == "32"
+  expect verdict(tab) == ["Fits at 32 px", "Nothing here can overflow."]
+}

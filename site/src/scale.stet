@@ -1,0 +1,37 @@
+// The arithmetic of the resizable preview, which is drawn smaller than life when it has to be.
+
+pub const narrowest = 32
+pub const widest = 9999
+pub type Width = Int where narrowest <= it <= widest
+
+// The preview's size on the display, as a percentage of its real size.
+pub type Zoom = Int where 10 <= it <= 100
+
+// A drag pauses at the first overflow for this far, or it would usually skip that exact width.
+const catch_distance = 12
+
+pub fn to_width(pixels: Int) -> Width { pixels.clamp(narrowest, widest) }
+
+pub fn zoom_to_fit(content: Int, available: Int) -> Zoom {
+  require content > 0
+
+  (available * 100 / content).clamp(10, 100)
+}
+
+// The width once the preview's edge has been dragged `distance` pixels across the display.
+pub fn dragged_width(from: Width, distance: Int, zoom: Zoom, catch_at: Int?) -> Width {
+  claim if distance <= 0 { result <= from }
+  claim if distance >= 0 { result >= from }
+
+  wanted = from + distance * 100 / zoom
+  if catch_at is some(first) and first < from and first - catch_distance <= wanted <= first {
+    return to_width(first)
+  }
+
+  to_width(wanted)
+}
+
+expect zoom_to_fit(1200, 900) == 75 and zoom_to_fit(375, 900) == 100 and zoom_to_fit(375, -8) == 10
+expect dragged_width(1000, -100, 50, none) == 800 and dragged_width(100, -500, 100, none) == 32
+expect dragged_width(400, -110, 100, 300) == 300 and dragged_width(400, -113, 100, 300) == 287
+expect dragged_width(300, -1, 100, 300) == 299

@@ -1,0 +1,43 @@
+// Says where the current screen first overflows, and what's overflowing now.
+import icons { Icon }
+import ./design { Screen }
+import ./editor { LineNote }
+import ./overflow { first_overflow, lines_blamed_at }
+import ./scale { Width }
+import ./viewport
+
+pub view Verdict(screen: Screen) {
+  fits = viewport.main_spills.is_empty()
+
+  <section id="verdict" aria-label="Overflow">
+    <div class="summary">
+      <strong class.failing={not fits}>
+        <Icon name={if fits { icons.circle_check } else { icons.triangle_alert }}/>
+        "{if fits { "Fits" } else { "Overflows" }} at {viewport.width} px"
+      </strong>
+      <FirstOverflow screen={screen}/>
+    </div>
+    <ul>
+      for spill in viewport.main_spills key spill.sketch.line {
+        <LineNote line={spill.sketch.line} message={spill.message()}/>
+      }
+
+      for spill in viewport.phone_spills key spill.sketch.line {
+        <LineNote line={spill.sketch.line} message="On the phone: {spill.message()}"/>
+      }
+    </ul>
+  </section>
+}
+
+view FirstOverflow(screen: Screen) {
+  match first_overflow(screen.root) {
+    :at_every_width => <p>"No width is wide enough."</p>
+    :at_or_below(width) if width < scale.narrowest => <p>"Nothing here can overflow."</p>
+    :at_or_below(width) => {
+      lines = lines_blamed_at(screen.root, width).map(line => "{line}")
+      noun = if lines.size == 1 { "line" } else { "lines" }
+      <p>"The first overflow is at {width} px, on {noun} {lines.join(", ")}."</p>
+      <button class="small" on.click={viewport.set_width(width)}>"Show me"</button>
+    }
+  }
+}
