@@ -16,13 +16,13 @@ li { list-style: none; margin: 0 }
 .sheet :global(.viewer-frame) { border: 0; border-radius: 0; outline: 0; box-shadow: none }
 
 /* This lies over a line of the code field, so it has the field's padding and line height. */
-.blamed {
+.band {
   position: absolute;
   z-index: 3;
-  inset: calc(0.5rem + (var(--line) - 1) * 1.25rem) 0 auto;
-  height: 1.25rem;
-  scroll-margin-block: 5rem;
-  border-left: 3px solid var(--alarm);
-  background: #e5353f2e;
+  inset: calc(8px + (var(--line) - 1) * 20px) 0 auto;
+  height: 20px;
+  scroll-margin-block: 80px;
+  background: #f5b8001f;
   pointer-events: none;
 }
+.blamed { border-left: 3px solid var(--alarm); background: #e5353f2e }

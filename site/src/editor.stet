@@ -1,9 +1,8 @@
 // The outline's field, and the list of what's wrong with it.
-import browser
 import icons { Icon }
 import extra/code_view { Mark }
+import ./caret
 import ./document
-import ./tour
 import ./viewport
 
 pub view Editor() {
@@ -13,12 +12,16 @@ pub view Editor() {
     <div class="sheet">
       <document.Field
         marks={marks_on(document.text, @found.map(problem => problem.line))}
-        on.input={follow_caret()}
-        on.keyup={follow_caret()}
-        on.click={follow_caret()}
+        on.input={caret.follow()}
+        on.keyup={caret.follow()}
+        on.click={caret.follow()}
+        on.blur={caret.leave()}
       />
+      if caret.line is some(line) {
+        <div class="band" id="caret-line" style.--line={line}></div>
+      }
       for line in viewport.blamed_lines {
-        <div class="blamed" id="blamed-{line}" style.--line={line}></div>
+        <div class="band blamed" id="blamed-{line}" style.--line={line}></div>
       }
     </div>
     <section id="problems" aria-label="Problems">
@@ -43,23 +46,10 @@ pub view Editor() {
 // A remark about a line, which goes to that line when it's pressed.
 pub view LineNote(line: Int, message: Str) {
   <li>
-    <button class="plain note" on.click={go_to_line(line)}>
+    <button class="plain note" on.click={caret.go_to(line)}>
       <b>"Line {line}"</b>" "<span>{message}</span>
     </button>
   </li>
-}
-
-fn follow_caret() {
-  field = browser.document.get_element_by_id("outline")?.as<HTMLTextAreaElement>() else return
-  before = String.slice(field.value, 0, field.selection_start)
-  tour.follow_line(before.bytes.count(byte => byte == '\n') + 1)
-}
-
-fn go_to_line(line: Int) {
-  lines = document.text.lines()
-  tour.follow_line(line)
-  Window.focus("outline")
-  Window.place_caret("outline", lines[..min(line, lines.size)].join("\n"))
 }
 
 fn marks_on(text: Str, numbers: [Int]) -> List<Mark> {

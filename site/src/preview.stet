@@ -1,5 +1,6 @@
 // The current screen in a frame that can be resized, and beside it at a phone's width.
 import browser
+import icons { Icon }
 import extra/panes/divider { Divider }
 import ./design { Screen }
 import ./layout { Placed }
@@ -55,6 +56,13 @@ view Toolbar() {
       />
       <span>"px"<span id="zoom" class="wide-only">", shown at {viewport.zoom}%"</span></span>
     </label>
+    <button
+      class="small ghost end"
+      aria-pressed={viewport.is_measuring}
+      on.click={viewport.toggle_measuring()}
+    >
+      <Icon name={icons.ruler}/>"Measure"
+    </button>
   </div>
 }
 

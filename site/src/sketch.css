@@ -102,6 +102,7 @@
 
 .stand-in { color: #b4232c; background: #fdecec; outline: 2px dashed; min-height: 42px }
 
+.at-caret { outline: 3px solid #f5b800; outline-offset: 3px }
 .flagged { outline: 3px solid #e5353f; outline-offset: 1px }
 .spill {
   position: absolute;
@@ -117,3 +118,23 @@
 .part:has(> .hotspot):not(:has(.part)) { --ink: #2f55d4 }
 .part:has(> .hotspot):not(:has(.part), .kind-button.stressed, .kind-tag.stressed) { color: #2f55d4 }
 .kind-card:has(> .hotspot)::before { border-color: #2f55d4 }
+
+.measured .part > :not(.part) { pointer-events: none }
+.measured { cursor: crosshair }
+.measured .kind-row:not(.flagged, .at-caret) { outline: 2px dashed #8a3ffc66; outline-offset: 2px }
+.gauge {
+  position: absolute;
+  z-index: 2;
+  top: -13px;
+  left: 50%;
+  translate: -50%;
+  padding: 0 6px;
+  border-radius: 5px;
+  background: #7a2fe8;
+  color: white;
+  font-size: 15px;
+  line-height: 19px;
+  font-weight: bold;
+  -webkit-text-stroke: 0;
+  pointer-events: none;
+}

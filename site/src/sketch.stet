@@ -1,15 +1,17 @@
 // Draws a screen that has been laid out. Every width and gap is set from the layout, so the
 // browser only decides the heights.
 import icons { Icon }
+import ./caret
 import ./layout { Placed }
 import ./parts { Sketch }
 import ./tour
+import ./viewport
 
 pub view Drawing(root: Placed) {
-  <div class="drawing"><DrawnPart placed={root}/></div>
+  <div class="drawing" class.measured={viewport.is_measuring}><DrawnPart placed={root}/></div>
 }
 
-view DrawnPart(placed: Placed) {
+view DrawnPart(placed: Placed, is_in_row: Bool = false) {
   sketch = placed.sketch
 
   <div
@@ -18,19 +20,26 @@ view DrawnPart(placed: Placed) {
     class.stressed={sketch.is_primary}
     class.stand-in={sketch.is_stand_in}
     class.flagged={placed.is_flagged()}
+    class.at-caret={caret.line == sketch.line}
     data-line={sketch.line}
     style.width="{placed.width}px"
     style.min-height={if sketch.height is some(height) { "{height}px" }}
     style.--part-gap="{placed.sizing.gap}px"
     style.--part-pad="{placed.sizing.pad}px"
+    on.click={if viewport.is_measuring and event.target_is_self { caret.go_to(sketch.line) }}
   >
-    if sketch.link is some(target) { <Hotspot sketch={sketch} target={target}/> }
+    if not viewport.is_measuring and sketch.link is some(target) {
+      <Hotspot sketch={sketch} target={target}/>
+    }
     if sketch.kind.holds {
-      for i, child in placed.children key i { <DrawnPart placed={child}/> }
+      for i, child in placed.children key i {
+        <DrawnPart placed={child} is_in_row={placed.is_across}/>
+      }
     } else {
       <Control sketch={sketch}/>
     }
 
+    if viewport.is_measuring and is_in_row { <span class="gauge">{placed.width}</span> }
     if placed.is_flagged() {
       <span class="spill" style.width="{placed.width - placed.room}px"></span>
     }

@@ -4,3 +4,5 @@ strong { display: flex; align-items: center; gap: 8px; font-variant-numeric: tab
 .failing { color: var(--alarm) }
 p { margin: 0; color: var(--muted-foreground) }
 ul { margin: 0; padding: 0 }
+.hint { padding: 2px 8px }
+#sums { --alarm: light-dark(#7a2fe8, #c5a3ff); --alarm-wash: var(--muted); font-variant-numeric: tabular-nums }

@@ -2,8 +2,10 @@
 import icons { Icon }
 import ./design { Screen }
 import ./editor { LineNote }
+import ./layout { Placed }
 import ./overflow { first_overflow, lines_blamed_at }
-import ./scale { Width }
+import ./row_sums { sums_in }
+import ./scale
 import ./viewport
 
 pub view Verdict(screen: Screen) {
@@ -26,7 +28,17 @@ pub view Verdict(screen: Screen) {
         <LineNote line={spill.sketch.line} message="On the phone: {spill.message()}"/>
       }
     </ul>
+    if viewport.is_measuring and viewport.main_layout is some(root) { <Sums root={root}/> }
   </section>
+}
+
+view Sums(root: Placed) {
+  <p class="hint">
+    "Each row's padding, parts and gaps are added up here. Click a part to go to its line."
+  </p>
+  <ul id="sums">
+    for sum in sums_in(root) { <LineNote line={sum.line} message={sum.text}/> }
+  </ul>
 }
 
 view FirstOverflow(screen: Screen) {

@@ -1,0 +1,49 @@
+import test_tabs { css }
+import ./helpers { open_with, set_width, words }
+
+with test_tabs
+
+const rows = """
+  screen A
+    row gap 10 pad 5
+      image width 100
+      image min 200
+      image grow 2
+    row
+      avatar -> A
+      avatar
+  """
+
+test "measuring shows each child's width, and each row's sum" {
+  tab = open_with(rows)
+  tab.click("Tablet")
+  tab.click("Measure")
+  expect tab.texts(css("#main .gauge")) == ["100", "202", "404", "40", "40"]
+  expect tab.texts(css("#sums li")) == [
+    "Line 2 5 + 100 + 10 + 202 + 10 + 404 + 5 = 736 px",
+    "Line 6 40 + 12 + 40 = 92 px, with 644 to spare",
+  ]
+
+  set_width(tab, 400)
+  expect tab.texts(css("#sums li"))[0] == "Line 2 Stacked, since it doesn't fit in 368 px"
+  tab.click("Measure")
+  expect tab.count(css(".gauge, #sums")) == 0
+}
+
+test "while measuring, a click on a part puts the caret at the end of its line" {
+  tab = open_with("screen A\n  card -> B\n    button \"Go\nscreen B\npiece P")
+  tab.click("Measure")
+  tab.click(css("#main .kind-button"))
+  tab.press("x")
+  expect words(tab) == ["Gox"]
+  expect tab.attribute(css("#main .at-caret"), "data-line") == "3"
+  tab.click("Measure")
+  expect tab.count(css(".at-caret")) == 0
+}
+
+test "a problem far down the outline is scrolled to, and its screen is shown" {
+  tab = open_with("screen A{"\n".repeat(90)}screen B\n  text \"b\" wide{"\n".repeat(90)}screen C")
+  tab.click(css("#problems button"))
+  expect words(tab) == ["b"]
+  expect tab.bounding_box(css("#caret-line")).overlaps(tab.bounding_box(css(".sheet")))
+}
