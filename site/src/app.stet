@@ -1,10 +1,12 @@
 import icons { Icon }
 import extra/panes { Pane, Panes }
+import widgets/dialog
 import widgets/tabs
 import widgets/toasts
 import ./document
 import ./tour
 import ./editor { Editor }
+import ./file_menu { FileMenu }
 import ./preview { Preview }
 
 const side_by_side = [
@@ -17,6 +19,7 @@ view Page() {
     <header>
       <h1><Icon name={icons.panels_top_left}/>"Scamp"</h1>
       <p class="tagline">"Wireframes from an outline"</p>
+      <div class="actions"><FileMenu/></div>
     </header>
     <main>
       <Panes panes={side_by_side}>
@@ -25,6 +28,7 @@ view Page() {
         }
       </Panes>
     </main>
+    <dialog.ConfirmDialog/>
     <toasts.ToastList/>
   </div>
 }

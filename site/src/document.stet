@@ -1,11 +1,46 @@
 // The outline that's being written, and the design that follows from it.
+import storage
 import extra/code_view
+import widgets/dialog
 import ./design { read_design }
+import ./samples { Sample }
 
-const first_outline: Str = embed "examples/walks.txt"
+live saved = storage.slot<Text>(
+  "outline",
+  Sample.walks.outline,
+  area: :unsent,
+  on.outside_change: take_saved(),
+)
 
-pub var text: Text = first_outline
+pub var text: Text = @saved.value
 pub live current = read_design(@text)
+
+fn take_saved() { @text = @saved.value }
+
+task save {
+  restart on @text
+
+  if @text != @saved.value { @saved.set(@text) }
+}
+
+// Asks first if someone's work would be lost, and returns false if they'd rather keep it.
+pub fn replace_with(outline: Text) -> Bool {
+  loses_work =
+    not @text.is_blank() and @text != outline and Sample.all.all(it => it.outline != @text)
+  if loses_work and not await confirm_replacing() { return false }
+  @text = outline
+  true
+}
+
+fn confirm_replacing() -> Bool {
+  await dialog.confirm(
+    "Replace your outline?",
+    detail: "This browser keeps one outline. To save yours, download it from the File menu first.",
+    accept: "Replace it",
+    decline: "Keep mine",
+    is_destructive: true,
+  )
+}
 
 // The field is here because only this file can change `text`. JSON's colors suit an outline, since
 // they pick out labels, numbers, comments and capitalized names.

@@ -9,12 +9,11 @@ pub view Editor() {
   live found = document.current.problems.sorted_by(problem => problem.line)
 
   <div class="editor">
-    <div class="sheet">
+    <div class="sheet" role="presentation" on.click={caret.follow()}>
       <document.Field
         marks={marks_on(document.text, @found.map(problem => problem.line))}
         on.input={caret.follow()}
         on.keyup={caret.follow()}
-        on.click={caret.follow()}
         on.blur={caret.leave()}
       />
       if caret.line is some(line) {

@@ -21,6 +21,7 @@ view DrawnPart(placed: Placed, is_in_row: Bool = false) {
     class.stand-in={sketch.is_stand_in}
     class.flagged={placed.is_flagged()}
     class.at-caret={caret.line == sketch.line}
+    role="presentation"
     data-line={sketch.line}
     style.width="{placed.width}px"
     style.min-height={if sketch.height is some(height) { "{height}px" }}

@@ -1,0 +1,54 @@
+import test_tabs { css, wait }
+import ./helpers { open_page, open_with, paste_outline, set_width, words }
+
+with test_tabs
+
+const mine = "screen Mine\n  text \"My work\""
+
+test "the outline outlasts a reload, even if it's empty" {
+  tab = open_with(mine)
+  tab.reload()
+  expect tab.value("Outline") == mine
+  tab.type("Outline", "")
+  tab.reload()
+  expect tab.is_visible("No screens yet")
+}
+
+test "two tabs keep the same outline" {
+  (first, second) = (open_page(), open_page())
+  paste_outline(first, mine)
+  wait(1s)
+  expect words(second) == ["My work"]
+  paste_outline(second, "screen B")
+  wait(1s)
+  expect first.value("Outline") == "screen B"
+}
+
+test "someone's own outline is only replaced if they agree" {
+  tab = open_with(mine)
+  tab.click("File")
+  tab.click("New outline")
+  tab.click("Keep mine")
+  expect tab.value("Outline") == mine
+  tab.click("File")
+  tab.click("New outline")
+  tab.click("Replace it")
+  expect words(tab) == ["Hello", "Next"]
+}
+
+test "an outline can be opened and downloaded, but a picture is refused" {
+  tab = open_page()
+  tab.add_file("mine.txt", "text/plain", "\u{feff}{mine}".bytes)
+  tab.add_file("photo.txt", "text/plain", [0xff, 0xd8, 0xff])
+  tab.type("File to open", "mine.txt")
+  expect words(tab) == ["My work"]
+  tab.type("File to open", "photo.txt")
+  expect tab.is_visible("That file isn't plain text.")
+  tab.click("File")
+  tab.click("Download the outline")
+  expect tab.downloads().map(file => file.body.utf8_lossy()) == [mine]
+}
+
+test "no sample has a problem" {
+  for sample in Sample.all { expect read_design(sample.outline).problems == [] }
+}

@@ -1,0 +1,7 @@
+screen Home
+  heading "Hello"
+  text
+  button "Next" primary -> Second
+
+screen Second
+  link "Back" -> Home
