@@ -6,8 +6,9 @@ import widgets/toasts
 import ./document
 import ./tour
 import ./editor { Editor }
-import ./file_menu { FileMenu }
+import ./mode
 import ./preview { Preview }
+import ./top_bar { TopBar }
 
 const side_by_side = [
   Pane { label: "Outline pane", size: 430, least: 240 },
@@ -16,17 +17,23 @@ const side_by_side = [
 
 view Page() {
   <div class="app">
-    <header>
-      <h1><Icon name={icons.panels_top_left}/>"Scamp"</h1>
-      <p class="tagline">"Wireframes from an outline"</p>
-      <div class="actions"><FileMenu/></div>
-    </header>
+    <TopBar/>
+    if document.shared == :damaged {
+      <p class="alert warning" role="alert">
+        "That link is incomplete, so this is your own outline."
+      </p>
+    }
+
     <main>
-      <Panes panes={side_by_side}>
-        view pane(index) {
-          if index == 0 { <Editor/> } else { <Sketches/> }
-        }
-      </Panes>
+      if mode.is_presenting {
+        <Sketches/>
+      } else {
+        <Panes panes={side_by_side}>
+          view pane(index) {
+            if index == 0 { <Editor/> } else { <Sketches/> }
+          }
+        </Panes>
+      }
     </main>
     <dialog.ConfirmDialog/>
     <toasts.ToastList/>

@@ -1,9 +1,11 @@
 // The outline that's being written, and the design that follows from it.
+import router
 import storage
 import extra/code_view
 import widgets/dialog
 import ./design { read_design }
 import ./samples { Sample }
+import ./share_link { from_fragment }
 
 live saved = storage.slot<Text>(
   "outline",
@@ -13,7 +15,15 @@ live saved = storage.slot<Text>(
 )
 
 pub var text: Text = @saved.value
-pub live current = read_design(@text)
+
+// A shared outline is shown in place of the person's own, and is never saved over it.
+pub live shared = from_fragment(router.fragment())
+
+pub live current = if @shared is :outline(outline) {
+  read_design(outline)
+} else {
+  read_design(@text)
+}
 
 fn take_saved() { @text = @saved.value }
 

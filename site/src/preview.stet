@@ -4,6 +4,7 @@ import icons { Icon }
 import extra/panes/divider { Divider }
 import ./design { Screen }
 import ./layout { Placed }
+import ./mode
 import ./overflow { Overflow, first_overflow }
 import ./scale
 import ./sketch { Drawing }
@@ -28,7 +29,7 @@ pub view Preview(screen: Screen) {
         </div>
       }
     </div>
-    <Verdict screen={screen}/>
+    if not mode.is_presenting { <Verdict screen={screen}/> }
   </div>
 }
 
@@ -56,13 +57,15 @@ view Toolbar() {
       />
       <span>"px"<span id="zoom" class="wide-only">", shown at {viewport.zoom}%"</span></span>
     </label>
-    <button
-      class="small ghost end"
-      aria-pressed={viewport.is_measuring}
-      on.click={viewport.toggle_measuring()}
-    >
-      <Icon name={icons.ruler}/>"Measure"
-    </button>
+    if not mode.is_presenting {
+      <button
+        class="small ghost end"
+        aria-pressed={mode.is_measuring}
+        on.click={mode.toggle_measuring()}
+      >
+        <Icon name={icons.ruler}/>"Measure"
+      </button>
+    }
   </div>
 }
 

@@ -3,12 +3,12 @@
 import icons { Icon }
 import ./caret
 import ./layout { Placed }
+import ./mode
 import ./parts { Sketch }
 import ./tour
-import ./viewport
 
 pub view Drawing(root: Placed) {
-  <div class="drawing" class.measured={viewport.is_measuring}><DrawnPart placed={root}/></div>
+  <div class="drawing" class.measured={mode.is_measuring}><DrawnPart placed={root}/></div>
 }
 
 view DrawnPart(placed: Placed, is_in_row: Bool = false) {
@@ -27,9 +27,9 @@ view DrawnPart(placed: Placed, is_in_row: Bool = false) {
     style.min-height={if sketch.height is some(height) { "{height}px" }}
     style.--part-gap="{placed.sizing.gap}px"
     style.--part-pad="{placed.sizing.pad}px"
-    on.click={if viewport.is_measuring and event.target_is_self { caret.go_to(sketch.line) }}
+    on.click={if mode.is_measuring and event.target_is_self { caret.go_to(sketch.line) }}
   >
-    if not viewport.is_measuring and sketch.link is some(target) {
+    if not mode.is_measuring and sketch.link is some(target) {
       <Hotspot sketch={sketch} target={target}/>
     }
     if sketch.kind.holds {
@@ -40,7 +40,7 @@ view DrawnPart(placed: Placed, is_in_row: Bool = false) {
       <Control sketch={sketch}/>
     }
 
-    if viewport.is_measuring and is_in_row { <span class="gauge">{placed.width}</span> }
+    if mode.is_measuring and is_in_row { <span class="gauge">{placed.width}</span> }
     if placed.is_flagged() {
       <span class="spill" style.width="{placed.width - placed.room}px"></span>
     }

@@ -3,6 +3,7 @@ import icons { Icon }
 import ./design { Screen }
 import ./editor { LineNote }
 import ./layout { Placed }
+import ./mode
 import ./overflow { first_overflow, lines_blamed_at }
 import ./row_sums { sums_in }
 import ./scale
@@ -28,7 +29,7 @@ pub view Verdict(screen: Screen) {
         <LineNote line={spill.sketch.line} message="On the phone: {spill.message()}"/>
       }
     </ul>
-    if viewport.is_measuring and viewport.main_layout is some(root) { <Sums root={root}/> }
+    if mode.is_measuring and viewport.main_layout is some(root) { <Sums root={root}/> }
   </section>
 }
 

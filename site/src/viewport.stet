@@ -19,7 +19,6 @@ const phone_margin = 36
 
 pub var device: Device = if Window.size().0 < 1000 { :phone } else { :both }
 pub var width: Width = @device.width
-pub var is_measuring = false
 
 // The zoom makes room for this width. It holds still in a drag, so the edge stays with the pointer.
 var fitted_width: Width = @width
@@ -49,8 +48,6 @@ fn spills_in(frame: Placed?) -> List<Spill> {
 }
 
 pub fn set_stage_width(pixels: Int) { @stage_width = pixels }
-
-pub fn toggle_measuring() { @is_measuring = not @is_measuring }
 
 pub fn choose(chosen: Device) {
   @device = chosen
