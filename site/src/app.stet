@@ -7,6 +7,7 @@ import ./document
 import ./tour
 import ./editor { Editor }
 import ./mode
+import ./overview { Overview }
 import ./preview { Preview }
 import ./top_bar { TopBar }
 
@@ -55,6 +56,8 @@ view Sketches() {
 }
 
 view ScreenBar(showing: Text) {
+  var shows_overview = false
+
   <div class="screen-bar">
     <button
       class="ghost icon"
@@ -74,5 +77,9 @@ view ScreenBar(showing: Text) {
     >
       view label(name) { {name} }
     </tabs.Tabs>
+    <button class="ghost small" aria-label="All screens" on.click={@shows_overview = true}>
+      <Icon name={icons.layout_grid}/><span class="wide-only">"All screens"</span>
+    </button>
   </div>
+  if @shows_overview { <Overview on.close={@shows_overview = false}/> }
 }

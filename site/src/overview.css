@@ -1,0 +1,14 @@
+.overview { width: fit-content; max-width: min(1120px, 94vw) }
+h2 { margin: 0 }
+ul { display: flex; flex-wrap: wrap; justify-content: center; gap: 24px; margin: 16px 0 0; padding: 0 }
+li { position: relative; width: 225px; margin: 0; list-style: none; overflow-wrap: anywhere }
+p { margin: 2px 0 0; font-size: 13px; color: var(--muted-foreground) }
+.failing { color: var(--alarm) }
+
+.thumbnail { height: 360px; overflow: hidden; border-radius: 8px; background: white; box-shadow: var(--paper-shadow) }
+li:hover .thumbnail { outline: 2px solid var(--primary) }
+.shrunk { zoom: 0.6 }
+
+/* The name's button stretches over the whole thumbnail. */
+.plain { position: static; margin-top: 10px; font-weight: 600 }
+.plain::after { content: ""; position: absolute; inset: 0 }

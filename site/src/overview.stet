@@ -1,0 +1,62 @@
+// Every screen at once, with where each one leads and where it first overflows.
+import icons { Icon }
+import widgets/dialog
+import ./design { Screen }
+import ./document
+import ./flow { reachable_names, targets_of }
+import ./layout { place }
+import ./overflow { first_overflow }
+import ./sketch { Drawing }
+import ./tour
+import ./viewport { phone_width }
+
+pub view Overview(on.close) {
+  live reachable = reachable_names(document.current.screens)
+
+  <dialog.Dialog class="overview" aria-label="Overview" on.close={on.close()}>
+    <div class="row">
+      <h2>"All screens"</h2>
+      <button class="ghost icon end" aria-label="Close" on.click={on.close()}>
+        <Icon name={icons.x}/>
+      </button>
+    </div>
+    <ul>
+      for screen in document.current.screens {
+        <Thumbnail
+          screen={screen}
+          is_reachable={@reachable.has(screen.name)}
+          on.choose={
+            tour.go_to(screen.name)
+            on.close()
+          }
+        />
+      }
+    </ul>
+  </dialog.Dialog>
+}
+
+view Thumbnail(screen: Screen, is_reachable: Bool, on.choose) {
+  live on_phone = place(screen.root, phone_width)
+
+  targets = targets_of(screen.root)
+    .map(name => if tour.has_screen(name) { name } else { "{name} (missing)" })
+
+  <li>
+    <div class="thumbnail" inert><div class="shrunk"><Drawing root={@on_phone}/></div></div>
+    <button class="plain" aria-label="Open {screen.name}" on.click={on.choose()}>
+      {screen.name}
+    </button>
+    <p>
+      if targets.is_empty() { "Leads nowhere" } else { "Leads to {targets.join(", ")}" }
+    </p>
+    <p class.failing={@on_phone.has_overflow}>
+      match first_overflow(screen.root) {
+        :at_every_width => "Overflows at every width"
+        :at_or_below(width) => "Fits down to {width + 1} px"
+      }
+    </p>
+    if not is_reachable {
+      <p class="failing">"Can't be reached from the first screen"</p>
+    }
+  </li>
+}

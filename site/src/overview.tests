@@ -1,0 +1,36 @@
+import test_tabs { css }
+import ./helpers { open_with, words }
+
+with test_tabs
+
+const outline = """
+  screen A
+    use Link -> B
+    avatar -> Gone
+    avatar -> B
+  screen B
+    image "Wide" min 400
+  screen C
+    button "Too long" width 40 -> D
+  screen D
+    avatar -> C
+  piece Link
+    icon
+  """
+
+test "the overview shows where each screen leads, how narrow it goes, and if it's cut off" {
+  tab = open_with(outline)
+  tab.click("All screens")
+  expect tab.texts(css(".overview li > :is(button, p)")).join("; ")
+    == [
+      "A; Leads to B, Gone (missing); Fits down to 72 px",
+      "B; Leads nowhere; Fits down to 432 px",
+      "C; Leads to D; Overflows at every width; Can't be reached from the first screen",
+      "D; Leads to C; Fits down to 72 px; Can't be reached from the first screen",
+    ].join("; ")
+
+  tab.point_at(css(".overview li:nth-child(2)"), 100.0, 100.0)
+  tab.pointer_down()
+  tab.pointer_up()
+  expect words(tab) == ["Wide"] and tab.count(css(".overview")) == 0
+}
