@@ -5,6 +5,7 @@ import router
 import widgets/dialog
 import ./document
 import ./file_menu { FileMenu }
+import ./guide { GuideButton }
 import ./mode
 import ./share_link { to_fragment }
 
@@ -31,6 +32,7 @@ pub view TopBar() {
         }
       </p>
       <div class="actions">
+        <GuideButton/>
         <FileMenu/>
         <ShareButton/>
         <button class="primary" on.click={mode.toggle_presenting()}>

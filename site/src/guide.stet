@@ -1,0 +1,101 @@
+// A short guide to the outline's language.
+import icons { Icon }
+import extra/code_view
+import widgets/dialog
+
+data Topic { key title: Str, example: Str, explanation: Str }
+
+const topics = [
+  Topic {
+    title: "Screens and links",
+    example: """
+      screen Home
+        button "Sign in" primary -> Sign in
+      screen Sign in
+        link "Cancel" -> Home  // A comment
+      """,
+    explanation: "Indent a line to put it inside the one above. End any part with an arrow to make it lead to a screen.",
+  },
+  Topic {
+    title: "Rows, columns, cards and lists",
+    example: """
+      row gap 24
+        column pad 8
+          list "Inbox" "Sent"
+        list 3
+          card
+            text
+      """,
+    explanation: "A row stacks its parts when they no longer fit side by side, unless it says nostack. A list with a number repeats what's in it.",
+  },
+  Topic {
+    title: "Widths",
+    example: """
+      row nostack
+        image width 80 height 80
+        field grow 2
+        field min 160
+      """,
+    explanation: "A part with a width is fixed. Stretchy parts share what's left in proportion to their grow, which is 1 unless you say, and none goes below its min. Buttons, links, tags, icons and avatars only stretch if they say grow.",
+  },
+  Topic {
+    title: "Controls",
+    example: """
+      heading "Title"
+      text "Some words"
+      field "Email"
+      select "Country"
+      checkbox "Remember me" primary
+      switch "Alerts"
+      tag "New"
+      icon "search"
+      image "Map"
+      avatar
+      divider
+      space
+      """,
+    explanation: "Add primary to stress a button, text, tag or card, or to turn on a checkbox or a switch. A space pushes its neighbors apart. The icons are back, bell, cart, check, close, heart, home, mail, map, menu, plus, search, settings and star.",
+  },
+  Topic {
+    title: "Pieces",
+    example: """
+      use Person "Ada"
+      use Person "Grace"
+
+      piece Person \{name}
+        row
+          avatar
+          text "Hello, \{name}"
+      """,
+    explanation: "Write a piece once, and use it on any screen or in another piece. The labels that you give it fill in its blanks, in order.",
+  },
+]
+
+pub view GuideButton() {
+  var is_open = false
+
+  <button class="ghost" aria-label="Guide" on.click={@is_open = true}>
+    <Icon name={icons.book_open}/><span class="wide-only">"Guide"</span>
+  </button>
+  if @is_open { <Guide on.close={@is_open = false}/> }
+}
+
+view Guide(on.close) {
+  <dialog.Sheet side={:right} aria-label="How to write an outline" on.close={on.close()}>
+    <div class="row">
+      <h2>"How to write an outline"</h2>
+      <button class="ghost icon end" aria-label="Close" on.click={on.close()}>
+        <Icon name={icons.x}/>
+      </button>
+    </div>
+    for topic in topics {
+      <section>
+        <h3>{topic.title}</h3>
+        <p>{topic.explanation}</p>
+        <div class="example">
+          <code_view.Lines text={topic.example} language="json" line_numbers={false}/>
+        </div>
+      </section>
+    }
+  </dialog.Sheet>
+}

@@ -1,0 +1,22 @@
+import test_tabs
+import ./design { read_design }
+import ./helpers { open_page }
+import ./kinds { Kind }
+
+test "every example in the guide works" {
+  for topic in topics {
+    expect read_design("screen Test\n{topic.example}").problems == []
+  }
+}
+
+test "the guide shows every kind of part" (kind: Kind) {
+  expect topics.any(topic => topic.example.words().list().has(kind.name))
+}
+
+test "the guide opens and closes" with test_tabs {
+  tab = open_page()
+  tab.click("Guide")
+  expect tab.is_visible("Pieces")
+  tab.press("escape")
+  expect not tab.is_visible("Pieces")
+}
