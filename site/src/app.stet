@@ -16,6 +16,21 @@ const side_by_side = [
   Pane { label: "Preview pane", least: 320 },
 ]
 
+const stacked = [
+  Pane { label: "Outline pane", size: 230, least: 100 },
+  Pane { label: "Preview pane", least: 160 },
+]
+
+var window_width = Window.size().0
+live is_narrow = @window_width < 760
+
+task watch_window {
+  loop {
+    await Window.wait_for(["resize"])
+    @window_width = Window.size().0
+  }
+}
+
 view Page() {
   <div class="app">
     <TopBar/>
@@ -29,7 +44,11 @@ view Page() {
       if mode.is_presenting {
         <Sketches/>
       } else {
-        <Panes panes={side_by_side}>
+        <Panes
+          key={@is_narrow}
+          is_stacked={@is_narrow}
+          panes={if @is_narrow { stacked } else { side_by_side }}
+        >
           view pane(index) {
             if index == 0 { <Editor/> } else { <Sketches/> }
           }

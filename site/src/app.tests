@@ -1,4 +1,4 @@
-import test_tabs { css, open_tab }
+import test_tabs { css, open_blank_tab, open_tab }
 import ./helpers { paste_outline }
 
 with test_tabs
@@ -24,4 +24,13 @@ test "problems are listed by line, until they're mended" {
   expect tab.is_focused("Outline")
   paste_outline(tab, "screen A\n  button -> A")
   expect tab.is_visible("No problems in the outline")
+}
+
+test "on a phone, the outline is above a phone-sized preview, and both fit" {
+  tab = open_blank_tab()
+  tab.resize(360, 740)
+  tab.visit("/")
+  expect tab.value("Width") == "375"
+  expect tab.bounding_box(css("#problems")).y < tab.bounding_box(css("#main")).y
+  expect not tab.overflows_horizontally(css("html, #stage"))
 }

@@ -4,6 +4,13 @@
 .segmented { outline: 1px solid var(--border) }
 .width { display: flex; align-items: center; gap: 6px; font-size: 13px; font-weight: normal; color: var(--muted-foreground) }
 .width input { width: 5.6em; min-height: 30px; padding-block: 0; color: var(--foreground) }
+.measure[aria-pressed="true"] { background: #7a2fe8; color: white }
+
+@media (width < 480px) {
+  .toolbar { gap: 6px; padding: 8px 10px 0 }
+  .toolbar button { padding-inline: 7px }
+  .width input { width: 4.8em }
+}
 
 /* The gutter is kept, or a scroll bar that came and went would keep changing the zoom. */
 #stage { flex: 1; display: flex; align-items: flex-start; min-height: 0; padding: 4px 0 32px 24px; overflow: auto; scrollbar-gutter: stable }

@@ -59,11 +59,12 @@ view Toolbar() {
     </label>
     if not mode.is_presenting {
       <button
-        class="small ghost end"
+        class="small ghost end measure"
+        aria-label="Measure"
         aria-pressed={mode.is_measuring}
         on.click={mode.toggle_measuring()}
       >
-        <Icon name={icons.ruler}/>"Measure"
+        <Icon name={icons.ruler}/><span class="wide-only">"Measure"</span>
       </button>
     }
   </div>

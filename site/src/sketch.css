@@ -1,6 +1,8 @@
 /* The fonts here are measured in lettering.stet, and the controls' trim is in kinds.stet. */
 .drawing {
   --ink: #2b2f38;
+  --link: #2f55d4;
+  --gauge: #7a2fe8;
   --pencil: #6a707c;
   --faint: #d9dbe0;
   --wash: #f3f3f1;
@@ -112,29 +114,29 @@
 }
 
 /* A link covers its part, and is covered in turn by the links inside that part. */
-.hotspot { all: unset; position: absolute; z-index: 1; inset: -4px; border-radius: 8px; cursor: pointer; --glow: #2f55d4 }
+.hotspot { all: unset; position: absolute; z-index: 1; inset: -4px; border-radius: 8px; cursor: pointer; --glow: var(--link) }
 .hotspot.broken { --glow: #e5353f; outline: 2px dashed var(--glow) }
 .hotspot:is(:hover, :focus-visible) { background: color-mix(in srgb, var(--glow) 10%, transparent); outline: 2px solid var(--glow) }
-.part:has(> .hotspot):not(:has(.part)) { --ink: #2f55d4 }
-.part:has(> .hotspot):not(:has(.part), .kind-button.stressed, .kind-tag.stressed) { color: #2f55d4 }
-.kind-card:has(> .hotspot)::before { border-color: #2f55d4 }
+.part:has(> .hotspot):not(:has(.part)) { --ink: var(--link) }
+.part:has(> .hotspot):not(:has(.part), .kind-button.stressed, .kind-tag.stressed) { color: var(--link) }
+:is(.kind-row, .kind-column, .kind-list):has(> .hotspot) { color: var(--link) }
+.kind-card:has(> .hotspot)::before { border-color: var(--link) }
 
 .measured .part > :not(.part) { pointer-events: none }
 .measured { cursor: crosshair }
-.measured .kind-row:not(.flagged, .at-caret) { outline: 2px dashed #8a3ffc66; outline-offset: 2px }
 .gauge {
   position: absolute;
   z-index: 2;
-  top: -13px;
-  left: 50%;
-  translate: -50%;
-  padding: 0 6px;
-  border-radius: 5px;
-  background: #7a2fe8;
-  color: white;
+  inset: -16px 0 auto;
+  display: flex;
+  justify-content: center;
+  border-inline: 2px solid var(--gauge);
+  background: linear-gradient(var(--gauge), var(--gauge)) 0 50% / 100% 2px no-repeat;
   font-size: 15px;
-  line-height: 19px;
-  font-weight: bold;
+  line-height: 16px;
   -webkit-text-stroke: 0;
-  pointer-events: none;
 }
+.gauge b { padding: 0 5px; border-radius: 5px; background: var(--gauge); color: white }
+
+/* Each row makes headroom for its gauges, which leaves every width as it was. */
+.measured .across { margin-top: 18px }

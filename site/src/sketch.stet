@@ -40,7 +40,7 @@ view DrawnPart(placed: Placed, is_in_row: Bool = false) {
       <Control sketch={sketch}/>
     }
 
-    if mode.is_measuring and is_in_row { <span class="gauge">{placed.width}</span> }
+    if mode.is_measuring and is_in_row { <span class="gauge"><b>{placed.width}</b></span> }
     if placed.is_flagged() {
       <span class="spill" style.width="{placed.width - placed.room}px"></span>
     }

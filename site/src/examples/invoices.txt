@@ -1,4 +1,4 @@
-// The table won't fit on a phone. Can you mend it?
+// Can you make this fit on a phone?
 
 screen Invoices
   row gap 24
