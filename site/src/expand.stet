@@ -1,6 +1,6 @@
 // Builds a screen's tree of parts from its lines, by putting in its pieces and repeating its lists.
 import ./items { Settings }
-import ./kinds { Kind }
+import ./kinds { Kind, default_label }
 import ./outline { Definition, Line, find_named }
 import ./parts { Part, Sizing, Sketch }
 import ./sizing { sizing_of }
@@ -54,7 +54,12 @@ fn Expander.parts_of(edit self, lines: [Line], scope: Scope) -> List<Part> {
 
 fn Expander.part(edit self, kind: Kind, line: Line, inside: [Line], scope: Scope) -> Part {
   settings = line.item.settings
-  label = if kind.holds { "" } else { scope.fill(line.item.labels.first() else "") }
+  label = if kind.holds {
+    ""
+  } else {
+    scope.fill(line.item.labels.first() else default_label(kind))
+  }
+
   inner = Scope { ..scope, nesting: scope.nesting + 1, link: none }
   children = if kind == :list { @entries(line, inside, inner) } else { @parts_of(inside, inner) }
   sketch = Sketch {

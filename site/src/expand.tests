@@ -15,7 +15,8 @@ fn show(part: Part) -> Text {
 fn shown(text: Str) -> List<Text> { expanded(text).root.children.map(show) }
 
 test "lines nest by their depth" {
-  expect shown("row\n  card\n    text\n  image\nbutton") == ["row (card (text), image)", "button"]
+  expect shown("row\n  card\n    text\n  image\nbutton")
+    == ["row (card (text), image)", "button Button"]
 }
 
 test "a list repeats its labels and its lines" {
@@ -26,7 +27,7 @@ test "a list repeats its labels and its lines" {
 
 test "a piece's parts take the place of its use, and its outermost ones take the link" {
   expect shown("row\n  use P -> A\npiece P\n  card\n    text\n  button -> B")
-    == ["row (card -> A (text), button -> B)"]
+    == ["row (card -> A (text), button Button -> B)"]
 }
 
 test "blanks are filled in, and can be handed on to another piece" {

@@ -21,3 +21,12 @@ pub table Kind | holds: Bool | stretches: Bool | least: u8 | trim: u8 | pad: u8 
   divider      | false       | true            | 0         | 0        | 0
   space        | false       | true            | 0         | 0        | 0
 }
+
+// Without some label, these would be invisible or unrecognizable.
+pub table default_label(kind: Kind) -> Str {
+  :heading => "Heading"
+  :link    => "Link"
+  :tag     => "Tag"
+  :button  => "Button"
+  else     => ""
+}

@@ -92,3 +92,12 @@ test "a width that's blank or out of range is put right" {
   expect tab.value("Width") == "32"
   expect verdict(tab) == ["Fits at 32 px", "Nothing here can overflow."]
 }
+
+test "a part that's too small for its label overflows at every width, and is listed once" {
+  tab = open_with("screen A\n  button \"Go\" width 50")
+  expect verdict(tab) == [
+    "Overflows at 1100 px",
+    "No width is wide enough.",
+    "Line 2 This button is fixed at 50 px, but what's in it needs 59.",
+  ]
+}

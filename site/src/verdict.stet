@@ -26,6 +26,7 @@ pub view Verdict(screen: Screen) {
       }
 
       for spill in viewport.phone_spills key spill.sketch.line {
+        if viewport.main_spills.any(listed => listed.sketch.line == spill.sketch.line) { continue }
         <LineNote line={spill.sketch.line} message="On the phone: {spill.message()}"/>
       }
     </ul>
