@@ -34,3 +34,8 @@ test "on a phone, the outline is above a phone-sized preview, and both fit" {
   expect tab.bounding_box(css("#problems")).y < tab.bounding_box(css("#main")).y
   expect not tab.overflows_horizontally(css("html, #stage"))
 }
+
+test "random use never panics" {
+  set_time_limit(120s)
+  open_tab("/").run_random_steps(40)
+}

@@ -1,0 +1,33 @@
+import test_tabs { css }
+import ./helpers { open_with, set_width }
+
+with test_tabs
+
+test "at its minimum width, each kind of control really has room for its label" {
+  // Each label has every printable ASCII character but the quote.
+  ascii = List.filled_by(94, i => u8(33 + i)).filter(byte => byte != '"').utf8_lossy()
+  kinds = "heading text link tag button field select checkbox switch image".words().list()
+  lines = kinds.map(kind => "  {kind} \"{ascii}\" min 0\n  {kind} \"Wow\" min 0")
+  tab = open_with("screen A\n{lines.join("\n")}")
+  tab.click("Phone")
+  set_width(tab, 32)
+
+  boxes = tab.bounding_boxes(css("#main .part:has(> .words)"))
+  ends = tab.bounding_boxes(css("#main :is(.chevron, .words:not(.kind-select *))"))
+  expect boxes.size == 20 and ends.size == 20
+  for i, box in boxes {
+    expect box.x <= ends[i].x and ends[i].x + ends[i].width <= box.x + box.width
+  }
+}
+
+test "nested rows, cards and lists are drawn to the pixel" {
+  tab = open_with(
+    "screen A\n  card\n    list pad 3\n      row gap 7\n        field\n        card\n        image"
+  )
+  tab.click("Tablet")
+
+  // The row starts at 16 + 16 + 3 = 35, so it is 698 wide, and has 684 left after its gaps.
+  left = tab.bounding_box(css("#main")).x
+  expect tab.bounding_boxes(css("#main .across > .part")).map(box => "{box.x - left}+{box.width}")
+    == ["35+228", "270+228", "505+228"]
+}
