@@ -20,7 +20,7 @@ test "problems are listed by line, until they're mended" {
     == ["Line 1 “P” contains itself: P → P.", "Line 5 There's no screen called “B”."]
   expect tab.texts(css("#main .stand-in")) == ["“P” contains itself"]
 
-  tab.click(css("#problems li:last-child button"))
+  tab.click(css("#problems b", text: "Line 5"))
   expect tab.is_focused("Outline")
   paste_outline(tab, "screen A\n  button -> A")
   expect tab.is_visible("No problems in the outline")

@@ -1,5 +1,5 @@
 import test_tabs { css, wait }
-import ./helpers { open_page, open_with, paste_outline, set_width, words }
+import ./helpers { open_page, open_with, paste_outline, words }
 
 with test_tabs
 
@@ -47,6 +47,14 @@ test "an outline can be opened and downloaded, but a picture is refused" {
   tab.click("File")
   tab.click("Download the outline")
   expect tab.downloads().map(file => file.body.utf8_lossy()) == [mine]
+}
+
+test "a long file that isn't an outline leaves the page usable" {
+  tab = open_page()
+  tab.add_file("log.txt", "text/plain", "not an outline\n".repeat(10_000).bytes)
+  tab.type("File to open", "log.txt")
+  expect tab.texts(css("#problems h2")) == ["10,000 problems in the outline"]
+  expect tab.count(css("#problems button")) < 200
 }
 
 test "no sample has a problem" {

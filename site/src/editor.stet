@@ -34,7 +34,7 @@ pub view Editor() {
         }
       </h2>
       <ul>
-        for i, problem in @found key i {
+        for i, problem in @found key i row_height 28 {
           <LineNote line={problem.line} message={problem.fault.message()}/>
         }
       </ul>

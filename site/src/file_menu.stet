@@ -4,12 +4,13 @@ import icons { Icon }
 import widgets/menus
 import widgets/toasts
 import ./document
+import ./mode
 import ./samples { Sample }
 
 action start_from(outline: Text) {
   skip if running
 
-  _ = await document.replace_with(outline)
+  if await document.replace_with(outline) { mode.start_writing() }
 }
 
 action open_file(file: File) {

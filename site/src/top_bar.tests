@@ -49,3 +49,21 @@ test "presenting hides the outline, and links work even if the author was measur
   tab.click("Edit")
   expect words(tab) == ["The end"] and tab.is_visible("Outline")
 }
+
+test "a link that's opened in the middle of a tour starts at its own first screen" {
+  tab = open_with("screen A\nscreen B")
+  tab.visit("/#{to_fragment("{theirs}\n  button -> Missing")}")
+  expect words(tab) == ["Café"]
+  tab.click("My outline")
+  tab.click("B")
+  tab.back()
+  expect words(tab) == ["Café"]
+}
+
+test "starting a new outline while presenting brings back the editor" {
+  tab = open_page()
+  tab.click("Present")
+  tab.click("File")
+  tab.click("New outline")
+  expect tab.value("Outline").starts_with("screen Home")
+}

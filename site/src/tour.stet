@@ -5,6 +5,12 @@ import ./document
 
 var visited: List<Text> = []
 
+task start_over {
+  restart on document.shared
+
+  @visited = []
+}
+
 // A screen can be renamed or deleted after it has been visited.
 live trail = @visited.filter(name => has_screen(name))
 
