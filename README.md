@@ -67,5 +67,5 @@ These hold for every outline, once it has been read into screens and pieces.
 The page uses the look, code_view, panes and its divider, icons, dialog, menus, tabs and toasts. It leaves out these:
 
 - extra/zoomable pans and magnifies a picture. Here a drag has to change the layout's width, and the zoom only makes the frames fit.
-- uploads is for sending files, with progress. An outline is read on the spot, from a menu item.
+- uploads is for sending files, with progress. An outline is read on the spot, and is chosen from a menu item, which its `FileButton` isn't.
 - widgets/shortcuts and tooltips, since there are few commands, and the main ones are labeled wherever there's room.

@@ -1,13 +1,38 @@
 .editor { display: flex; flex-direction: column; height: 100%; background: var(--card) }
 .sheet { position: relative; flex: 1; min-height: 0; overflow: auto }
 
-#problems { flex: none; max-height: 38%; overflow: auto; padding: 8px; border-top: 1px solid var(--border) }
-h2 { display: flex; align-items: center; gap: 8px; margin: 0; padding: 4px 8px; font-size: 13px; color: var(--muted-foreground) }
+#problems {
+  flex: none;
+  max-height: 38%;
+  overflow: auto;
+  padding: 8px;
+  border-top: 1px solid var(--border);
+}
+h2 {
+  display: flex;
+  align-items: center;
+  gap: 8px;
+  margin: 0;
+  padding: 4px 8px;
+  font-size: 13px;
+  color: var(--muted-foreground);
+}
 h2.failing { color: var(--alarm) }
 ul { margin: 0; padding: 0 }
 li { list-style: none; margin: 0 }
 
-.note { display: flex; align-items: baseline; justify-content: start; gap: 8px; width: 100%; padding: 4px 8px; border-radius: 6px; font-size: 13px; text-align: start; overflow-wrap: anywhere }
+.note {
+  display: flex;
+  align-items: baseline;
+  justify-content: start;
+  gap: 8px;
+  width: 100%;
+  padding: 4px 8px;
+  border-radius: 6px;
+  font-size: 13px;
+  text-align: start;
+  overflow-wrap: anywhere;
+}
 .note:hover { background: var(--alarm-wash) }
 .note b { flex: none; min-width: 3.8em; color: var(--alarm) }
 
@@ -26,4 +51,8 @@ li { list-style: none; margin: 0 }
   pointer-events: none;
 }
 .blamed { border-left: 3px solid var(--alarm); background: #e5353f2e }
-.sheet :global(mark) { background: none; text-decoration: underline wavy var(--alarm); text-underline-offset: 3px }
+.sheet :global(mark) {
+  background: none;
+  text-decoration: underline wavy var(--alarm);
+  text-underline-offset: 3px;
+}

@@ -1,11 +1,24 @@
 .overview { width: fit-content; max-width: min(1120px, 94vw) }
 h2 { margin: 0 }
-ul { display: flex; flex-wrap: wrap; justify-content: center; gap: 24px; margin: 16px 0 0; padding: 0 }
+ul {
+  display: flex;
+  flex-wrap: wrap;
+  justify-content: center;
+  gap: 24px;
+  margin: 16px 0 0;
+  padding: 0;
+}
 li { position: relative; width: 225px; margin: 0; list-style: none; overflow-wrap: anywhere }
 p { margin: 2px 0 0; font-size: 13px; color: var(--muted-foreground) }
 .failing { color: var(--alarm) }
 
-.thumbnail { height: 360px; overflow: hidden; border-radius: 8px; background: white; box-shadow: var(--paper-shadow) }
+.thumbnail {
+  height: 360px;
+  overflow: hidden;
+  border-radius: 8px;
+  background: white;
+  box-shadow: var(--paper-shadow);
+}
 li:hover .thumbnail { outline: 2px solid var(--primary) }
 .shrunk { zoom: 0.6 }
 

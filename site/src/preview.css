@@ -1,8 +1,21 @@
 .preview { display: flex; flex-direction: column; height: 100%; background: var(--desk) }
 
-.toolbar { display: flex; flex-wrap: wrap; align-items: center; gap: 8px 12px; padding: 12px 24px 8px }
+.toolbar {
+  display: flex;
+  flex-wrap: wrap;
+  align-items: center;
+  gap: 8px 12px;
+  padding: 12px 24px 8px;
+}
 .segmented { outline: 1px solid var(--border) }
-.width { display: flex; align-items: center; gap: 6px; font-size: 13px; font-weight: normal; color: var(--muted-foreground) }
+.width {
+  display: flex;
+  align-items: center;
+  gap: 6px;
+  font-size: 13px;
+  font-weight: normal;
+  color: var(--muted-foreground);
+}
 .width input { width: 5.6em; min-height: 30px; padding-block: 0; color: var(--foreground) }
 .measure[aria-pressed="true"] { background: #7a2fe8; color: white }
 
@@ -13,10 +26,24 @@
 }
 
 /* The gutter is kept, or a scroll bar that came and went would keep changing the zoom. */
-#stage { flex: 1; display: flex; align-items: flex-start; min-height: 0; padding: 4px 0 32px 24px; overflow: auto; scrollbar-gutter: stable }
+#stage {
+  flex: 1;
+  display: flex;
+  align-items: flex-start;
+  min-height: 0;
+  padding: 4px 0 32px 24px;
+  overflow: auto;
+  scrollbar-gutter: stable;
+}
 
 .phone-slot { flex: none; margin-left: -12px; padding: 0 36px 0 12px; overflow-x: clip }
-.caption { height: 36px; margin: 0; font-size: 12px; line-height: 36px; color: var(--muted-foreground) }
+.caption {
+  height: 36px;
+  margin: 0;
+  font-size: 12px;
+  line-height: 36px;
+  color: var(--muted-foreground);
+}
 .main-slot { flex: 1 0 auto }
 .resizable { display: flex }
 
@@ -30,10 +57,40 @@
   box-shadow: var(--paper-shadow);
 }
 
-.handle { position: relative; flex: none; width: 28px; outline: 0; cursor: ew-resize; color: var(--primary-text) }
-.handle::before { content: ""; position: sticky; display: block; top: 100px; width: 7px; height: 64px; margin: 64px 0 0 7px; border-radius: 4px; background: currentColor }
-.handle::after { content: "drag · " attr(data-width); position: sticky; display: block; top: 172px; margin: 8px 0 0 3px; font-size: 12px; font-weight: 600; line-height: 16px; white-space: nowrap; writing-mode: vertical-rl }
-.handle:is(:hover, :focus-visible, :active)::before { box-shadow: 0 0 0 4px color-mix(in srgb, currentColor 30%, transparent) }
+.handle {
+  position: relative;
+  flex: none;
+  width: 28px;
+  outline: 0;
+  cursor: ew-resize;
+  color: var(--primary-text);
+}
+.handle::before {
+  content: "";
+  position: sticky;
+  display: block;
+  top: 100px;
+  width: 7px;
+  height: 64px;
+  margin: 64px 0 0 7px;
+  border-radius: 4px;
+  background: currentColor;
+}
+.handle::after {
+  content: "drag · " attr(data-width);
+  position: sticky;
+  display: block;
+  top: 172px;
+  margin: 8px 0 0 3px;
+  font-size: 12px;
+  font-weight: 600;
+  line-height: 16px;
+  white-space: nowrap;
+  writing-mode: vertical-rl;
+}
+.handle:is(:hover, :focus-visible, :active)::before {
+  box-shadow: 0 0 0 4px color-mix(in srgb, currentColor 30%, transparent);
+}
 
 .ruler {
   position: relative;
@@ -45,7 +102,26 @@
   color: var(--muted-foreground);
   background: linear-gradient(to right, var(--input) 1px, transparent 0) 0 100% / calc(var(--step) * var(--zoom) / 5) 4px repeat-x;
 }
-.tick { position: absolute; left: calc(var(--at) * var(--zoom)); bottom: 0; padding: 0 0 4px 3px; border-left: 1px solid var(--input) }
-.danger-zone { position: absolute; inset: 0 auto 0 0; width: calc(var(--at) * var(--zoom)); border-right: 2px solid var(--alarm); background: linear-gradient(transparent 13px, #e5353f2e 0) }
-.danger-zone b { position: absolute; left: 100%; padding-left: 6px; font-size: 11px; white-space: nowrap; color: var(--alarm) }
+.tick {
+  position: absolute;
+  left: calc(var(--at) * var(--zoom));
+  bottom: 0;
+  padding: 0 0 4px 3px;
+  border-left: 1px solid var(--input);
+}
+.danger-zone {
+  position: absolute;
+  inset: 0 auto 0 0;
+  width: calc(var(--at) * var(--zoom));
+  border-right: 2px solid var(--alarm);
+  background: linear-gradient(transparent 13px, #e5353f2e 0);
+}
+.danger-zone b {
+  position: absolute;
+  left: 100%;
+  padding-left: 6px;
+  font-size: 11px;
+  white-space: nowrap;
+  color: var(--alarm);
+}
 .danger-zone b::before { content: "overflows at " }

@@ -71,13 +71,30 @@
   font-weight: bold;
   min-height: 24px;
 }
-.kind-button { justify-content: center; font-weight: bold; background: white; box-shadow: 0 3px 0 var(--faint) }
+.kind-button {
+  justify-content: center;
+  font-weight: bold;
+  background: white;
+  box-shadow: 0 3px 0 var(--faint);
+}
 :is(.kind-button, .kind-tag).stressed { background: var(--ink); color: white }
 
-.kind-field, .kind-select { justify-content: space-between; padding: 0 14px; color: var(--pencil); background: white }
+.kind-field, .kind-select {
+  justify-content: space-between;
+  padding: 0 14px;
+  color: var(--pencil);
+  background: white;
+}
 .chevron { flex: none; width: 18px; height: 18px; color: var(--ink) }
 
-.toggle { flex: none; width: 20px; height: 20px; margin-right: 10px; border: 2px solid var(--ink); border-radius: 4px }
+.toggle {
+  flex: none;
+  width: 20px;
+  height: 20px;
+  margin-right: 10px;
+  border: 2px solid var(--ink);
+  border-radius: 4px;
+}
 .kind-checkbox.stressed .toggle { background: var(--ink); box-shadow: inset 0 0 0 3px white }
 .kind-switch .toggle {
   width: 40px;
@@ -85,7 +102,9 @@
   border-radius: 11px;
   background: radial-gradient(circle at 9px 50%, var(--ink) 6px, transparent 7px);
 }
-.kind-switch.stressed .toggle { background: radial-gradient(circle at 27px 50%, white 6px, var(--ink) 7px) }
+.kind-switch.stressed .toggle {
+  background: radial-gradient(circle at 27px 50%, white 6px, var(--ink) 7px);
+}
 
 .kind-image {
   --stroke: transparent calc(50% - 1px), #c2c5cc 50%, transparent calc(50% + 1px);
@@ -95,9 +114,18 @@
   text-align: center;
   background: linear-gradient(to top right, var(--stroke)), linear-gradient(to top left, var(--stroke)), var(--wash);
 }
-.kind-image .words { background: var(--wash); box-shadow: 0 0 0 6px var(--wash); color: var(--pencil) }
+.kind-image .words {
+  background: var(--wash);
+  box-shadow: 0 0 0 6px var(--wash);
+  color: var(--pencil);
+}
 
-.kind-avatar { justify-content: center; aspect-ratio: 1; border-radius: 50%; background: var(--wash) }
+.kind-avatar {
+  justify-content: center;
+  aspect-ratio: 1;
+  border-radius: 50%;
+  background: var(--wash);
+}
 .kind-avatar .picture { width: 55% }
 .picture { width: 100%; height: auto }
 .kind-divider { min-height: 2px; background: var(--faint) }
@@ -114,11 +142,24 @@
 }
 
 /* A link covers its part, and is covered in turn by the links inside that part. */
-.hotspot { all: unset; position: absolute; z-index: 1; inset: -4px; border-radius: 8px; cursor: pointer; --glow: var(--link) }
+.hotspot {
+  all: unset;
+  position: absolute;
+  z-index: 1;
+  inset: -4px;
+  border-radius: 8px;
+  cursor: pointer;
+  --glow: var(--link);
+}
 .hotspot.broken { --glow: #e5353f; outline: 2px dashed var(--glow) }
-.hotspot:is(:hover, :focus-visible) { background: color-mix(in srgb, var(--glow) 10%, transparent); outline: 2px solid var(--glow) }
+.hotspot:is(:hover, :focus-visible) {
+  background: color-mix(in srgb, var(--glow) 10%, transparent);
+  outline: 2px solid var(--glow);
+}
 .part:has(> .hotspot):not(:has(.part)) { --ink: var(--link) }
-.part:has(> .hotspot):not(:has(.part), .kind-button.stressed, .kind-tag.stressed) { color: var(--link) }
+.part:has(> .hotspot):not(:has(.part), .kind-button.stressed, .kind-tag.stressed) {
+  color: var(--link);
+}
 :is(.kind-row, .kind-column, .kind-list):has(> .hotspot) { color: var(--link) }
 .kind-card:has(> .hotspot)::before { border-color: var(--link) }
 
