@@ -18,6 +18,7 @@ test "problems are listed by line, until they're mended" {
   expect tab.is_visible("2 problems in the outline")
   expect tab.texts(css("#problems li"))
     == ["Line 1 “P” contains itself: P → P.", "Line 5 There's no screen called “B”."]
+  expect tab.texts(css(".is-marked")).join("").replace(" ", "") == "piecePbutton->B"
   expect tab.texts(css("#main .stand-in")) == ["“P” contains itself"]
 
   tab.click(css("#problems b", text: "Line 5"))

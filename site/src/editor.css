@@ -51,7 +51,7 @@ li { list-style: none; margin: 0 }
   pointer-events: none;
 }
 .blamed { border-left: 3px solid var(--alarm); background: #e5353f2e }
-.sheet :global(mark) {
+.sheet :global(.is-marked) {
   background: none;
   text-decoration: underline wavy var(--alarm);
   text-underline-offset: 3px;
