@@ -1,5 +1,21 @@
 import test_tabs { BrowserTab, css, open_blank_tab }
 
+// The links need 308 px to be side by side, which is more than their row's share of a desktop.
+pub const navigation_bar = """
+  screen Shop
+    row
+      heading "Outfitters"
+      row
+        link "Men"
+        link "Women"
+        link "Children"
+        link "Equipment"
+        link "Sale"
+      field "Search" grow 2
+      icon "cart"
+      avatar
+  """
+
 pub fn open_page(address: Str = "/") -> BrowserTab {
   tab = open_blank_tab()
   tab.resize(1440, 900)

@@ -1,3 +1,6 @@
+import ./design { read_design }
+import ./helpers { navigation_bar }
+import ./overflow { first_overflow, lines_blamed_at }
 import ./parts { Flow }
 
 fn part(sizing: Sizing, children: [Part] = []) -> Part {
@@ -50,3 +53,86 @@ test "a fixed column that's too small for its contents still adds up with its ne
 }
 
 test "an empty row has no gaps" { expect place(row(:always_across, []), 0).width == 10 }
+
+fn root_of(outline: Str) -> Part { read_design(outline).screens[0].root }
+
+// The widths in each row, from the top: "1 2" if they're side by side, and "1 / 2" if stacked.
+fn rows_in(placed: Placed) -> List<Text> {
+  inner = placed.children.flat_map(child => rows_in(child))
+  if placed.sizing.flow == :down { return inner }
+  [widths(placed).map(width => "{width}").join(if placed.is_across { " " } else { " / " })] + inner
+}
+
+fn rows_at(root: Part, width: Pixels) -> List<Text> { rows_in(place(root, width)) }
+
+const links_across = "32 56 61 78 33"
+
+test "a row in a row is held at its unstacked width, until its share is more than that" {
+  bar = root_of(navigation_bar)
+  expect rows_at(bar, 1100) == ["216 308 432 24 40", links_across]
+  expect rows_at(bar, 768) == ["110 308 206 24 40", links_across]
+  expect rows_at(bar, 682) == ["110 308 120 24 40", links_across]
+  expect rows_at(bar, 1600) == ["364 364 728 24 40", links_across]
+}
+
+test "without room for every unstacked width, a row shares by grow, or stacks" {
+  bar = root_of(navigation_bar)
+  expect rows_at(bar, 681) == ["134 134 269 24 40", links_across.replace(" ", " / ")]
+  expect rows_at(bar, 375) == ["343 / 343 / 343 / 24 / 40", links_across]
+  expect first_overflow(bar) == :at_or_below(151)
+}
+
+fn image_and_fields(outer: Str = "row", holder: Str = "card") -> Part {
+  root_of("""
+    screen A
+      {outer}
+        image grow 3
+        {holder}
+          row
+            field min 200
+            field min 200
+    """)
+}
+
+test "an unstacked width reaches through a card, a column or a list" {
+  root = image_and_fields(holder: each("card", "column pad 16", "list pad 16"))
+  expect rows_at(root, 1100) == ["612 444", "200 200"]
+  expect rows_at(root, 536) == ["48 444", "200 200"]
+  expect rows_at(root, 535) == ["259 232", "200 / 200"]
+}
+
+test "an unstacked width reaches through a piece, and is that of its widest row" {
+  root = root_of("""
+    screen A
+      row
+        image grow 3
+        column
+          use Form
+    piece Form
+      row
+        field min 250
+        avatar
+      row
+        field min 200
+        field min 200
+    """)
+  expect rows_at(root, 1100) == ["644 412", "360 40", "200 200"]
+}
+
+test "a fixed part keeps its width, though a row in it has to stack" {
+  root = image_and_fields(holder: "card width 300")
+  expect rows_at(root, 1100) == ["756 300", "268 / 268"]
+  expect not place(root, 1100).has_overflow
+}
+
+test "a fixed row gives its children their unstacked widths if it has room" {
+  expect rows_at(image_and_fields(outer: "row width 504"), 1100) == ["48 444", "200 200"]
+  expect rows_at(image_and_fields(outer: "row width 503"), 1100) == ["259 232", "200 / 200"]
+}
+
+test "a row that may not stack gives unstacked widths too, and overflows no sooner for it" {
+  root = image_and_fields(outer: "row nostack")
+  expect rows_at(root, 1100) == ["612 444", "200 200"]
+  expect rows_at(root, 324) == ["48 232", "200 / 200"] and not place(root, 324).has_overflow
+  expect first_overflow(root) == :at_or_below(323) and lines_blamed_at(root, 323) == [2]
+}

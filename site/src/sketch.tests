@@ -1,5 +1,5 @@
 import test_tabs { css }
-import ./helpers { open_with, set_width }
+import ./helpers { navigation_bar, open_with, set_width }
 
 with test_tabs
 
@@ -30,4 +30,16 @@ test "nested rows, cards and lists are drawn to the pixel" {
   left = tab.bounding_box(css("#main")).x
   expect tab.bounding_boxes(css("#main .across > .part")).map(box => "{box.x - left}+{box.width}")
     == ["35+228", "270+228", "505+228"]
+}
+
+test "a navigation bar's links are drawn on one line, on the desktop and on the phone" {
+  tab = open_with(navigation_bar)
+  for frame in ["main", "phone"] {
+    links = tab.bounding_boxes(css("#{frame} .kind-link"))
+    expect links.size == 5 and links.all(link => link.y == links[0].y)
+  }
+
+  tab.click("Measure")
+  expect tab.texts(css("#sums li"))[0]
+    == "Line 2 216 + 12 + 308 + 12 + 432 + 12 + 24 + 12 + 40 = 1068 px"
 }
