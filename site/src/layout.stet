@@ -36,8 +36,20 @@ pub fn Placed.is_stacked(self) -> Bool {
 
 pub spec fn overflows_in(part: Part, room: Int) -> Bool { part.never_fits or room < part.need }
 
+// Whether it's stacked, or a row at any depth inside it is. Fixed parts aren't looked into.
+pub spec fn has_stacked_row(placed: Placed) -> Bool {
+  placed.sizing.weight > 0
+    and (placed.is_stacked() or any child in placed.children { has_stacked_row(child) })
+}
+
+// A part that fits has a stacked row exactly when it has less room than its unstacked width.
+pub spec fn stacks_just_when_short(part: Part, offered: Int, placed: Placed) -> Bool {
+  if offered >= part.need { has_stacked_row(placed) == (offered < part.unstacked) }
+}
+
 pub fn place(part: Part, offered: Pixels) -> Placed {
   claim is_placing(part, offered, result)
+  claim stacks_just_when_short(part, offered, result)
   claim if part.sizing.flow == :across_if_it_fits {
     result.is_across == (part.abreast <= result.width)
   }
@@ -80,12 +92,17 @@ fn place_down(part: Part, width: Pixels) -> List<Placed> {
     is_placing(part.children[i], width - 2 * part.sizing.pad, result[i])
   }
 
+  claim every i in 0..result.size {
+    stacks_just_when_short(part.children[i], width - 2 * part.sizing.pad, result[i])
+  }
+
   part.children.map(child => place(child, width - 2 * part.sizing.pad))
 }
 
 fn place_across(part: Part, width: Pixels) -> List<Placed> {
   proved require part.abreast <= width
   spec inside = width - part.sizing.gaps(part.children.size) - 2 * part.sizing.pad
+  spec unstacked = part.children.sum(child => child.unstacked)
   claim result.size == part.children.size
   claim result.sum(child => child.width) <= inside
   claim if result.any(child => child.sizing.weight > 0) {
@@ -93,6 +110,11 @@ fn place_across(part: Part, width: Pixels) -> List<Placed> {
   }
 
   claim every i in 0..result.size { result[i].has_overflow == part.children[i].never_fits }
+  claim if inside >= unstacked {
+    every i in 0..result.size { result[i].width >= part.children[i].unstacked }
+  }
+
+  claim (any child in result { has_stacked_row(child) }) == (inside < unstacked)
 
   demands = part.children.map(child => Demand { least: child.need, weight: child.sizing.weight })
   widths = share_out(width - part.sizing.gaps(demands.size) - 2 * part.sizing.pad, demands)
@@ -100,6 +122,9 @@ fn place_across(part: Part, width: Pixels) -> List<Placed> {
   for at, child in part.children {
     invariant placed.size == at and placed.sum(it => it.width) == widths[..at].sum()
     invariant every i in 0..at { is_placing(part.children[i], widths[i], placed[i]) }
+    invariant every i in 0..at {
+      stacks_just_when_short(part.children[i], widths[i], placed[i])
+    }
 
     placed.push(place(child, widths[at]))
   }

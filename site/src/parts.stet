@@ -40,6 +40,8 @@ pub type Part {
   pub readonly least: Pixels,
   // With less room than this, it or something in it overflows.
   pub readonly need: Pixels,
+  // The least width at which it fits with no row stacked, apart from those in fixed parts.
+  pub readonly unstacked: Pixels,
   // Whether it, or something in it, is fixed at a width that's too small for its contents.
   pub readonly never_fits: Bool,
 }
@@ -50,6 +52,17 @@ pub type Part {
   claim if @sizing.weight == 0 { @least == @need }
   claim @need >= @least and every child in @children { @need >= child.need + 2 * @sizing.pad }
   claim @need == @least or any child in @children { @need == child.need + 2 * @sizing.pad }
+  claim @unstacked >= @need
+  claim if @sizing.weight == 0 {
+    @unstacked == @need
+  } else if @sizing.flow == :down {
+    (every child in @children { @unstacked >= child.unstacked + 2 * @sizing.pad })
+      and (@unstacked == @need
+        or any child in @children { @unstacked == child.unstacked + 2 * @sizing.pad })
+  } else {
+    inside = @children.sum(child => child.unstacked) + @sizing.gaps(@children.size)
+    @unstacked == max(@need, inside + 2 * @sizing.pad)
+  }
   claim @never_fits
     == ((@sizing.weight == 0 and @need > @sizing.min) or @children.any(child => child.never_fits))
 
@@ -64,5 +77,13 @@ pub fn Part.new(take sketch: Sketch, sizing: Sizing, take children: List<Part>) 
   // A fixed part grows to hold its contents, so that they don't run over its neighbors.
   least = if sizing.weight == 0 { need } else { rigid }
   never_fits = (sizing.weight == 0 and need > sizing.min) or children.any(child => child.never_fits)
-  Part { sketch, sizing, children, abreast, least, need, never_fits }
+
+  unstacked_inside = if sizing.flow == :down {
+    children.max_by(child => child.unstacked)?.unstacked else 0
+  } else {
+    children.sum(child => child.unstacked) + sizing.gaps(children.size)
+  }
+
+  unstacked = if sizing.weight == 0 { need } else { max(need, unstacked_inside + padding) }
+  Part { sketch, sizing, children, abreast, least, need, unstacked, never_fits }
 }
