@@ -116,8 +116,15 @@ fn place_across(part: Part, width: Pixels) -> List<Placed> {
 
   claim (any child in result { has_stacked_row(child) }) == (inside < unstacked)
 
-  demands = part.children.map(child => Demand { least: child.need, weight: child.sizing.weight })
-  widths = share_out(width - part.sizing.gaps(demands.size) - 2 * part.sizing.pad, demands)
+  // The children are held at their unstacked widths only if all of them can be.
+  room = width - part.sizing.gaps(part.children.size) - 2 * part.sizing.pad
+  fits_unstacked = part.children.sum(child => child.unstacked) <= room
+  demands = part.children.map(child => Demand {
+    least: if fits_unstacked { child.unstacked } else { child.need },
+    weight: child.sizing.weight,
+  })
+
+  widths = share_out(room, demands)
   var placed = List<Placed>()
   for at, child in part.children {
     invariant placed.size == at and placed.sum(it => it.width) == widths[..at].sum()

@@ -136,3 +136,12 @@ test "a row that may not stack gives unstacked widths too, and overflows no soon
   expect rows_at(root, 324) == ["48 232", "200 / 200"] and not place(root, 324).has_overflow
   expect first_overflow(root) == :at_or_below(323) and lines_blamed_at(root, 323) == [2]
 }
+
+test "holding one row can bring another down to its unstacked width, and no odd pixel is lost" {
+  wide = row(:across_if_it_fits, [fixed(140), fixed(140)])
+  narrow = row(:across_if_it_fits, [fixed(60), fixed(60)])
+  outer = row(:across_if_it_fits, [stretchy(0), narrow, stretchy(0), wide])
+
+  // The children have 601 px. A quarter would do for `narrow`, until `wide` has taken 300.
+  expect rows_at(outer, 641) == ["80 140 81 300", "60 60", "140 140"]
+}
