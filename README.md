@@ -34,7 +34,9 @@ The browser keeps one outline, and **File** opens or downloads others. To run th
 The brief leaves these open, so they're this page's choices.
 
 - Stretchy parts share what the fixed ones leave, in proportion to their `grow`. One that would fall below its minimum is held there. A row is stretchy if any of its children is.
-- A row stacks when its children can't all have the least that they need, unless it says `nostack`. A row inside a row may so stack first, and a `min` on it changes that.
+- A row stacks when its children can't all have the least that they need, unless it says `nostack`.
+- A stretchy part's *unstacked width* is the least at which it fits with no row stacked, whether itself or one at any depth inside it, through columns, cards, lists and pieces. A fixed part counts at its own width, and rows inside it may still stack.
+- When a row has room for its gaps, its padding and every child's unstacked width, no child gets less. One whose share by `grow` would be too small is held at its unstacked width, and the others share the rest. That goes for `nostack` rows and fixed ones too. With less room, the children are only held at the least that they need, so a row inside a row may stack first.
 - Nothing is ever squeezed. A part that has too little room keeps its minimum, sticks out and is flagged. A fixed part that's too small for its contents grows to hold them, and is flagged at every width.
 - Labels are measured from a table of Arial's widths, so the numbers are the same on every machine. Characters outside ASCII are estimated. Heights and line breaks are left to the browser.
 - Names are case-sensitive. A number can be at most 4,000. A screen is cut short, with a report, past 1,500 parts or 40 levels, where each `use` counts as one.
@@ -45,6 +47,8 @@ These hold for every tree of parts, at every width. They don't say that the code
 
 - When a stretchy row is side by side, its children, gaps and padding add up to its width in whole pixels. No row's come to more. (layout.stet, shares.stet)
 - A row that may stack does so exactly when its children's needs don't fit. (layout.stet, parts.stet)
+- On a screen that's at least as wide as its unstacked width, no row stacks, unless it's fixed or inside a fixed part. On any narrower one, some other row does, or something overflows. (layout.stet, parts.stet)
+- When a row is side by side, and has room for all its children's unstacked widths, each gets at least that. (layout.stet)
 - No part is narrower than its minimum, which is at least the `min` or `width` that was read for it. Any part that sticks out of its parent, or outgrows its fixed width, is flagged. (layout.stet, sizing.stet)
 - The first overflow is exact. Something is flagged at that width and at every narrower one, and nothing is at any wider one. (overflow.stet)
 
@@ -56,7 +60,7 @@ These hold for every outline, once it has been read into screens and pieces.
 ## What's only tested
 
 - Reading the text, and building the tree from its lines, lists and pieces.
-- That shares follow `grow` to within rounding.
+- That shares follow `grow` to within rounding, and that a row without room for every unstacked width holds no child at one.
 - That no piece is wrongly said to contain itself, and all the other reports.
 - Which line is blamed for an overflow, and where its highlight is drawn.
 - That the browser draws the widths that were worked out, and that labels fit in them.

@@ -39,6 +39,17 @@ const topics = [
     explanation: "A part with a width is fixed. Stretchy parts share what's left in proportion to their grow, which is 1 unless you say, and none goes below its min. Buttons, links, tags, icons and avatars only stretch if they say grow.",
   },
   Topic {
+    title: "Rows inside rows",
+    example: """
+      row
+        row
+          link "Women"
+          link "Children"
+        field "Search" grow 9
+      """,
+    explanation: "A stretchy part's unstacked width is the least at which it fits with no row stacked, whether itself or one anywhere inside it. When a row has room for all its parts' unstacked widths, none gets less, and the rest is shared by grow. That goes for nostack rows too. With less room, the rows inside may stack. A fixed part counts at its own width, so rows in it may still stack.",
+  },
+  Topic {
     title: "Controls",
     example: """
       heading "Title"

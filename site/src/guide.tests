@@ -16,7 +16,7 @@ test "the guide shows every kind of part" (kind: Kind) {
 test "the guide opens and closes" with test_tabs {
   tab = open_page()
   tab.click("Guide")
-  expect tab.is_visible("Pieces")
+  expect tab.is_visible("Pieces") and tab.is_visible("Rows inside rows")
   tab.press("escape")
   expect not tab.is_visible("Pieces")
 }
