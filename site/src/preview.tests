@@ -1,4 +1,4 @@
-import test_tabs { BrowserTab, css }
+import test_tabs { BrowserTab, css, open_blank_tab }
 import ./helpers { open_with, set_width }
 
 with test_tabs
@@ -100,4 +100,30 @@ test "a part that's too small for its label overflows at every width, and is lis
     "No width is wide enough.",
     "Line 2 This button is fixed at 50 px, but what's in it needs 59.",
   ]
+}
+
+// The look makes buttons larger on a touch screen, which leaves the toolbar less room.
+fn open_window(width: Int, has_touch: Bool) -> BrowserTab {
+  tab = open_blank_tab()
+  if has_touch { tab.add_touch_screen() }
+  tab.resize(width, 740)
+  tab.visit("/")
+  tab
+}
+
+test "on a phone, the Width box shows its whole number, and the buttons beside it work" {
+  tab = open_window(375, each(false, true))
+  tab.click("Desktop")
+  expect tab.value("Width") == "1100" and not tab.overflows_horizontally("Width")
+  set_width(tab, 9999)
+  expect tab.value("Width") == "9999" and not tab.overflows_horizontally("Width")
+
+  box = tab.bounding_box("Width")
+  for label in ["Both", "Phone", "Tablet", "Desktop", "Measure"] {
+    button = tab.bounding_box(label)
+    expect button.x >= 0.0 and button.x + button.width <= 375.0 and not button.overlaps(box)
+    expect button.y < box.y + box.height and box.y < button.y + button.height
+    tab.click(label)
+    expect tab.attribute(label, "aria-pressed") == "true"
+  }
 }
