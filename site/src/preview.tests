@@ -127,3 +127,21 @@ test "on a phone, the Width box shows its whole number, and the buttons beside i
     expect tab.attribute(label, "aria-pressed") == "true"
   }
 }
+
+test "no control is cut off, whatever the window and the width" {
+  set_time_limit(120s)
+  tab = open_window(1440, each(false, true))
+  for digit in 1..=9 {
+    // Digits differ in width, so each one fills the longest number in turn.
+    number = "{digit}".repeat("{scale.widest}".size)
+    tab.type("Width", number)
+    tab.press("enter")
+
+    // These have the narrowest window for each of the page's layouts.
+    for window in [320, 360, 479, 480, 759, 760, 1440] {
+      tab.resize(window, 740)
+      expect tab.value("Width") == number
+      expect not tab.overflows_horizontally(css("html, .toolbar, .toolbar :is(input, button)"))
+    }
+  }
+}
