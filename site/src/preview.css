@@ -22,7 +22,9 @@
 @media (width < 480px) {
   .toolbar { gap: 6px; padding: 8px 10px 0 }
   .toolbar button { padding-inline: 7px }
-  .width input { width: 4.8em }
+
+  /* Four digits have to fit beside the browser's arrows, which take room even while hidden. */
+  .width input { width: 4.8em; padding-inline: 7px 2px }
 }
 
 /* The gutter is kept, or a scroll bar that came and went would keep changing the zoom. */
