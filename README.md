@@ -64,6 +64,7 @@ These hold for every outline, once it has been read into screens and pieces.
 - That no piece is wrongly said to contain itself, and all the other reports.
 - Which line is blamed for an overflow, and where its highlight is drawn.
 - That the browser draws the widths that were worked out, and that labels fit in them.
+- That the top bar and the toolbar, with all of the Width box's number, fit in windows from 320 px up.
 - Dragging, clicking through, the overview, saving, files and shared links.
 
 ## Stet's parts

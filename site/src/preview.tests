@@ -138,7 +138,7 @@ test "no control is cut off, whatever the window and the width" {
     tab.press("enter")
 
     // These have the narrowest window for each of the page's layouts.
-    for window in [320, 360, 479, 480, 759, 760, 1440] {
+    for window in [320, 360, 375, 479, 480, 759, 760, 1440] {
       tab.resize(window, 740)
       expect tab.value("Width") == number
       expect not tab.overflows_horizontally(css("html, .toolbar, .toolbar :is(input, button)"))

@@ -17,3 +17,10 @@ h1 {
 }
 .actions { position: relative; display: flex; gap: 4px; margin-left: auto }
 header > p { margin: 0 0 0 8px; color: var(--muted-foreground) }
+
+/* With a touch screen's larger buttons, the whole bar only just fits in 375 px. */
+@media (width < 375px) {
+  header { padding-inline: 8px }
+  .logo { display: none }
+  .actions { gap: 0 }
+}

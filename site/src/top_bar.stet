@@ -11,7 +11,7 @@ import ./share_link { to_fragment }
 
 pub view TopBar() {
   <header>
-    <h1><Icon name={icons.panels_top_left}/>"Scamp"</h1>
+    <h1><Icon class="logo" name={icons.panels_top_left}/>"Scamp"</h1>
     if document.shared is :outline(outline) {
       <p class="wide-only">"A shared sketch. Click what's blue to go through it."</p>
       <div class="actions">
