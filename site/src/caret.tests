@@ -1,5 +1,5 @@
 import test_tabs { css }
-import ./helpers { open_with, set_width, words }
+import ./helpers { navigation_bar, open_with, paste_outline, set_width, words }
 
 with test_tabs
 
@@ -46,4 +46,19 @@ test "a problem far down the outline is scrolled to, and its screen is shown" {
   tab.click(css("#problems button"))
   expect words(tab) == ["b"]
   expect tab.bounding_box(css("#caret-line")).overlaps(tab.bounding_box(css(".sheet")))
+}
+
+test "no gauge covers another, however the rows are nested" {
+  tab = open_with(navigation_bar)
+  tab.click("Desktop")
+  tab.click("Measure")
+  outlines = ["row", "row pad 5", "column", "list 2", "card"].map(holder => {
+    "screen A\n row\n  image\n  {holder}\n   row\n    field\n    field\n    field"
+  })
+
+  for outline in outlines + [navigation_bar] {
+    paste_outline(tab, outline)
+    gauges = tab.bounding_boxes(css("#main .gauge"))
+    for i, gauge in gauges { expect not gauges[..i].any(other => other.overlaps(gauge)) }
+  }
 }
