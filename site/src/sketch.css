@@ -179,5 +179,5 @@
 }
 .gauge b { padding: 0 5px; border-radius: 5px; background: var(--gauge); color: white }
 
-/* Each row makes headroom for its gauges, which leaves every width as it was. */
-.measured .across { margin-top: 18px }
+/* Each row makes headroom inside itself for its gauges, which leaves every width as it was. */
+.measured .across { padding-top: calc(var(--part-pad) + 18px) }
