@@ -33,7 +33,7 @@ The browser keeps one outline, and **File** opens or downloads others. To run th
 
 The brief leaves these open, so they're this page's choices.
 
-- Stretchy parts share what the fixed ones leave, in proportion to their `grow`. One that would fall below its minimum is held there. A row is stretchy if any of its children is.
+- Stretchy parts share what the fixed ones leave, in proportion to their `grow`. One that would fall below its minimum is held there. A row with no `width` is a stretchy part, but its children only fill it if one of them stretches too.
 - A row stacks when its children can't all have the least that they need, unless it says `nostack`.
 - A stretchy part's *unstacked width* is the least at which it fits with no row stacked, whether itself or one at any depth inside it, through columns, cards, lists and pieces. A fixed part counts at its own width, and rows inside it may still stack.
 - When a row has room for its gaps, its padding and every child's unstacked width, no child gets less. One whose share by `grow` would be too small is held at its unstacked width, and the others share the rest. That goes for `nostack` rows and fixed ones too. With less room, the children are only held at the least that they need, so a row inside a row may stack first.
@@ -45,9 +45,9 @@ The brief leaves these open, so they're this page's choices.
 
 These hold for every tree of parts, at every width. They don't say that the code can't panic.
 
-- When a stretchy row is side by side, its children, gaps and padding add up to its width in whole pixels. No row's come to more. (layout.stet, shares.stet)
+- When a row with a stretchy child is side by side, its children, gaps and padding add up to its width in whole pixels. No row's come to more. (layout.stet, shares.stet)
 - A row that may stack does so exactly when its children's needs don't fit. (layout.stet, parts.stet)
-- On a screen that's at least as wide as its unstacked width, no row stacks, unless it's fixed or inside a fixed part. On any narrower one, some other row does, or something overflows. (layout.stet, parts.stet)
+- On a screen that's at least as wide as its unstacked width, no row stacks, unless it's fixed or inside a fixed part. On any narrower one, a row outside the fixed parts stacks, or something overflows. (layout.stet, parts.stet)
 - When a row is side by side, and has room for all its children's unstacked widths, each gets at least that. (layout.stet)
 - No part is narrower than its minimum, which is at least the `min` or `width` that was read for it. Any part that sticks out of its parent, or outgrows its fixed width, is flagged. (layout.stet, sizing.stet)
 - The first overflow is exact. Something is flagged at that width and at every narrower one, and nothing is at any wider one. (overflow.stet)
