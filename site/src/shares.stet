@@ -1,4 +1,5 @@
 // Shares a row's width among its children, in whole pixels.
+part lemmas/shares
 
 pub type Pixels = Int where it >= 0
 pub type Weight = Int where it >= 0
@@ -10,6 +11,23 @@ pub spec fn is_met(demand: Demand, width: Int) -> Bool {
   if demand.weight == 0 { width == demand.least } else { width >= demand.least }
 }
 
+// No child that gets more than its minimum is ahead of another, weight for weight, by more than
+// a pixel's rounding in each. So only its minimum can hold a child above its share.
+pub spec fn follows_weights(demands: [Demand], widths: [Pixels]) -> Bool {
+  widths.size == demands.size and every i in 0..demands.size {
+    every j in 0..demands.size {
+      if widths[i] > demands[i].least {
+        is_not_ahead(widths[i], demands[i].weight, widths[j], demands[j].weight)
+      }
+    }
+  }
+}
+
+pub spec fn is_not_ahead(width: Int, weight: Int, other_width: Int, other_weight: Int) -> Bool {
+  opaque
+  (width - 1) * other_weight < (other_width + 1) * weight
+}
+
 // Stretchy children divide what the fixed ones leave, by weight. One whose share would be under
 // its minimum is held at that minimum, and the others divide the rest.
 pub fn share_out(room: Pixels, demands: [Demand]) -> List<Pixels> {
@@ -18,6 +36,7 @@ pub fn share_out(room: Pixels, demands: [Demand]) -> List<Pixels> {
   claim if demands.any(demand => demand.weight > 0) { result.sum() == room }
   claim result.sum() <= room
   claim every i in 0..demands.size { is_met(demands[i], result[i]) }
+  claim follows_weights(demands, result)
 
   var held: List<Demand> = demands
   while find_starved(room, held) is some(starved) {
@@ -28,6 +47,11 @@ pub fn share_out(room: Pixels, demands: [Demand]) -> List<Pixels> {
 
     invariant held.sum(demand => demand.least) <= room
     invariant if total_weight(demands) > 0 { total_weight(held) > 0 }
+    invariant every i in 0..held.size {
+      held[i].weight == demands[i].weight
+        or (held[i].weight == 0
+          and is_starved(demands[i], room - fixed_width(held), total_weight(held)))
+    }
 
     spec before = held
     held[starved].weight = 0
@@ -36,9 +60,35 @@ pub fn share_out(room: Pixels, demands: [Demand]) -> List<Pixels> {
     prove fixed_width(held) <= room
     prove before[starved].least <= room - fixed_width(before)
     prove before[starved].weight < total_weight(before)
+
+    // Holding it leaves less for the others, so any that were starved still are.
+    spec free = room - fixed_width(before)
+    spec whole = total_weight(before)
+    prove room - fixed_width(held) == free - before[starved].least
+    prove total_weight(held) == whole - before[starved].weight
+    prove is_starved(before[starved], free, whole)
+    prove every demand in demands {
+      if is_starved(demand, free, whole) {
+        is_starved(demand, room - fixed_width(held), total_weight(held))
+      }
+    } by {
+      stays_starved(demand, before[starved], free, whole)
+    }
   }
 
-  divide(room, held)
+  widths = divide(room, held)
+  proof one_rate_is_fair(demands, widths, room - fixed_width(held), total_weight(held))
+  widths
+}
+
+// Whether its share is under its minimum, when `free` pixels go to weights that add up to `whole`.
+spec fn is_starved(demand: Demand, free: Int, whole: Int) -> Bool {
+  free * demand.weight < demand.least * whole
+}
+
+// Whether `width` is less than a pixel from the exact share.
+spec fn is_share(width: Int, weight: Int, free: Int, whole: Int) -> Bool {
+  (width - 1) * whole < free * weight < (width + 1) * whole
 }
 
 spec fn total_weight(demands: [Demand]) -> Int { demands.sum(demand => demand.weight) }
@@ -70,11 +120,19 @@ fn divide(room: Pixels, demands: [Demand]) -> List<Pixels> {
   claim result.size == demands.size
   claim result.sum() == if total_weight(demands) > 0 { room } else { fixed_width(demands) }
   claim every i in 0..demands.size { is_met(demands[i], result[i]) }
+  claim every i, demand in demands {
+    demand.weight == 0
+      or is_share(result[i], demand.weight, room - fixed_width(demands), total_weight(demands))
+  }
 
   (free, whole) = pool(room, demands)
   var widths = List<Pixels>(), carry = 0
   for at, demand in demands {
     invariant widths.size == at and (every i in 0..at { is_met(demands[i], widths[i]) })
+    invariant every i in 0..at {
+      demands[i].weight == 0 or is_share(widths[i], demands[i].weight, free, whole)
+    }
+
     invariant carry == 0 or 0 < carry < whole
     invariant if whole == 0 { widths.sum() == fixed_width(demands[..at]) }
     invariant (widths.sum() - fixed_width(demands[..at])) * whole + carry
@@ -86,6 +144,7 @@ fn divide(room: Pixels, demands: [Demand]) -> List<Pixels> {
       due = free * demand.weight + carry
       prove due >= demand.least * whole and whole > 0
       prove due / whole >= demand.least
+      prove is_share(due / whole, demand.weight, free, whole)
       widths.push(due / whole)
       carry = due % whole
     }
