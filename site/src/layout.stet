@@ -47,6 +47,15 @@ pub spec fn stacks_just_when_short(part: Part, offered: Int, placed: Placed) -> 
   if offered >= part.need { has_stacked_row(placed) == (offered < part.unstacked) }
 }
 
+// At every depth, each placed part has the sizing, the line, the link and the rest of the sketch
+// of the matching part of the tree. None is added, left out or moved.
+pub spec fn mirrors(part: Part, placed: Placed) -> Bool {
+  placed.sizing == part.sizing
+    and placed.sketch == part.sketch
+    and placed.children.size == part.children.size
+    and every i, child in part.children { mirrors(child, placed.children[i]) }
+}
+
 pub fn place(part: Part, offered: Pixels) -> Placed {
   claim is_placing(part, offered, result)
   claim stacks_just_when_short(part, offered, result)
@@ -77,9 +86,7 @@ fn room_for(part: Part, offered: Pixels) -> Pixels {
 }
 
 spec fn is_placing(part: Part, offered: Pixels, placed: Placed) -> Bool {
-  placed.sizing == part.sizing
-    and placed.sketch == part.sketch
-    and placed.children.size == part.children.size
+  mirrors(part, placed)
     and placed.room == room_for(part, offered)
     and placed.width == max(placed.room, part.least)
     and placed.has_overflow == overflows_in(part, offered)
@@ -104,6 +111,7 @@ fn place_across(part: Part, width: Pixels) -> List<Placed> {
   spec inside = width - part.sizing.gaps(part.children.size) - 2 * part.sizing.pad
   spec unstacked = part.children.sum(child => child.unstacked)
   claim result.size == part.children.size
+  claim every i in 0..result.size { mirrors(part.children[i], result[i]) }
   claim result.sum(child => child.width) <= inside
   claim if result.any(child => child.sizing.weight > 0) {
     result.sum(child => child.width) == inside
