@@ -1,6 +1,6 @@
 // Gives each part of a screen its width. Heights are left to the browser.
 import ./parts { Part, Sizing, Sketch }
-import ./shares { Demand, Pixels, share_out }
+import ./shares { Demand, Pixels, is_not_ahead, share_out }
 
 // A part at one width of the preview. These claims hold for every part, however deep it is.
 pub type Placed {
@@ -56,12 +56,45 @@ pub spec fn mirrors(part: Part, placed: Placed) -> Bool {
     and every i, child in part.children { mirrors(child, placed.children[i]) }
 }
 
+// At every depth, a row is side by side just when it may not stack or its children's needs fit,
+// and then it shares its width by `grow`.
+spec fn rows_follow_rules(part: Part, placed: Placed) -> Bool {
+  should_be_across = match part.sizing.flow {
+    :down => false
+    :across_if_it_fits => part.abreast <= placed.width
+    :always_across => true
+  }
+
+  placed.is_across == should_be_across
+    and (if placed.is_across { shares_by_grow(part, placed.width, placed.children) })
+    and placed.children.size == part.children.size
+    and every i, child in part.children { rows_follow_rules(child, placed.children[i]) }
+}
+
+// Each child has the width that it's held at, unless it's stretchy and has more. Then it isn't
+// ahead of any other child, for its `grow`.
+spec fn shares_by_grow(row: Part, width: Int, placed: [Placed]) -> Bool {
+  opaque
+  placed.size == row.children.size and every i, child in row.children {
+    held = held_at(row, width, child)
+    placed[i].width == held
+      or (placed[i].width > held and child.sizing.weight > 0 and every j, other in row.children {
+        is_not_ahead(placed[i].width, child.sizing.weight, placed[j].width, other.sizing.weight)
+      })
+  }
+}
+
+// Without room for every child's unstacked width, a row holds each only at the least that it needs.
+spec fn held_at(row: Part, width: Int, child: Part) -> Int {
+  gaps = row.sizing.gap * max(0, row.children.size - 1)
+  all_unstacked = row.children.sum(other => other.unstacked) + gaps + 2 * row.sizing.pad
+  if width >= all_unstacked { child.unstacked } else { child.need }
+}
+
 pub fn place(part: Part, offered: Pixels) -> Placed {
   claim is_placing(part, offered, result)
   claim stacks_just_when_short(part, offered, result)
-  claim if part.sizing.flow == :across_if_it_fits {
-    result.is_across == (part.abreast <= result.width)
-  }
+  claim rows_follow_rules(part, result)
 
   room = room_for(part, offered)
   width = max(room, part.least)
@@ -103,6 +136,8 @@ fn place_down(part: Part, width: Pixels) -> List<Placed> {
     stacks_just_when_short(part.children[i], width - 2 * part.sizing.pad, result[i])
   }
 
+  claim every i in 0..result.size { rows_follow_rules(part.children[i], result[i]) }
+
   part.children.map(child => place(child, width - 2 * part.sizing.pad))
 }
 
@@ -123,6 +158,8 @@ fn place_across(part: Part, width: Pixels) -> List<Placed> {
   }
 
   claim (any child in result { has_stacked_row(child) }) == (inside < unstacked)
+  claim shares_by_grow(part, width, result)
+  claim every i in 0..result.size { rows_follow_rules(part.children[i], result[i]) }
 
   // The children are held at their unstacked widths only if all of them can be.
   room = width - part.sizing.gaps(part.children.size) - 2 * part.sizing.pad
@@ -137,6 +174,7 @@ fn place_across(part: Part, width: Pixels) -> List<Placed> {
   for at, child in part.children {
     invariant placed.size == at and placed.sum(it => it.width) == widths[..at].sum()
     invariant every i in 0..at { is_placing(part.children[i], widths[i], placed[i]) }
+    invariant every i in 0..at { rows_follow_rules(part.children[i], placed[i]) }
     invariant every i in 0..at {
       stacks_just_when_short(part.children[i], widths[i], placed[i])
     }
@@ -144,5 +182,7 @@ fn place_across(part: Part, width: Pixels) -> List<Placed> {
     placed.push(place(child, widths[at]))
   }
 
+  prove every i in 0..placed.size { placed[i].width == widths[i] }
+  prove every i, child in part.children { demands[i].least == held_at(part, width, child) }
   placed
 }
