@@ -26,6 +26,17 @@ pub type Placed {
     child.width <= @width - 2 * @sizing.pad or child.is_flagged()
   }
   claim if @sizing.weight == 0 { @width == @sizing.min or @width > @room }
+  // Nothing else is flagged.
+  claim every child in @children {
+    if child.is_flagged() {
+      child.width > @width - 2 * @sizing.pad
+        or (child.sizing.weight == 0 and child.width > child.sizing.min)
+    }
+  }
+  // Only a fixed part, or a row that may not stack, takes the blame for what's in it.
+  claim if @width > @room and @sizing.weight > 0 and @sizing.flow != :always_across {
+    @width == max(@sizing.min, @sizing.label_width + 2 * @sizing.pad)
+  }
   claim @has_overflow == (@width > @room or @children.any(child => child.has_overflow))
 
 pub fn Placed.is_flagged(self) -> Bool { @width > @room }
@@ -57,8 +68,8 @@ pub spec fn mirrors(part: Part, placed: Placed) -> Bool {
 }
 
 // At every depth, a row is side by side just when it may not stack or its children's needs fit,
-// and then it shares its width by `grow`.
-spec fn rows_follow_rules(part: Part, placed: Placed) -> Bool {
+// and then it shares its width by `grow`. A part that's flagged is already as narrow as it can be.
+spec fn follows_rules(part: Part, placed: Placed) -> Bool {
   should_be_across = match part.sizing.flow {
     :down => false
     :across_if_it_fits => part.abreast <= placed.width
@@ -67,8 +78,9 @@ spec fn rows_follow_rules(part: Part, placed: Placed) -> Bool {
 
   placed.is_across == should_be_across
     and (if placed.is_across { shares_by_grow(part, placed.width, placed.children) })
+    and (if placed.is_flagged() { placed.width == part.least })
     and placed.children.size == part.children.size
-    and every i, child in part.children { rows_follow_rules(child, placed.children[i]) }
+    and every i, child in part.children { follows_rules(child, placed.children[i]) }
 }
 
 // Each child has the width that it's held at, unless it's stretchy and has more. Then it isn't
@@ -94,7 +106,7 @@ spec fn held_at(row: Part, width: Int, child: Part) -> Int {
 pub fn place(part: Part, offered: Pixels) -> Placed {
   claim is_placing(part, offered, result)
   claim stacks_just_when_short(part, offered, result)
-  claim rows_follow_rules(part, result)
+  claim follows_rules(part, result)
 
   room = room_for(part, offered)
   width = max(room, part.least)
@@ -114,6 +126,7 @@ pub fn place(part: Part, offered: Pixels) -> Placed {
 
 fn room_for(part: Part, offered: Pixels) -> Pixels {
   claim result <= offered
+  claim if part.sizing.weight > 0 { result == offered }
 
   if part.sizing.weight == 0 { min(offered, part.sizing.min) } else { offered }
 }
@@ -136,7 +149,7 @@ fn place_down(part: Part, width: Pixels) -> List<Placed> {
     stacks_just_when_short(part.children[i], width - 2 * part.sizing.pad, result[i])
   }
 
-  claim every i in 0..result.size { rows_follow_rules(part.children[i], result[i]) }
+  claim every i in 0..result.size { follows_rules(part.children[i], result[i]) }
 
   part.children.map(child => place(child, width - 2 * part.sizing.pad))
 }
@@ -153,13 +166,17 @@ fn place_across(part: Part, width: Pixels) -> List<Placed> {
   }
 
   claim every i in 0..result.size { result[i].has_overflow == part.children[i].never_fits }
+  claim every child in result {
+    if child.is_flagged() { child.sizing.weight == 0 and child.width > child.sizing.min }
+  }
+
   claim if inside >= unstacked {
     every i in 0..result.size { result[i].width >= part.children[i].unstacked }
   }
 
   claim (any child in result { has_stacked_row(child) }) == (inside < unstacked)
   claim shares_by_grow(part, width, result)
-  claim every i in 0..result.size { rows_follow_rules(part.children[i], result[i]) }
+  claim every i in 0..result.size { follows_rules(part.children[i], result[i]) }
 
   // The children are held at their unstacked widths only if all of them can be.
   room = width - part.sizing.gaps(part.children.size) - 2 * part.sizing.pad
@@ -174,7 +191,7 @@ fn place_across(part: Part, width: Pixels) -> List<Placed> {
   for at, child in part.children {
     invariant placed.size == at and placed.sum(it => it.width) == widths[..at].sum()
     invariant every i in 0..at { is_placing(part.children[i], widths[i], placed[i]) }
-    invariant every i in 0..at { rows_follow_rules(part.children[i], placed[i]) }
+    invariant every i in 0..at { follows_rules(part.children[i], placed[i]) }
     invariant every i in 0..at {
       stacks_just_when_short(part.children[i], widths[i], placed[i])
     }

@@ -50,6 +50,11 @@ pub type Part {
   claim @least >= @sizing.min and @least >= @sizing.label_width + 2 * @sizing.pad
   claim if @sizing.flow == :always_across { @least >= @abreast }
   claim if @sizing.weight == 0 { @least == @need }
+  // Its least width is never more than something calls for, so it can't be flagged for nothing.
+  claim @least == @sizing.min
+    or @least == @sizing.label_width + 2 * @sizing.pad
+    or (@sizing.flow == :always_across and @least == @abreast)
+    or (@sizing.weight == 0 and any child in @children { @least == child.need + 2 * @sizing.pad })
   claim @need >= @least and every child in @children { @need >= child.need + 2 * @sizing.pad }
   claim @need == @least or any child in @children { @need == child.need + 2 * @sizing.pad }
   claim @unstacked >= @need

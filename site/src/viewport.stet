@@ -1,6 +1,6 @@
 // How wide the preview is, and how the current screen is laid out at that width.
 import ./layout { Placed, place }
-import ./overflow { Spill, first_overflow, spills, worst_by_line }
+import ./overflow { Spill, first_overflow, lines_to_blame, spills, worst_by_line }
 import ./scale { Width, Zoom, dragged_width, to_width, zoom_to_fit }
 import ./tour
 
@@ -41,7 +41,7 @@ pub live phone_layout: Placed? = if @device == :both {
 
 pub live main_spills = spills_in(@main_layout)
 pub live phone_spills = spills_in(@phone_layout)
-pub live blamed_lines = worst_by_line(@main_spills + @phone_spills).map(spill => spill.sketch.line)
+pub live blamed_lines = lines_to_blame(@main_spills + @phone_spills)
 
 fn spills_in(frame: Placed?) -> List<Spill> {
   frame.map(root => worst_by_line(spills(root))) else []
