@@ -3,7 +3,7 @@ import ./expand { expand_screen, max_nesting, max_parts }
 import ./outline { find_named, read_outline }
 import ./parts { Part }
 import ./problems { Problem }
-import ./references { check_references, reports_broken_links, reports_loops }
+import ./references { check_references, is_deserved, reports_broken_links, reports_loops }
 
 pub data Screen { key name: Text, line: Int, last_line: Int, root: Part }
 
@@ -12,6 +12,7 @@ pub data Design { screens: List<Screen>, problems: List<Problem> }
 pub fn read_design(text: Str) -> Design {
   claim reports_broken_links(read_outline(text).definitions, result.problems)
   claim reports_loops(read_outline(text).definitions, result.problems)
+  claim every problem in result.problems { is_deserved(read_outline(text).definitions, problem) }
 
   source = read_outline(text)
   var screens = List<Screen>(), too_large = List<Problem>()

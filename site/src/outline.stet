@@ -24,6 +24,8 @@ type Ancestor { indent: Int, keyword: Text, holds: Bool }
 type Reader { definitions: List<Definition> = [], ancestors: List<Ancestor> = [] }
 
 pub fn read_outline(text: Str) -> Outline {
+  claim every problem in result.problems { not problem.fault.is_loop_or_broken_link() }
+
   var reader = Reader {}, found = List<Problem>()
   for index, line in text.lines() {
     for fault in reader.add_line(index + 1, line) { found.push(Problem { line: index + 1, fault }) }
@@ -40,10 +42,16 @@ pub fn find_named(definitions: [Definition], role: Role, name: Str) -> Size? {
     none => every other in definitions { other.role != role or other.name != name }
   }
 
+  claim if result is some(at) {
+    every other in definitions[..at] { other.role != role or other.name != name }
+  }
+
   definitions.find_where(definition => definition.role == role and definition.name == name)
 }
 
 fn Reader.add_line(edit self, number: Int, line: Str) -> List<Fault> {
+  claim every fault in result { not fault.is_loop_or_broken_link() }
+
   var faults = List<Fault>()
   words = split_line(line)
   first = words.first() else return faults

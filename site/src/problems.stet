@@ -18,6 +18,11 @@ pub type Fault =
   | duplicate(name: Text, first_line: Int)
   | too_large(max_parts: Int, max_nesting: Int)
 
+// These can only be told from the whole outline, so reading a line never reports one.
+pub spec fn Fault.is_loop_or_broken_link(self) -> Bool {
+  self is :contains_itself(_) | :missing_screen(_)
+}
+
 pub fn Fault.message(self) -> Text {
   match self {
     :unknown_kind(word) => "There's no part called “{word}”. Try row, column, text or button."

@@ -6,6 +6,7 @@ import ./problems { Problem }
 pub fn check_references(definitions: [Definition]) -> List<Problem> {
   claim reports_broken_links(definitions, result)
   claim reports_loops(definitions, result)
+  claim every problem in result { is_deserved(definitions, problem) }
 
   broken_links(definitions)
     + self_containing(definitions)
@@ -41,6 +42,37 @@ pub spec fn contains_itself(definitions: [Definition], at: Size) -> Bool {
   any path: List<Size> { is_loop(pieces_used(definitions), at, path) }
 }
 
+// A report of a loop is on a piece's own line, and names the pieces of a real loop from it. One of
+// a missing screen is on a line that links to that name, which no screen has.
+pub spec fn is_deserved(definitions: [Definition], problem: Problem) -> Bool {
+  match problem.fault {
+    :contains_itself(names) => any at, piece in definitions {
+      piece.role == :piece and piece.line == problem.line and names_a_loop(definitions, at, names)
+    }
+    :missing_screen(name) => not has_screen(definitions, name) and any definition in definitions {
+      any line in definition.body { line.number == problem.line and line.item.link == name }
+    }
+    else => true
+  }
+}
+
+spec fn names_a_loop(definitions: [Definition], at: Size, names: [Text]) -> Bool {
+  any path: List<Size> {
+    is_loop(pieces_used(definitions), at, path)
+      and names.size == path.size
+      and every i, step in path {
+        step < definitions.size and names[i] == definitions[step].name
+      }
+  }
+}
+
+// Whether one of a definition's own lines uses the piece at that position.
+pub spec fn uses_piece(definitions: [Definition], user: Definition, used: Size) -> Bool {
+  any line in user.body {
+    line.item.subject is :piece(name) and find_named(definitions, :piece, name) == used
+  }
+}
+
 // For each definition, the positions of the pieces that its own lines use.
 pub fn pieces_used(definitions: [Definition]) -> List<List<Size>> {
   claim result.size == definitions.size
@@ -50,6 +82,10 @@ pub fn pieces_used(definitions: [Definition]) -> List<List<Size>> {
         result[at].has(used)
       }
     }
+  }
+
+  claim every at, definition in definitions {
+    every used in result[at] { uses_piece(definitions, definition, used) }
   }
 
   definitions.map(definition => definition.body.filter_map(line => piece_on(definitions, line)))
@@ -63,7 +99,7 @@ fn piece_on(definitions: [Definition], line: Line) -> Size? {
 fn broken_links(definitions: [Definition]) -> List<Problem> {
   claim reports_broken_links(definitions, result)
   claim every problem in result {
-    problem.fault is :missing_screen(name) and not has_screen(definitions, name)
+    problem.fault is :missing_screen(_) and is_deserved(definitions, problem)
   }
 
   var found = List<Problem>()
@@ -80,6 +116,7 @@ fn broken_links(definitions: [Definition]) -> List<Problem> {
 
 fn self_containing(definitions: [Definition]) -> List<Problem> {
   claim reports_loops(definitions, result)
+  claim every problem in result { is_deserved(definitions, problem) }
 
   edges = pieces_used(definitions)
   var found = List<Problem>()
