@@ -94,7 +94,7 @@ fn suits(option: Option, kind: Kind) -> Bool {
 }
 
 fn read_settings(kind: Kind, words: [Text], edit faults: List<Fault>) -> Settings {
-  var settings = Settings {}, unread = words.reversed()
+  var settings = Settings {}, unread = words.reversed(), given = Set<Option>()
   if kind == :list and is_number_next(unread) {
     settings.repeats = read_number("list", 1, edit unread, edit faults)
   }
@@ -102,7 +102,14 @@ fn read_settings(kind: Kind, words: [Text], edit faults: List<Fault>) -> Setting
   while unread.pop() is some(word) {
     match Option.from_name(word.lower_ascii()) {
       none => faults.push(:unknown_option(word))
-      some(option) if suits(option, kind) => settings.set(option, edit unread, edit faults)
+      some(option) if suits(option, kind) => {
+        if given.has(option) {
+          faults.push(:misplaced("a second “{option.name}”", kind.name))
+        }
+
+        given.add(option)
+        settings.set(option, edit unread, edit faults)
+      }
       some(_) => {
         faults.push(:misplaced("“{word}”", kind.name))
         if is_number_next(unread) { _ = unread.pop() }

@@ -49,6 +49,12 @@ test "each mistake gets one sentence" {
   expect parsed("image width 50 min 80").1 == [:fixed_and_stretchy]
 }
 
+test "an option that's given twice is reported, since only the last one counts" {
+  expect messages("field min 300 Min 100") == ["“field” can't have a second “min”."]
+  expect parsed("field min 300 Min 100").0.settings == Settings { min: 100 }
+  expect messages("image width 80 height 80 width 60") == ["“image” can't have a second “width”."]
+}
+
 test "a faulty line keeps its link, so that the link is still checked" {
   expect parsed(each("buton -> Home", "button wide -> Home", "use -> Home")).0.link == "Home"
 }
