@@ -3,6 +3,9 @@
 import ./kinds { Kind }
 import ./problems { Fault }
 import ./tokens { Token, name_of }
+import ./wording {
+  drops_no_size, has_digit, has_sizes, has_sizes_up_to, is_read_from, keeps_every_size, number_in,
+}
 
 const max_number = 4000
 
@@ -30,6 +33,8 @@ pub data Item {
 
 pub fn read_item(tokens: [Token], edit faults: List<Fault>) -> Item {
   require not tokens.is_empty()
+  claim is_read_from(tokens, result)
+  claim faults.size > old faults.size or keeps_every_size(tokens, result)
 
   if tokens.last() is some(:unclosed_label(_)) { faults.push(:unclosed_quote) }
   (details, link) = cut_link(tokens[1..], edit faults)
@@ -94,12 +99,24 @@ fn suits(option: Option, kind: Kind) -> Bool {
 }
 
 fn read_settings(kind: Kind, words: [Text], edit faults: List<Fault>) -> Settings {
+  claim has_sizes(words, result)
+  claim faults.size > old faults.size or drops_no_size(words, words.size, result)
+
   var settings = Settings {}, unread = words.reversed(), given = Set<Option>()
   if kind == :list and is_number_next(unread) {
     settings.repeats = read_number("list", 1, edit unread, edit faults)
   }
 
   while unread.pop() is some(word) {
+    invariant unread.size <= words.size
+    invariant every i in 0..unread.size { unread[i] == words[words.size - 1 - i] }
+    invariant has_sizes_up_to(words, words.size - unread.size, settings)
+    invariant faults.size >= old faults.size
+    invariant (settings.min is none or given.has(:min))
+      and (settings.width is none or given.has(:width))
+    invariant faults.size > old faults.size
+      or drops_no_size(words, words.size - unread.size, settings)
+
     match Option.from_name(word.lower_ascii()) {
       none => faults.push(:unknown_option(word))
       some(option) if suits(option, kind) => {
@@ -144,6 +161,12 @@ fn is_number_next(unread: [Text]) -> Bool {
 }
 
 fn read_number(option: Str, low: Int, edit unread: List<Text>, edit faults: List<Fault>) -> u16? {
+  claim if (old unread).last() is some(word) and has_digit(word) {
+    result == number_in(word, low) and unread + [word] == old unread
+  } else {
+    result is none and unread == old unread
+  }
+
   if is_number_next(unread) and unread.pop() is some(word) {
     digits = word.strip_suffix("px") else word
     if digits.to_int() is some(number) and low <= number <= max_number { return u16.of(number) }

@@ -1,0 +1,81 @@
+// What a line's words say, which is what reading it is proved against. None of this is ever run.
+import ./items { Item, Settings }
+import ./kinds { Kind }
+import ./tokens { Token }
+
+// Whether the item has the link, the kind and the sizes that the words give, or uses their piece.
+pub spec fn is_read_from(tokens: [Token], item: Item) -> Bool {
+  opaque
+  first = tokens.first() else return false
+  rest = tokens[1..]
+  arrow = rest.find(:arrow) else rest.size
+  target = if arrow < rest.size { name_in(rest[arrow + 1..]) } else { [] }
+  has_link = if item.link is some(link) { link == target and target != [] } else { target == [] }
+  has_link and has_subject(first.text().lower_ascii(), rest[..arrow], item)
+}
+
+spec fn has_subject(keyword: Str, details: [Token], item: Item) -> Bool {
+  if Kind.from_name(keyword) is some(kind) {
+    item.subject == :part(kind) and has_sizes(words_in(details), item.settings)
+  } else if keyword == "use" and details.size > 0 {
+    first_label = details.find_where(token => token is not :word(_)) else details.size
+    item.subject is :piece(name) and name == name_in(details[..max(1, first_label)])
+  } else {
+    item.subject == :part(:column)
+  }
+}
+
+pub spec fn name_in(tokens: [Token]) -> [u8] { tokens.map(token => token.text()).join(" ") }
+
+pub spec fn words_in(tokens: [Token]) -> [Text] {
+  tokens.filter(token => token is :word(_)).map(token => token.text())
+}
+
+pub spec fn has_sizes(words: [Text], settings: Settings) -> Bool {
+  has_sizes_up_to(words, words.size, settings)
+}
+
+pub spec fn has_sizes_up_to(words: [Text], end: Int, settings: Settings) -> Bool {
+  settings.min == last_given(words, end, "min", 0)
+    and settings.width == last_given(words, end, "width", 1)
+    and settings.grow == last_given(words, end, "grow", 1)
+}
+
+// The number after the option's last appearance before `end`, if it's in range. A bare `grow` is 1.
+spec fn last_given(words: [Text], end: Int, option: Str, low: Int) -> u16? {
+  if end <= 0 or end > words.size { return none }
+  if words[end - 1].lower_ascii() != option { return last_given(words, end - 1, option, low) }
+  if words.get(end) is some(word) and has_digit(word) { return number_in(word, low) }
+  if option == "grow" { 1 } else { none }
+}
+
+// Whether a part has every `min` and `width` that's written on its line. After `use` or an arrow,
+// those words are part of a name.
+pub spec fn keeps_every_size(tokens: [Token], item: Item) -> Bool {
+  opaque
+  if tokens.size == 0 or item.subject is :piece(_) { return true }
+  rest = tokens[1..]
+  words = words_in(rest[..rest.find(:arrow) else rest.size])
+  drops_no_size(words, words.size, item.settings)
+}
+
+// Whether every `min` and `width` before `end` has a number after it, and that number was kept.
+pub spec fn drops_no_size(words: [Text], end: Int, settings: Settings) -> Bool {
+  every at in 0..min(end, words.size) {
+    (if words[at].lower_ascii() == "min" { is_kept(words, at + 1, settings.min) })
+      and (if words[at].lower_ascii() == "width" { is_kept(words, at + 1, settings.width) })
+  }
+}
+
+spec fn is_kept(words: [Text], at: Int, kept: u16?) -> Bool {
+  kept is not none and 0 <= at < words.size and kept == number_in(words[at], 0)
+}
+
+pub spec fn has_digit(word: Str) -> Bool {
+  any byte in word.bytes { byte is '0'..='9' }
+}
+
+pub spec fn number_in(word: Str, low: Int) -> u16? {
+  number = try parsed_int(if word.ends_with("px") { word[..word.size - 2] } else { word })
+  if low <= number <= 4000 { u16.of(number) } else { none }
+}
