@@ -2,6 +2,9 @@
 import ./items { Item, read_item }
 import ./problems { Fault, Problem }
 import ./tokens { Token, is_blank, name_of, split_line }
+import ./wording { is_read_from, name_in }
+
+part outline_rules
 
 pub type Role = screen | piece
 
@@ -25,10 +28,21 @@ type Reader { definitions: List<Definition> = [], ancestors: List<Ancestor> = []
 
 pub fn read_outline(text: Str) -> Outline {
   claim every problem in result.problems { not problem.fault.is_loop_or_broken_link() }
+  claim loses_no_line(text.lines(), text.lines().size, result.definitions, result.problems)
+  claim invents_no_line(text.lines(), result.definitions)
+  claim are_in_order(result.definitions, text.lines().size)
+  claim every definition in result.definitions { is_well_nested(definition.body) }
 
   var reader = Reader {}, found = List<Problem>()
-  for index, line in text.lines() {
-    for fault in reader.add_line(index + 1, line) { found.push(Problem { line: index + 1, fault }) }
+  lines = text.lines()
+  for index, line in lines {
+    invariant loses_no_line(lines, index, reader.definitions, found)
+    invariant invents_no_line(lines, reader.definitions)
+    invariant are_in_order(reader.definitions, index)
+    invariant reader.nests_well()
+
+    faults = reader.add_line(index + 1, line)
+    found.append(faults.map(fault => Problem { line: index + 1, fault }))
   }
 
   Outline { definitions: reader.definitions, problems: found }
@@ -50,7 +64,10 @@ pub fn find_named(definitions: [Definition], role: Role, name: Str) -> Size? {
 }
 
 fn Reader.add_line(edit self, number: Int, line: Str) -> List<Fault> {
+  proved require @nests_well()
+  claim @nests_well()
   claim every fault in result { not fault.is_loop_or_broken_link() }
+  claim is_added(number, split_line(line), old @definitions, @definitions, result)
 
   var faults = List<Fault>()
   words = split_line(line)
