@@ -1,7 +1,8 @@
 // Everything that follows from an outline's text: its screens, and what's wrong with it.
 import ./expand { expand_screen, max_nesting, max_parts }
-import ./outline { find_named, read_outline }
+import ./outline { Definition, find_named, read_outline }
 import ./parts { Part }
+import ./plan { is_built_from }
 import ./problems { Problem }
 import ./references { check_references, is_deserved, reports_broken_links, reports_loops }
 
@@ -13,10 +14,21 @@ pub fn read_design(text: Str) -> Design {
   claim reports_broken_links(read_outline(text).definitions, result.problems)
   claim reports_loops(read_outline(text).definitions, result.problems)
   claim every problem in result.problems { is_deserved(read_outline(text).definitions, problem) }
+  claim every definition in read_outline(text).definitions {
+    if definition.role == :screen {
+      any screen in result.screens { screen.name == definition.name }
+    }
+  }
+
+  claim every screen in result.screens {
+    is_as_written(read_outline(text).definitions, screen, result.problems)
+  }
 
   source = read_outline(text)
   var screens = List<Screen>(), too_large = List<Problem>()
   for at, definition in source.definitions {
+    invariant every screen in screens { is_as_written(source.definitions, screen, too_large) }
+
     if find_named(source.definitions, :screen, definition.name) != at { continue }
     expansion = expand_screen(source.definitions, definition)
     if expansion.is_cut_short {
@@ -33,6 +45,17 @@ pub fn read_design(text: Str) -> Design {
   }
 
   Design { screens, problems: source.problems + check_references(source.definitions) + too_large }
+}
+
+// A screen has just the parts that its lines ask for, unless it's reported as cut short.
+spec fn is_as_written(definitions: [Definition], screen: Screen, problems: [Problem]) -> Bool {
+  at = find_named(definitions, :screen, screen.name) else return false
+  is_reported = any problem in problems {
+    problem.line == screen.line and problem.fault is :too_large(_, _)
+  }
+
+  screen.line == definitions[at].line
+    and (is_reported or is_built_from(definitions, definitions[at], screen.root))
 }
 
 pub fn Design.screen_at(self, line: Int) -> Text? {

@@ -3,6 +3,9 @@ import ./items { Settings }
 import ./kinds { Kind, default_label }
 import ./outline { Definition, Line, find_named }
 import ./parts { Part, Sizing, Sketch }
+import ./plan {
+  Context, all_follow, is_built_from, list_entries, plain_text, plans_of, plans_of_line, repeated,
+}
 import ./sizing { sizing_of }
 
 // A few lines of lists within lists could otherwise ask for more than any browser can draw.
@@ -24,10 +27,25 @@ type Expander { definitions: [Definition], parts_left: Int = max_parts, is_cut_s
 pub data Expansion { root: Part, is_cut_short: Bool }
 
 pub fn expand_screen(definitions: [Definition], screen: Definition) -> Expansion {
+  claim result.is_cut_short or is_built_from(definitions, screen, result.root)
+
   var expander = Expander { definitions }
   children = expander.parts_of(screen.body, Scope {})
   root = Part(Sketch { kind: :column, line: screen.line }, Sizing { gap: 16, pad: 16 }, children)
   Expansion { root, is_cut_short: expander.is_cut_short }
+}
+
+spec fn Scope.context(self) -> Context {
+  Context {
+    levels_left: max_nesting - @nesting,
+    open_pieces: @open_pieces,
+    used_at: @used_at,
+    link: @link,
+  }
+}
+
+spec fn Expander.carries_on_from(self, earlier: Expander) -> Bool {
+  @definitions == earlier.definitions and if earlier.is_cut_short { @is_cut_short }
 }
 
 fn Expander.may_add_part(edit self, scope: Scope) -> Bool {
@@ -37,8 +55,17 @@ fn Expander.may_add_part(edit self, scope: Scope) -> Bool {
 }
 
 fn Expander.parts_of(edit self, lines: [Line], scope: Scope) -> List<Part> {
+  claim @carries_on_from(old self)
+  claim @is_cut_short or all_follow(result, plans_of(@definitions, lines, scope.context()))
+
+  spec var done: [plan.Plan] = []
   var made = List<Part>(), rest = lines
   while rest.first() is some(line) and @may_add_part(scope) {
+    invariant @carries_on_from(old self)
+    invariant done + plans_of(@definitions, rest, scope.context())
+      == plans_of(@definitions, lines, scope.context())
+    invariant @is_cut_short or all_follow(made, done)
+
     below = rest[1..]
     end = below.find_where(other => other.depth <= line.depth) else below.size
     match line.item.subject {
@@ -46,6 +73,7 @@ fn Expander.parts_of(edit self, lines: [Line], scope: Scope) -> List<Part> {
       :part(kind) => made.push(@part(kind, line, below[..end], scope))
     }
 
+    spec done = done + plans_of_line(@definitions, line, below[..end], scope.context())
     rest = below[end..]
   }
 
@@ -53,6 +81,11 @@ fn Expander.parts_of(edit self, lines: [Line], scope: Scope) -> List<Part> {
 }
 
 fn Expander.part(edit self, kind: Kind, line: Line, inside: [Line], scope: Scope) -> Part {
+  proved require line.item.subject == :part(kind) and scope.nesting < max_nesting
+  claim @carries_on_from(old self)
+  claim @is_cut_short
+    or all_follow([result], plans_of_line(@definitions, line, inside, scope.context()))
+
   settings = line.item.settings
   label = if kind.holds {
     ""
@@ -74,12 +107,25 @@ fn Expander.part(edit self, kind: Kind, line: Line, inside: [Line], scope: Scope
 
 // A list has its labels and then its lines, repeated. With neither, it has some dummy text.
 fn Expander.entries(edit self, line: Line, inside: [Line], scope: Scope) -> List<Part> {
+  spec written = plans_of(old @definitions, inside, scope.context())
+  claim @carries_on_from(old self)
+  claim @is_cut_short
+    or all_follow(result, list_entries(line, inside.is_empty(), written, scope.context()))
+
   is_dummy = inside.is_empty() and line.item.labels.is_empty()
   labels: List<Text> = if is_dummy { [""] } else { line.item.labels }
   repeats = line.item.settings.repeats else if is_dummy { 3 } else { 1 }
   var made = List<Part>()
-  for _ in 0..repeats {
-    for label in labels {
+  spec text = [plain_text(line, scope.context())]
+  spec entry = repeated(text, labels.size) + written
+  for round in 0..repeats {
+    invariant @carries_on_from(old self)
+    invariant @is_cut_short or all_follow(made, repeated(entry, round))
+
+    for at, label in labels {
+      invariant @carries_on_from(old self)
+      invariant @is_cut_short or all_follow(made, repeated(entry, round) + repeated(text, at))
+
       if not @may_add_part(scope) { return made }
       made.push(plain_part(scope.sketch(:text, line, scope.fill(label))))
     }
@@ -91,6 +137,10 @@ fn Expander.entries(edit self, line: Line, inside: [Line], scope: Scope) -> List
 }
 
 fn Expander.piece(edit self, name: Str, line: Line, scope: Scope) -> List<Part> {
+  proved require line.item.subject is :piece(used) and used == name and scope.nesting < max_nesting
+  claim @carries_on_from(old self)
+  claim @is_cut_short or all_follow(result, plans_of_line(@definitions, line, [], scope.context()))
+
   at = find_named(@definitions, :piece, name)
     else return [scope.stand_in(line, "No piece “{name}”")]
   if scope.open_pieces.has(at) { return [scope.stand_in(line, "“{name}” contains itself")] }

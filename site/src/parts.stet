@@ -72,6 +72,8 @@ pub type Part {
     == ((@sizing.weight == 0 and @need > @sizing.min) or @children.any(child => child.never_fits))
 
 pub fn Part.new(take sketch: Sketch, sizing: Sizing, take children: List<Part>) -> Part {
+  claim result.sketch == sketch and result.sizing == sizing and result.children == children
+
   padding = 2 * sizing.pad
   abreast = children.sum(child => child.need) + sizing.gaps(children.size) + padding
   own = max(sizing.min, sizing.label_width + padding)

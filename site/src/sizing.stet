@@ -7,11 +7,29 @@ import ./parts { Flow, Sizing }
 // Unless it's told otherwise, text isn't squeezed narrower than this, where it's hard to read.
 const readable_width = 96
 
+// Whether it's sized just as its line says. Only a wider label can raise a stated minimum.
+pub spec fn is_sized_by(kind: Kind, settings: Settings, sizing: Sizing) -> Bool {
+  opaque
+  has_size = if settings.width is some(width) {
+    sizing.weight == 0 and sizing.min == max(width, settings.min else 0)
+  } else {
+    sizing.weight == (settings.grow else u16(kind.stretches))
+      and if settings.min is some(stated) { sizing.min == max(stated, sizing.label_width) }
+  }
+
+  has_size
+    and (sizing.flow == :down) == (kind != :row)
+    and (sizing.flow == :always_across) == (kind == :row and not settings.stacks)
+    and (if settings.gap is some(gap) { sizing.gap == gap })
+    and (if settings.pad is some(pad) { sizing.pad == pad })
+}
+
 pub fn sizing_of(kind: Kind, label: Str, settings: Settings) -> Sizing {
   // What the outline states is what the layout is held to.
   claim if settings.min is some(stated) { result.min >= stated }
   claim if settings.width is some(stated) { result.weight == 0 and result.min >= stated }
   claim if settings.width is none and settings.grow is some(weight) { result.weight == weight }
+  claim is_sized_by(kind, settings, result)
 
   label_width = kind.trim + narrowest_label(kind, label)
   weight = if settings.width is not none { 0 } else { settings.grow else u16(kind.stretches) }
