@@ -1,10 +1,13 @@
 // Everything that follows from an outline's text: its screens, and what's wrong with it.
 import ./expand { expand_screen, max_nesting, max_parts }
+import ./layout { place }
+import ./origins { is_drawn_as_stated, is_sized_as_stated, placing_keeps_what_is_stated }
 import ./outline { Definition, find_named, read_outline }
 import ./parts { Part }
 import ./plan { is_built_from }
 import ./problems { Problem }
 import ./references { check_references, is_deserved, reports_broken_links, reports_loops }
+import ./shares { Pixels }
 
 pub data Screen { key name: Text, line: Int, last_line: Int, root: Part }
 
@@ -22,6 +25,10 @@ pub fn read_design(text: Str) -> Design {
 
   claim every screen in result.screens {
     is_as_written(read_outline(text).definitions, screen, result.problems)
+  }
+
+  claim every screen in result.screens {
+    every part in screen.root.children { is_sized_as_stated(read_outline(text).definitions, part) }
   }
 
   source = read_outline(text)
@@ -56,6 +63,17 @@ spec fn is_as_written(definitions: [Definition], screen: Screen, problems: [Prob
 
   screen.line == definitions[at].line
     and (is_reported or is_built_from(definitions, definitions[at], screen.root))
+}
+
+// For any text and at any width, every part that's drawn keeps its line's `min`, `width` and link.
+pub proof fn screens_are_drawn_as_stated(text: Str, screen: Screen, width: Pixels) {
+  require read_design(text).screens.has(screen)
+
+  spec definitions = read_outline(text).definitions
+  spec drawn = place(screen.root, width).children
+  claim every i in 0..drawn.size { is_drawn_as_stated(definitions, drawn[i]) } by {
+    placing_keeps_what_is_stated(definitions, screen.root.children[i], drawn[i])
+  }
 }
 
 pub fn Design.screen_at(self, line: Int) -> Text? {

@@ -1,12 +1,17 @@
 // Builds a screen's tree of parts from its lines, by putting in its pieces and repeating its lists.
 import ./items { Settings }
 import ./kinds { Kind, default_label }
+import ./loops { is_loop }
+import ./origins { is_sized_as_stated }
 import ./outline { Definition, Line, find_named }
 import ./parts { Part, Sizing, Sketch }
 import ./plan {
   Context, all_follow, is_built_from, list_entries, plain_text, plans_of, plans_of_line, repeated,
 }
+import ./references { contains_itself, pieces_used, uses_piece }
 import ./sizing { sizing_of }
+
+part lemmas/expand
 
 // A few lines of lists within lists could otherwise ask for more than any browser can draw.
 pub const max_parts = 1500
@@ -27,25 +32,14 @@ type Expander { definitions: [Definition], parts_left: Int = max_parts, is_cut_s
 pub data Expansion { root: Part, is_cut_short: Bool }
 
 pub fn expand_screen(definitions: [Definition], screen: Definition) -> Expansion {
+  proved require definitions.has(screen)
   claim result.is_cut_short or is_built_from(definitions, screen, result.root)
+  claim every part in result.root.children { is_sized_as_stated(definitions, part) }
 
   var expander = Expander { definitions }
   children = expander.parts_of(screen.body, Scope {})
   root = Part(Sketch { kind: :column, line: screen.line }, Sizing { gap: 16, pad: 16 }, children)
   Expansion { root, is_cut_short: expander.is_cut_short }
-}
-
-spec fn Scope.context(self) -> Context {
-  Context {
-    levels_left: max_nesting - @nesting,
-    open_pieces: @open_pieces,
-    used_at: @used_at,
-    link: @link,
-  }
-}
-
-spec fn Expander.carries_on_from(self, earlier: Expander) -> Bool {
-  @definitions == earlier.definitions and if earlier.is_cut_short { @is_cut_short }
 }
 
 fn Expander.may_add_part(edit self, scope: Scope) -> Bool {
@@ -55,6 +49,9 @@ fn Expander.may_add_part(edit self, scope: Scope) -> Bool {
 }
 
 fn Expander.parts_of(edit self, lines: [Line], scope: Scope) -> List<Part> {
+  proved require is_chain(@definitions, scope.open_pieces)
+  proved require every line in lines { scope.has_line(@definitions, line) }
+  claim every part in result { is_sized_as_stated(@definitions, part) }
   claim @carries_on_from(old self)
   claim @is_cut_short or all_follow(result, plans_of(@definitions, lines, scope.context()))
 
@@ -62,6 +59,8 @@ fn Expander.parts_of(edit self, lines: [Line], scope: Scope) -> List<Part> {
   var made = List<Part>(), rest = lines
   while rest.first() is some(line) and @may_add_part(scope) {
     invariant @carries_on_from(old self)
+    invariant every part in made { is_sized_as_stated(@definitions, part) }
+    invariant every other in rest { scope.has_line(@definitions, other) }
     invariant done + plans_of(@definitions, rest, scope.context())
       == plans_of(@definitions, lines, scope.context())
     invariant @is_cut_short or all_follow(made, done)
@@ -82,6 +81,9 @@ fn Expander.parts_of(edit self, lines: [Line], scope: Scope) -> List<Part> {
 
 fn Expander.part(edit self, kind: Kind, line: Line, inside: [Line], scope: Scope) -> Part {
   proved require line.item.subject == :part(kind) and scope.nesting < max_nesting
+  proved require is_chain(@definitions, scope.open_pieces) and scope.has_line(@definitions, line)
+  proved require every other in inside { scope.has_line(@definitions, other) }
+  claim is_sized_as_stated(@definitions, result)
   claim @carries_on_from(old self)
   claim @is_cut_short
     or all_follow([result], plans_of_line(@definitions, line, inside, scope.context()))
@@ -107,7 +109,11 @@ fn Expander.part(edit self, kind: Kind, line: Line, inside: [Line], scope: Scope
 
 // A list has its labels and then its lines, repeated. With neither, it has some dummy text.
 fn Expander.entries(edit self, line: Line, inside: [Line], scope: Scope) -> List<Part> {
+  proved require line.item.subject == :part(:list)
+  proved require is_chain(@definitions, scope.open_pieces) and scope.has_line(@definitions, line)
+  proved require every other in inside { scope.has_line(@definitions, other) }
   spec written = plans_of(old @definitions, inside, scope.context())
+  claim every part in result { is_sized_as_stated(@definitions, part) }
   claim @carries_on_from(old self)
   claim @is_cut_short
     or all_follow(result, list_entries(line, inside.is_empty(), written, scope.context()))
@@ -120,10 +126,12 @@ fn Expander.entries(edit self, line: Line, inside: [Line], scope: Scope) -> List
   spec entry = repeated(text, labels.size) + written
   for round in 0..repeats {
     invariant @carries_on_from(old self)
+    invariant every part in made { is_sized_as_stated(@definitions, part) }
     invariant @is_cut_short or all_follow(made, repeated(entry, round))
 
     for at, label in labels {
       invariant @carries_on_from(old self)
+      invariant every part in made { is_sized_as_stated(@definitions, part) }
       invariant @is_cut_short or all_follow(made, repeated(entry, round) + repeated(text, at))
 
       if not @may_add_part(scope) { return made }
@@ -138,12 +146,17 @@ fn Expander.entries(edit self, line: Line, inside: [Line], scope: Scope) -> List
 
 fn Expander.piece(edit self, name: Str, line: Line, scope: Scope) -> List<Part> {
   proved require line.item.subject is :piece(used) and used == name and scope.nesting < max_nesting
+  proved require is_chain(@definitions, scope.open_pieces) and scope.has_line(@definitions, line)
+  claim every part in result { is_sized_as_stated(@definitions, part) }
   claim @carries_on_from(old self)
   claim @is_cut_short or all_follow(result, plans_of_line(@definitions, line, [], scope.context()))
 
   at = find_named(@definitions, :piece, name)
     else return [scope.stand_in(line, "No piece “{name}”")]
-  if scope.open_pieces.has(at) { return [scope.stand_in(line, "“{name}” contains itself")] }
+  if scope.open_pieces.has(at) {
+    proof closes_a_loop(@definitions, scope.open_pieces, at)
+    return [scope.stand_in(line, "“{name}” contains itself")]
+  }
 
   piece = @definitions[at]
   var blanks = Map<Text, Text>()
