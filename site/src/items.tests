@@ -1,3 +1,4 @@
+import random
 import ./tokens { split_line }
 
 fn parsed(line: Str) -> (Item, List<Fault>) {
@@ -25,6 +26,26 @@ test "rows and lists have options of their own" {
   expect parsed("list 4 width 200").0.settings == Settings { repeats: 4, width: 200 }
 }
 
+type Number = u16 where 1 <= it <= 4000
+
+test "a row's options are read in any order" (numbers: [Number; 5], seed: Int) {
+  [least, grow, height, gap, pad] = numbers
+  var options: List<Text> = [
+    "min {least}px",
+    "GROW {grow}",
+    "height {height}",
+    "gap {gap}",
+    "pad {pad}",
+    "nostack",
+  ]
+  var shuffler = random.new(seed)
+  shuffler.shuffle(edit options)
+
+  (item, faults) = parsed("row {options.join(" ")}")
+  expect faults == []
+  expect item.settings == Settings { min: least, grow, height, gap, pad, stacks: false }
+}
+
 test "a piece's name runs up to its first label" {
   expect parsed(`use Trail card "Ben Lomond" "12 km" -> Trail`).0
     == Item { subject: :piece("Trail card"), labels: ["Ben Lomond", "12 km"], link: "Trail" }
@@ -47,6 +68,9 @@ test "each mistake gets one sentence" {
   expect messages("button ->") == ["“->” needs a name after it."]
   expect messages("use") == ["“use” needs a name after it."]
   expect parsed("image width 50 min 80").1 == [:fixed_and_stretchy]
+  expect messages("image grow width 50")
+    == ["“width” makes this fixed, so it can't have “min” or “grow” too."]
+  expect parsed(`use Card "a" min 80`).1 == [:unknown_option("min"), :unknown_option("80")]
 }
 
 test "an option that's given twice is reported, since only the last one counts" {

@@ -15,6 +15,23 @@ test "a line belongs to the nearest one above that's indented less" {
     == [(2, 0), (3, 1), (4, 2), (6, 1), (7, 0)]
 }
 
+type Indent = Int where 0 <= it <= 6
+data Indented { indent: Indent, is_card: Bool }
+
+// Walks up from parent to parent, and counts the cards on the way.
+fn cards_around(lines: [Indented], at: Int) -> Int {
+  parent = lines[..at].find_last_where(line => line.indent < lines[at].indent) else return 0
+  cards_around(lines, parent) + Int(lines[parent].is_card)
+}
+
+test "however ragged the indents, a line is inside just the cards above it" (
+  lines: List<Indented>,
+) {
+  typed = lines.map(line => "{" ".repeat(line.indent)}{if line.is_card { "card" } else { "text" }}")
+  expect depths("screen A\n{typed.join("\n")}")
+    == List.filled_by(lines.size, at => (at + 2, cards_around(lines, at)))
+}
+
 test "tabs and Windows line endings are understood" {
   text = "screen A\r\n\trow\r\n\t\ttext\r\n  text\r\n"
   expect read_outline(text).problems == []
@@ -33,6 +50,11 @@ test "a line before any screen is reported, and so is a screen with no name" {
     Problem { line: 1, fault: :outside_any_screen },
     Problem { line: 2, fault: :nameless("screen") },
   ]
+}
+
+test "only a piece can have blanks" {
+  expect read_outline(`screen A {title}`).problems
+    == [Problem { line: 1, fault: :misplaced("blanks", "screen") }]
 }
 
 test "any text can be read, and its problems are on its own lines" (text: Text) {

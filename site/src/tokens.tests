@@ -1,0 +1,24 @@
+// Ways to type a token, and to leave room between two. Labels hold what means something outside.
+table Typed   | text: Str           | token: Token {
+  option      | "min"               | :word("min")
+  number      | "120px"             | :word("120px")
+  name        | "Café-2/b"          | :word("Café-2/b")
+  arrow       | "->"                | :arrow
+  real_arrow  | "→"                 | :arrow
+  label       | `"min 5 -> A // b"` | :label("min 5 -> A // b")
+  curly_label | "“ 山 ”"            | :label(" 山 ")
+  empty_label | `""`                | :label("")
+}
+
+table Room | text: Str {
+  space    | " "
+  spaces   | "   "
+  tab      | "\t"
+  no_break | "\u{a0}"
+}
+
+test "a line splits into the tokens that were typed" (typed: List<(Room, Typed)>, has_note: Bool) {
+  line = typed.map(((room, it)) => "{room.text}{it.text}").join("")
+  note = if has_note { ` // width 9 "a" -> B` } else { "" }
+  expect split_line("{line}{note}") == typed.map(((_, it)) => it.token)
+}
