@@ -19,6 +19,16 @@ test "lines nest by their depth" {
     == ["row (card (text), image)", "button Button"]
 }
 
+test "a part that would be unrecognizable without a label is given one" {
+  expect shown("heading\nlink\ntag\nfield") == ["heading Heading", "link Link", "tag Tag", "field"]
+}
+
+test "a part has its line's height, and is stressed if that says primary" {
+  found = expanded("card height 90\nbutton primary").root.children.map(part => part.sketch)
+  expect found[0].height == 90 and not found[0].is_primary
+  expect found[1].height is none and found[1].is_primary
+}
+
 test "a list repeats its labels and its lines" {
   expect shown("list 2 \"a\"\n  image") == ["list (text a, image, text a, image)"]
   expect shown(`list "a" "b"`) == ["list (text a, text b)"]
@@ -53,6 +63,21 @@ test "a screen is cut short only when it has too many parts" {
   expect not expanded("list 1499").is_cut_short
   expect expanded("list 1500").is_cut_short
   expect expanded("list 4000\n list 4000\n  list 4000\n   use P\npiece P").is_cut_short
+}
+
+test "a screen that's cut short keeps its first 1,500 parts, where a use counts as one" {
+  expect not expanded("text\nlist 749\n  use P\npiece P\n  icon").is_cut_short
+  cut = expanded("text\nlist 750\n  use P\nbutton\npiece P\n  icon")
+  expect cut.is_cut_short and cut.root.children.map(part => part.children.size) == [0, 749]
+}
+
+test "a use counts as a level, and what comes after the deep part is still drawn" {
+  chain = List.filled_by(39, i => "piece P{i}\n  use P{i + 1}").join("\n")
+  pieces = "{chain}\npiece P39\n  icon"
+  expect shown("use P1\navatar\n{pieces}") == ["icon", "avatar"]
+  expect not expanded("use P1\n{pieces}").is_cut_short
+  expect shown("use P0\navatar\n{pieces}") == ["avatar"]
+  expect expanded("use P0\n{pieces}").is_cut_short
 }
 
 test "deep nesting is cut short" {

@@ -33,6 +33,34 @@ test "each line is blamed once, for its worst spill, and the worst line comes fi
   ]
 }
 
+// How much of the width each takes from what's in it.
+table Holder | line: Str      | padding: Int {
+  row        | "row"          | 0
+  column     | "column pad 8" | 16
+  card       | "card"         | 32
+  list       | "list 2"       | 0
+}
+
+// Minimums go up in steps of 16 px, as the paddings do, so that lines often tie.
+type Steps = Int where 1 <= it <= 3
+data Nested { holders: [Holder; 2], steps: Steps }
+
+test "the first overflow is blamed on just the images that need most" (images: [Nested; 4]) {
+  body = images.map(
+    image => "{image.holders[0].line}\n {image.holders[1].line}\n  image min {image.steps * 16}\n  space"
+  )
+  needs = images.map(image => 32 + image.holders.sum(it => it.padding) + image.steps * 16)
+  widest = needs.max() else panic("there are four")
+  var expected = List<Int>()
+  for at, need in needs {
+    if need == widest { expected.push(4 * at + 4) }
+  }
+
+  root = root_of(body.join("\n"))
+  expect first_overflow(root) == :at_or_below(widest - 1)
+  expect lines_blamed_at(root, widest - 1) == expected
+}
+
 const sample_parts: List<Text> = ["row", "row nostack", "card", "list 2", "image", `button "Go"`]
 
 test "generated outlines overflow at the widths that are said" (choices: [(u8, u8, u8); 8]) {
