@@ -72,6 +72,14 @@ test "the highlight lies on the line to blame, which is scrolled into view" {
   expect band.overlaps(tab.bounding_box(css(".sheet")))
 }
 
+test "lines that first overflow at the same width are all named and highlighted" {
+  tab = open_with("screen A\n  image min 232\n  image min 231\n  card\n    image min 200")
+  tab.click("Show me")
+  expect verdict(tab)[..2]
+    == ["Overflows at 263 px", "The first overflow is at 263 px, on lines 2, 5."]
+  expect tab.count(css(".blamed")) == 2 and tab.count(css("#blamed-2, #blamed-5")) == 2
+}
+
 test "an overflow on the phone is flagged too" {
   tab = open_with("screen A\n  image min 500")
   expect verdict(tab) == [

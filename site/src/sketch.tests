@@ -1,5 +1,8 @@
-import test_tabs { css }
+import test_tabs { BoundingBox, BrowserTab, css, role }
+import ./design { read_design }
 import ./helpers { navigation_bar, open_with, set_width }
+import ./layout { place }
+import ./samples { Sample }
 
 with test_tabs
 
@@ -42,4 +45,55 @@ test "a navigation bar's links are drawn on one line, on the desktop and on the 
   tab.click("Measure")
   expect tab.texts(css("#sums li"))[0]
     == "Line 2 216 + 12 + 308 + 12 + 432 + 12 + 24 + 12 + 40 = 1068 px"
+}
+
+fn in_drawn_order(placed: Placed) -> List<Placed> {
+  [placed] + placed.children.flat_map(child => in_drawn_order(child))
+}
+
+// No claim can say what a view draws, so this takes over where the proofs end.
+test "every part is drawn in order, with the line, width, flag and link that it was given" {
+  set_time_limit(120s)
+  outline = each(Sample.walks, Sample.invoices).outline
+  tab = open_with(outline)
+  tab.click("Tablet")
+  for screen in read_design(outline).screens {
+    tab.click(role(:tab, screen.name))
+    for width in [768, 150] {
+      set_width(tab, width)
+      expect_drawn(tab, in_drawn_order(place(screen.root, width)))
+    }
+
+    expect tab.count(css("#main .flagged")) > 0 and tab.count(css("#main .hotspot")) > 0
+  }
+}
+
+fn expect_drawn(tab: BrowserTab, all: [Placed]) {
+  boxes = tab.bounding_boxes(css("#main .part"))
+  expect boxes.map(box => box.width) == all.map(part => F64(part.width))
+
+  // Each sort of part has to be found in just the places where the layout has one.
+  selectors = all.map(selector_for)
+  for selector in Set.of(selectors) {
+    var expected = List<BoundingBox>()
+    for at, box in boxes {
+      if selectors[at] == selector { expected.push(box) }
+    }
+
+    expect tab.bounding_boxes(css(selector)) == expected
+  }
+
+  blamed = Set.of(all.filter(part => part.width > part.room).map(part => part.sketch.line))
+  expect tab.count(css(".blamed")) == blamed.size
+  for line in blamed { expect tab.count(css("#blamed-{line}")) == 1 }
+}
+
+fn selector_for(part: Placed) -> Text {
+  flag = if part.width > part.room { ".flagged" } else { ":not(.flagged)" }
+  link = match part.sketch.link {
+    some(target) => ":has(> .hotspot[aria-label$=', leads to {target}'])"
+    none => ":not(:has(> .hotspot))"
+  }
+
+  "#main .kind-{part.sketch.kind.name}[data-line='{part.sketch.line}']{flag}{link}"
 }
