@@ -14,6 +14,7 @@ pub data Screen { key name: Text, line: Int, last_line: Int, root: Part }
 pub data Design { screens: List<Screen>, problems: List<Problem> }
 
 pub fn read_design(text: Str) -> Design {
+  claim every problem in read_outline(text).problems { result.problems.has(problem) }
   claim reports_broken_links(read_outline(text).definitions, result.problems)
   claim reports_loops(read_outline(text).definitions, result.problems)
   claim every problem in result.problems { is_deserved(read_outline(text).definitions, problem) }

@@ -2,7 +2,7 @@
 import ./items { Item, read_item }
 import ./problems { Fault, Problem }
 import ./tokens { Token, is_blank, name_of, split_line }
-import ./wording { is_read_from, name_in }
+import ./wording { is_read_from, keeps_every_size, name_in }
 
 part outline_rules
 
@@ -30,6 +30,7 @@ pub fn read_outline(text: Str) -> Outline {
   claim every problem in result.problems { not problem.fault.is_loop_or_broken_link() }
   claim loses_no_line(text.lines(), text.lines().size, result.definitions, result.problems)
   claim invents_no_line(text.lines(), result.definitions)
+  claim reports_lost_sizes(text.lines(), result.definitions, result.problems)
   claim are_in_order(result.definitions, text.lines().size)
   claim every definition in result.definitions { is_well_nested(definition.body) }
 
@@ -38,6 +39,7 @@ pub fn read_outline(text: Str) -> Outline {
   for index, line in lines {
     invariant loses_no_line(lines, index, reader.definitions, found)
     invariant invents_no_line(lines, reader.definitions)
+    invariant reports_lost_sizes(lines, reader.definitions, found)
     invariant are_in_order(reader.definitions, index)
     invariant reader.nests_well()
 

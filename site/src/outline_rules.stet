@@ -51,6 +51,17 @@ spec fn is_header(tokens: [Token], role: Role, name: Str) -> Bool {
   role_in(tokens) == role and if written == [] { name == "Untitled" } else { name == written }
 }
 
+// A line that loses a `min` or a `width`, by a bad number or by giving it twice, is reported.
+spec fn reports_lost_sizes(lines: [Str], definitions: [Definition], found: [Problem]) -> Bool {
+  every definition in definitions {
+    every line in definition.body {
+      (1 <= line.number <= lines.size
+          and keeps_every_size(split_line(lines[line.number - 1]), line.item))
+        or any problem in found { problem.line == line.number }
+    }
+  }
+}
+
 // The lines keep their order, so each is in the nearest screen or piece above it.
 spec fn are_in_order(definitions: [Definition], last_line: Int) -> Bool {
   every at, definition in definitions {
@@ -115,4 +126,5 @@ spec fn is_added(
     and after[at].body == before[at].body + [line]
     and line.number == number
     and is_read_from(tokens, line.item)
+    and (keeps_every_size(tokens, line.item) or faults.size > 0)
 }
