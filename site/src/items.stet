@@ -35,6 +35,9 @@ pub fn read_item(tokens: [Token], edit faults: List<Fault>) -> Item {
   require not tokens.is_empty()
   claim is_read_from(tokens, result)
   claim faults.size > old faults.size or keeps_every_size(tokens, result)
+  claim every fault in faults {
+    (old faults).has(fault) or not fault.is_loop_or_broken_link()
+  }
 
   if tokens.last() is some(:unclosed_label(_)) { faults.push(:unclosed_quote) }
   (details, link) = cut_link(tokens[1..], edit faults)
@@ -101,6 +104,9 @@ fn suits(option: Option, kind: Kind) -> Bool {
 fn read_settings(kind: Kind, words: [Text], edit faults: List<Fault>) -> Settings {
   claim has_sizes(words, result)
   claim faults.size > old faults.size or drops_no_size(words, words.size, result)
+  claim every fault in faults {
+    (old faults).has(fault) or not fault.is_loop_or_broken_link()
+  }
 
   var settings = Settings {}, unread = words.reversed(), given = Set<Option>()
   if kind == :list and is_number_next(unread) {
