@@ -58,9 +58,6 @@ fn Expander.parts_of(edit self, lines: [Line], scope: Scope) -> List<Part> {
   spec var done: [plan.Plan] = []
   var made = List<Part>(), rest = lines
   while rest.first() is some(line) and @may_add_part(scope) {
-    invariant @carries_on_from(old self)
-    invariant every part in made { is_sized_as_stated(@definitions, part) }
-    invariant every other in rest { scope.has_line(@definitions, other) }
     invariant done + plans_of(@definitions, rest, scope.context())
       == plans_of(@definitions, lines, scope.context())
     invariant @is_cut_short or all_follow(made, done)
@@ -125,8 +122,6 @@ fn Expander.entries(edit self, line: Line, inside: [Line], scope: Scope) -> List
   spec text = [plain_text(line, scope.context())]
   spec entry = repeated(text, labels.size) + written
   for round in 0..repeats {
-    invariant @carries_on_from(old self)
-    invariant every part in made { is_sized_as_stated(@definitions, part) }
     invariant @is_cut_short or all_follow(made, repeated(entry, round))
 
     for at, label in labels {

@@ -117,7 +117,6 @@ fn read_settings(kind: Kind, words: [Text], edit faults: List<Fault>) -> Setting
     invariant unread.size <= words.size
     invariant every i in 0..unread.size { unread[i] == words[words.size - 1 - i] }
     invariant has_sizes_up_to(words, words.size - unread.size, settings)
-    invariant faults.size >= old faults.size
     invariant (settings.min is none or given.has(:min))
       and (settings.width is none or given.has(:width))
     invariant faults.size > old faults.size
