@@ -6,6 +6,8 @@ proof fn stays_starved(demand: Demand, held: Demand, free: Int, whole: Int) {
   require is_starved(demand, free, whole) and is_starved(held, free, whole) and held.weight < whole
   claim is_starved(demand, free - held.least, whole - held.weight)
 
+  // The new rate is no more than the old one, with both divisions multiplied out.
+  prove (free - held.least) * whole <= free * (whole - held.weight)
   prove (free - held.least) * whole * demand.weight <= free * (whole - held.weight) * demand.weight
 }
 
