@@ -44,27 +44,42 @@ The brief leaves these open, so they're this page's choices.
 
 ## What's proved
 
-These hold for every tree of parts, at every width. They don't say that the code can't panic.
+The proofs begin with each line's words, labels and arrows, and end with the layout and the reports that are handed to the views. They don't say that the code can't panic, and they only cover calls that return. No rule relies on a check at run time.
 
+**From a line to its part,** for every outline:
+
+- Reading loses, invents and reorders no line. Each one that isn't blank or a comment begins a screen or a piece, belongs to the nearest one above it, or is reported as outside any. None ends up inside a control or a `use`. (outline.stet, outline_rules.stet)
+- A line is read with the kind or the piece that it names, and its link. A part's line is read with its last `min`, `width` and `grow`. If it loses a `min` or a `width`, as by a bad number or a repeat, the line is reported. After `use` or an arrow, those words are part of a name. (items.stet, wording.stet, outline_rules.stet)
+- Unless it's reported as cut short, a screen has just the parts that its lines, lists and pieces ask for, in order. Each has its line's number, kind, sizes and link. The link on a `use` goes to the piece's outermost parts, unless they have their own or stand in for a piece that can't be drawn. (design.stet, expand.stet, plan.stet, sizing.stet)
+- At any width, and even on a screen that's cut short, the part that's laid out for a line has that line's link, and is at least as wide as its `min`. With a `width`, it's exactly that wide, or is wider and flagged. With both, the larger counts as its `width`. (design.stet, origins.stet)
+
+**The layout,** for every tree of parts, at every width and depth:
+
+- Each placed part has the sizing, line and link of the matching part of the tree, in order. (layout.stet)
 - When a row with a stretchy child is side by side, its children, gaps and padding add up to its width in whole pixels. No row's come to more. (layout.stet, shares.stet)
-- A row that may stack does so exactly when its children's needs don't fit. (layout.stet, parts.stet)
+- A row that may stack does so exactly when its children's needs don't fit, and a `nostack` row never does. (layout.stet, parts.stet)
 - On a screen that's at least as wide as its unstacked width, no row stacks, unless it's fixed or inside a fixed part. On any narrower one, a row outside the fixed parts stacks, or something overflows. (layout.stet, parts.stet)
-- When a row is side by side, and has room for all its children's unstacked widths, each gets at least that. (layout.stet)
-- No part is narrower than its minimum, which is at least the `min` or `width` that was read for it. Any part that sticks out of its parent, or outgrows its fixed width, is flagged. (layout.stet, sizing.stet)
+- When a row is side by side, and has room for all its children's unstacked widths, each gets at least that. With less room, each is only held at the least that it needs. (layout.stet)
+- Shares follow `grow`. A child that has more than it's held at isn't ahead of any other, for its `grow`, by more than a pixel's rounding in each. (layout.stet, shares.stet)
+- No part is narrower than its minimum. A part is flagged exactly when it sticks out of its parent or outgrows its fixed width, and by then it's as narrow as it can be. Only a fixed part or a `nostack` row is flagged for what's in it. (layout.stet, parts.stet)
 - The first overflow is exact. Something is flagged at that width and at every narrower one, and nothing is at any wider one. (overflow.stet)
+- The lines that are blamed are just those of the flagged parts. Each is listed once for a frame, with its worst overflow, and the worst comes first. (overflow.stet)
 
-These hold for every outline, once it has been read into screens and pieces.
+**The reports,** for every outline:
 
-- Every link to a missing screen is reported with its line, and the link check reports no others. (references.stet, design.stet)
+- Every link to a missing screen is reported with its line, and no other link is reported as missing. (references.stet, design.stet)
 - Every piece that contains itself is reported, however many other pieces lie between. (loops.stet, references.stet, design.stet)
+- No other piece is said to contain itself, in the problems or in a sketch, and the loop that a report names is a real one. (references.stet, design.stet, origins.stet)
 
 ## What's only tested
 
-- Reading the text, and building the tree from its lines, lists and pieces.
-- That shares follow `grow` to within rounding, and that a row without room for every unstacked width holds no child at one.
-- That no piece is wrongly said to contain itself, and all the other reports.
-- Which line is blamed for an overflow, and where its highlight is drawn.
-- That the browser draws the widths that were worked out, and that labels fit in them.
+- Splitting a line into words, labels and arrows, and which line its indent puts it inside.
+- Reading labels, a list's number, and the options other than `min`, `width` and `grow`.
+- Filling in blanks, measuring labels, each kind's defaults, and the screen's own padding.
+- That a screen is only cut short past its limits, and which parts it then keeps.
+- Which child gets an odd pixel.
+- All the other reports, and the wording of every one.
+- That the page draws each part with the width, flag and link that were worked out, that labels fit, and where a blamed line's highlight is drawn.
 - That the top bar and the toolbar, with all of the Width box's number, fit in windows from 320 px up.
 - Dragging, clicking through, the overview, saving, files and shared links.
 
