@@ -7,3 +7,9 @@ test "problems of every sort are gathered" {
   found = read_design("screen A\n  nonsense\n  button -> B\n  list 4000")
   expect found.problems.map(problem => problem.line).sorted() == [1, 2, 3]
 }
+
+test "a screen that's cut short says what the limits are" {
+  expect read_design("screen A\nscreen B\n  list 1500").problems
+      .map(it => "{it.line}: {it.fault.message()}")
+    == ["2: This screen is cut short. It can have 1,500 parts, nested 40 deep."]
+}
