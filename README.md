@@ -44,13 +44,13 @@ The brief leaves these open, so they're this page's choices.
 
 ## What's proved
 
-The proofs begin with each line's words, labels and arrows, and end with the layout and the reports that are handed to the views. They don't say that the code can't panic, and they only cover calls that return. No rule relies on a check at run time.
+The proofs begin with each line's words, labels and arrows, and end with the layout and the reports that are handed to the views. They don't say that the code can't panic, and they only cover calls that return. None of these rules is only checked at run time.
 
 **From a line to its part,** for every outline:
 
 - Reading loses, invents and reorders no line. Each one that isn't blank or a comment begins a screen or a piece, belongs to the nearest one above it, or is reported as outside any. None ends up inside a control or a `use`. (outline.stet, outline_rules.stet)
 - A line is read with the kind or the piece that it names, and its link. A part's line is read with its last `min`, `width` and `grow`. If it loses a `min` or a `width`, as by a bad number or a repeat, the line is reported. After `use` or an arrow, those words are part of a name. (items.stet, wording.stet, outline_rules.stet)
-- Unless it's reported as cut short, a screen has just the parts that its lines, lists and pieces ask for, in order. Each has its line's number, kind, sizes and link. The link on a `use` goes to the piece's outermost parts, unless they have their own or stand in for a piece that can't be drawn. (design.stet, expand.stet, plan.stet, sizing.stet)
+- Unless it's reported as cut short, a screen has just the parts that its lines, lists and pieces ask for, in order. A line's own part has that line's number, kind, sizes and link. The link on a `use` goes to the piece's outermost parts, unless they have their own or stand in for a piece that can't be drawn. (design.stet, expand.stet, plan.stet, sizing.stet)
 - At any width, and even on a screen that's cut short, the part that's laid out for a line has that line's link, and is at least as wide as its `min`. With a `width`, it's exactly that wide, or is wider and flagged. With both, the larger counts as its `width`. (design.stet, origins.stet)
 
 **The layout,** for every tree of parts, at every width and depth:
@@ -67,7 +67,7 @@ The proofs begin with each line's words, labels and arrows, and end with the lay
 
 **The reports,** for every outline:
 
-- Every link to a missing screen is reported with its line, and no other link is reported as missing. (references.stet, design.stet)
+- Every link from inside a screen or a piece to a missing screen is reported with its line, and no other link is reported as missing. (references.stet, design.stet)
 - Every piece that contains itself is reported, however many other pieces lie between. (loops.stet, references.stet, design.stet)
 - No other piece is said to contain itself, in the problems or in a sketch, and the loop that a report names is a real one. (references.stet, design.stet, origins.stet)
 
