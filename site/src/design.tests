@@ -13,3 +13,15 @@ test "a screen that's cut short says what the limits are" {
       .map(it => "{it.line}: {it.fault.message()}")
     == ["2: This screen is cut short. It can have 1,500 parts, nested 40 deep."]
 }
+
+test "a link on a screen's or a piece's own line is reported" {
+  found = read_design("screen Splash -> Gone\n  text\npiece Card \{title} -> Gone\n  card")
+  expect found.problems.map(it => "{it.line}: {it.fault.message()}") == [
+    "1: “screen” can't have a link. Put it on a part, or put the whole name in quotes.",
+    "3: “piece” can't have a link. Put it on a part, or put the whole name in quotes.",
+  ]
+}
+
+test "an arrow in a quoted name isn't a link" {
+  expect read_design("screen \"Cart → Pay\"\n  button -> \"Cart → Pay\"").problems == []
+}
