@@ -8,6 +8,7 @@ import ./plan { is_built_from }
 import ./problems { Problem }
 import ./references { check_references, is_deserved, reports_broken_links, reports_loops }
 import ./shares { Pixels }
+import ./tokens { split_line }
 
 pub data Screen { key name: Text, line: Int, last_line: Int, root: Part }
 
@@ -74,6 +75,18 @@ pub proof fn screens_are_drawn_as_stated(text: Str, screen: Screen, width: Pixel
   spec drawn = place(screen.root, width).children
   claim every i in 0..drawn.size { is_drawn_as_stated(definitions, drawn[i]) } by {
     placing_keeps_what_is_stated(definitions, screen.root.children[i], drawn[i])
+  }
+}
+
+// Wherever an arrow is typed, it leads to a screen that's drawn, or else its line is reported.
+pub proof fn no_arrow_is_a_silent_dead_end(text: Str, number: Int) {
+  require 1 <= number <= text.lines().size and split_line(text.lines()[number - 1]).has(:arrow)
+  require every problem in read_design(text).problems { problem.line != number }
+  claim any definition in read_outline(text).definitions {
+    any line in definition.body {
+      line.number == number
+        and any screen in read_design(text).screens { line.item.link == screen.name }
+    }
   }
 }
 

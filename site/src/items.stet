@@ -35,6 +35,7 @@ pub fn read_item(tokens: [Token], edit faults: List<Fault>) -> Item {
   require not tokens.is_empty()
   claim is_read_from(tokens, result)
   claim faults.size > old faults.size or keeps_every_size(tokens, result)
+  claim if tokens.has(:arrow) { faults.size > old faults.size or result.link is not none }
   claim every fault in faults {
     (old faults).has(fault) or not fault.is_loop_or_broken_link()
   }

@@ -31,6 +31,7 @@ pub fn read_outline(text: Str) -> Outline {
   claim loses_no_line(text.lines(), text.lines().size, result.definitions, result.problems)
   claim invents_no_line(text.lines(), result.definitions)
   claim reports_lost_sizes(text.lines(), result.definitions, result.problems)
+  claim ignores_no_arrow(text.lines(), text.lines().size, result.definitions, result.problems)
   claim are_in_order(result.definitions, text.lines().size)
   claim every definition in result.definitions { is_well_nested(definition.body) }
 
@@ -40,6 +41,7 @@ pub fn read_outline(text: Str) -> Outline {
     invariant loses_no_line(lines, index, reader.definitions, found)
     invariant invents_no_line(lines, reader.definitions)
     invariant reports_lost_sizes(lines, reader.definitions, found)
+    invariant ignores_no_arrow(lines, index, reader.definitions, found)
     invariant are_in_order(reader.definitions, index)
     invariant reader.nests_well()
 
@@ -70,6 +72,7 @@ fn Reader.add_line(edit self, number: Int, line: Str) -> List<Fault> {
   claim @nests_well()
   claim every fault in result { not fault.is_loop_or_broken_link() }
   claim is_added(number, split_line(line), old @definitions, @definitions, result)
+  claim result.size > 0 or heeds_arrow(number, split_line(line), @definitions)
 
   var faults = List<Fault>()
   words = split_line(line)

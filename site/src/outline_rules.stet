@@ -62,6 +62,27 @@ spec fn reports_lost_sizes(lines: [Str], definitions: [Definition], found: [Prob
   }
 }
 
+// On each of the first `count` lines, of whatever sort, an arrow makes a link or is reported.
+spec fn ignores_no_arrow(
+  lines: [Str],
+  count: Int,
+  definitions: [Definition],
+  found: [Problem],
+) -> Bool {
+  every at in 0..min(count, lines.size) {
+    heeds_arrow(at + 1, split_line(lines[at]), definitions)
+      or any problem in found { problem.line == at + 1 }
+  }
+}
+
+spec fn heeds_arrow(number: Int, tokens: [Token], definitions: [Definition]) -> Bool {
+  if tokens.has(:arrow) {
+    any definition in definitions {
+      any line in definition.body { line.number == number and line.item.link is not none }
+    }
+  }
+}
+
 // The lines keep their order, so each is in the nearest screen or piece above it.
 spec fn are_in_order(definitions: [Definition], last_line: Int) -> Bool {
   every at, definition in definitions {
