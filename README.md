@@ -68,6 +68,7 @@ The proofs begin with each line's words, labels and arrows, and end with the lay
 **The reports,** for every outline:
 
 - Every link from inside a screen or a piece to a missing screen is reported with its line, and no other link is reported as missing. (references.stet, design.stet)
+- Wherever an arrow is typed, even on a screen's or a piece's own line, it makes a link to a screen that exists, or else its line is reported. (design.stet, outline_rules.stet)
 - Every piece that contains itself is reported, however many other pieces lie between. (loops.stet, references.stet, design.stet)
 - No other piece is said to contain itself, in the problems or in a sketch, and the loop that a report names is a real one. (references.stet, design.stet, origins.stet)
 

@@ -119,6 +119,7 @@ fn read_header(role: Role, line: Int, words: [Token], edit faults: List<Fault>) 
   blanks = words.filter(is_braced).map(word => word.text())
   name = name_of(words.filter(word => not is_braced(word)))
   if name.is_empty() { faults.push(:nameless(role.name)) }
+  if words.has(:arrow) { faults.push(:link_on_header(role.name)) }
   if role == :screen and not blanks.is_empty() { faults.push(:misplaced("blanks", "screen")) }
   Definition { role, name: if name.is_empty() { "Untitled" } else { name }, line, blanks }
 }

@@ -11,6 +11,7 @@ pub type Fault =
   | unclosed_quote
   | nameless(after: Text)
   | outside_any_screen
+  | link_on_header(role: Text)
   | missing_screen(name: Text)
   | missing_piece(name: Text)
   | contains_itself(path: List<Text>)
@@ -33,6 +34,8 @@ pub fn Fault.message(self) -> Text {
     :unclosed_quote => "This label needs a closing quote."
     :nameless(after) => "“{after}” needs a name after it."
     :outside_any_screen => "This isn't in a screen. Put a line such as “screen Home” above it."
+    :link_on_header(role) =>
+      "“{role}” can't have a link. Put it on a part, or put the whole name in quotes."
     :missing_screen(name) => "There's no screen called “{name}”."
     :missing_piece(name) => "There's no piece called “{name}”."
     :contains_itself(path) => "“{path[0]}” contains itself: {path.join(" → ")} → {path[0]}."
