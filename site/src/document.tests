@@ -60,3 +60,11 @@ test "a long file that isn't an outline leaves the page usable" {
 test "no sample has a problem" {
   for sample in Sample.all { expect read_design(sample.outline).problems == [] }
 }
+
+test "the browser asks before a reload loses an outline that couldn't be saved" {
+  tab = open_with("screen Old")
+  tab.set_storage_full(true)
+  paste_outline(tab, mine)
+  tab.reload()
+  expect tab.browser_messages() == ["Leave site?"]
+}
