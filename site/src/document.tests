@@ -1,5 +1,6 @@
-import test_tabs { css, wait }
+import test_tabs { BrowserTab, css, wait }
 import ./helpers { open_page, open_with, paste_outline, words }
+import ./share_link { to_fragment }
 
 with test_tabs
 
@@ -67,4 +68,39 @@ test "the browser asks before a reload loses an outline that couldn't be saved" 
   paste_outline(tab, mine)
   tab.reload()
   expect tab.browser_messages() == ["Leave site?"]
+}
+
+type Change = typing | opening_a_file | copying_a_shared_link
+
+fn change_outline(tab: BrowserTab, how: Change, outline: Str) {
+  match how {
+    :typing => paste_outline(tab, outline)
+    :opening_a_file => {
+      tab.add_file("new.txt", "text/plain", outline.bytes)
+      tab.type("File to open", "new.txt")
+    }
+    :copying_a_shared_link => {
+      tab.visit("/#{to_fragment(outline)}")
+      tab.click("Edit a copy")
+    }
+  }
+
+  if tab.is_visible("Replace it") { tab.click("Replace it") }
+}
+
+test "there's a warning, and a question on leaving, just when work would be lost" {
+  tab = open_page()
+  tab.set_storage_full(true)
+  change_outline(tab, each(Change.all), mine)
+  if each(false, true) {
+    tab.set_storage_full(false)
+    tab.press_in("Outline", "x")
+  }
+
+  written = tab.value("Outline")
+  was_warned = tab.count(css(".alert"), showing: "isn't saved") == 1
+  tab.reload()
+  is_lost = tab.value("Outline") != written
+  expect was_warned == is_lost
+  expect tab.browser_messages().has("Leave site?") == is_lost
 }
