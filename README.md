@@ -22,7 +22,7 @@ Scamp turns an indented outline into clickable wireframes, at a phone's width an
 - **Measure** shows how each row's width was shared.
 - **Present** hides the outline, and **Share** makes a link that holds it, for a colleague to click through.
 
-The browser keeps one outline, and **File** opens or downloads others. To run the page, you need Node 22.15 or later, and the tests need Chromium too.
+The browser keeps one outline, and **File** opens or downloads others. If it can't be saved, the page says so, and the browser asks before you leave. To run the page, you need Node 22.15 or later, and the tests need Chromium too.
 
     stet run --watch    # serves the page
     stet test           # runs the tests

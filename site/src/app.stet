@@ -40,6 +40,12 @@ view Page() {
       </p>
     }
 
+    if document.is_unsaved {
+      <p class="alert warning" role="alert">
+        "Your outline isn't saved in this browser. To keep it, download it from the File menu."
+      </p>
+    }
+
     <main>
       if mode.is_presenting {
         <Sketches/>

@@ -11,6 +11,7 @@ live saved = storage.slot<Text>(
   "outline",
   Sample.walks.outline,
   area: :unsent,
+  shows_notice: false,
   on.outside_change: take_saved(),
 )
 
@@ -31,6 +32,15 @@ task save {
   restart on @text
 
   if @text != @saved.value { @saved.set(@text) }
+}
+
+// The browser's storage may be full, or turned off.
+pub live is_unsaved = @saved.has_failed
+
+task guard_unsaved {
+  run while @is_unsaved
+
+  await router.ask_before_leaving("Your outline isn't saved. Leave anyway?")
 }
 
 // Asks first if someone's work would be lost, and returns false if they'd rather keep it.
