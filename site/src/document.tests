@@ -104,3 +104,10 @@ test "there's a warning, and a question on leaving, just when work would be lost
   expect was_warned == is_lost
   expect tab.browser_messages().has("Leave site?") == is_lost
 }
+
+test "a file whose lines end in a bare carriage return is read line by line" {
+  tab = open_page()
+  change_outline(tab, :opening_a_file, "screen A\r  text \"Hi\"\r  button -> B\r")
+  expect words(tab) == ["Hi", "Button"]
+  expect tab.texts(css("#problems li")) == ["Line 3 There's no screen called “B”."]
+}
