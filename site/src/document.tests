@@ -111,3 +111,21 @@ test "a file whose lines end in a bare carriage return is read line by line" {
   expect words(tab) == ["Hi", "Button"]
   expect tab.texts(css("#problems li")) == ["Line 3 There's no screen called “B”."]
 }
+
+test "however an outline arrives and its lines end, they're numbered as the field shows them" {
+  endings = ["\n", "\r", "\r\n"]
+  var outline = "screen A\n"
+  for first in endings {
+    for second in endings { outline.add("  wrong{first}  wrong{first}{second}") }
+  }
+
+  tab = open_page()
+  change_outline(tab, each(Change.all), outline)
+  var shown_wrong = List<Text>()
+  for at, line in tab.value("Outline").lines() {
+    if line == "  wrong" { shown_wrong.push("Line {at + 1}") }
+  }
+
+  expect shown_wrong.size == 18
+  expect tab.texts(css("#problems b")) == shown_wrong
+}
