@@ -44,7 +44,9 @@ task guard_unsaved {
 }
 
 // Asks first if someone's work would be lost, and returns false if they'd rather keep it.
-pub fn replace_with(outline: Text) -> Bool {
+pub fn replace_with(given: Text) -> Bool {
+  // The field shows a bare CR as the end of a line, but `lines` doesn't take it for one.
+  outline = given.replace("\r\n", "\n").replace("\r", "\n")
   loses_work =
     not @text.is_blank() and @text != outline and Sample.all.all(it => it.outline != @text)
   if loses_work and not await confirm_replacing() { return false }
