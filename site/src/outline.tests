@@ -1,3 +1,6 @@
+import test_tabs { css }
+import ./helpers { open_with }
+
 fn depths(text: Str) -> List<(Int, Int)> {
   read_outline(text).definitions[0].body.map(line => (line.number, line.depth))
 }
@@ -60,4 +63,15 @@ test "only a piece can have blanks" {
 test "any text can be read, and its problems are on its own lines" (text: Text) {
   whole = "screen A\n{text}"
   expect read_outline(whole).problems.all(problem => 2 <= problem.line <= whole.lines().size)
+}
+
+// How far right the editor draws a line with each of these indents.
+fn drawn_indents(indents: [Text]) -> List<F64> {
+  tab = open_with("screen A\n{indents.map(indent => "{indent}card pad 777").join("\n")}")
+  tab.bounding_boxes(css(".sheet span:not(:has(*))", text: "777")).map(box => box.x)
+}
+
+test "a tab is drawn as far in as the two spaces that it's read as" with test_tabs {
+  drawn = drawn_indents(["  ", "\t"])
+  expect (drawn[1] - drawn[0]).abs() < 1.0
 }
