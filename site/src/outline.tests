@@ -75,3 +75,15 @@ test "a tab is drawn as far in as the two spaces that it's read as" with test_ta
   drawn = drawn_indents(["  ", "\t"])
   expect (drawn[1] - drawn[0]).abs() < 1.0
 }
+
+test "with any spaces and tabs, a line is inside another just if it looks it" with test_tabs {
+  blanks = ["", " ", "\t"]
+  indents = blanks.flat_map(a => blanks.flat_map(b => blanks.map(c => "{a}{b}{c}")))
+  drawn = drawn_indents(indents)
+  for i, above in indents {
+    for j, below in indents {
+      looks_inside = drawn[j] > drawn[i] + 1.0
+      expect depths("screen A\n{above}card\n{below}card")[1] == (3, Int(looks_inside))
+    }
+  }
+}
