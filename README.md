@@ -40,6 +40,7 @@ The brief leaves these open, so they're this page's choices.
 - Nothing is ever squeezed. A part that has too little room keeps its minimum, sticks out and is flagged. A fixed part that's too small for its contents grows to hold them, and is flagged at every width.
 - Labels are measured from a table of Arial's widths, so the numbers are the same on every machine. Characters outside ASCII are estimated. Heights and line breaks are left to the browser.
 - If a line gives an option twice, that's reported, and the last one counts.
+- A tab indents to the next multiple of two spaces.
 - Names are case-sensitive. A number can be at most 4,000. A screen is cut short, with a report, past 1,500 parts or 40 levels, where each `use` counts as one.
 
 ## What's proved

@@ -40,6 +40,9 @@ li { list-style: none; margin: 0 }
 .sheet { container-type: size; --code-min-height: 100cqh; --code-type: var(--primary-text) }
 .sheet :global(.viewer-frame) { border: 0; border-radius: 0; outline: 0; box-shadow: none }
 
+/* A line has to look as far in as outline.stet reads it to be. */
+.sheet :global(.viewer-frame *) { tab-size: 2 }
+
 /* This lies over a line of the code field, so it has the field's padding and line height. */
 .band {
   position: absolute;

@@ -6,6 +6,8 @@ import ./wording { is_read_from, keeps_every_size, name_in }
 
 part outline_rules
 
+const tab_size = 2  // As in editor.css.
+
 pub type Role = screen | piece
 
 // Lines count from 1. One that's directly inside its screen or piece has a depth of 0.
@@ -109,7 +111,7 @@ fn indent_of(line: Str) -> Int {
   var indent = 0
   for c in line.chars {
     if not is_blank(c) { break }
-    indent += if c == '\t' { 2 } else { 1 }
+    indent += if c == '\t' { tab_size - indent % tab_size } else { 1 }
   }
 
   indent
