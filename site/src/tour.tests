@@ -66,3 +66,14 @@ test "the preview follows the caret, even while a screen is being renamed" {
   tab.press("up")
   expect showing(tab) == "A"
 }
+
+test "a click near the edge of a link doesn't follow the one beside it" {
+  tab = open_with("screen A\n row gap 0\n  icon -> B\n  icon -> C\nscreen B\nscreen C\npiece P")
+  tab.click("Tablet")
+
+  // The first icon runs from 16 to 40.
+  tab.point_at(css("#main"), 38.0, 28.0)
+  tab.pointer_down()
+  tab.pointer_up()
+  expect showing(tab) == "B"
+}
