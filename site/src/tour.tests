@@ -77,3 +77,32 @@ test "a click near the edge of a link doesn't follow the one beside it" {
   tab.pointer_up()
   expect showing(tab) == "B"
 }
+
+test "however tightly the parts are packed, both corners of each follow its own link" {
+  set_time_limit(120s)
+  tab = open_with("""
+    screen Home
+      {each("row", "list", "card pad 0")} gap {each(0, 2)} -> Home
+        icon -> S0
+        icon -> S1
+        column width 24 -> Home
+          icon -> S2
+        icon -> S3
+    screen S0
+    screen S1
+    screen S2
+    screen S3
+    piece Unused
+    """)
+  tab.click("Tablet")
+  frame = tab.bounding_box(css("#main"))
+  for at, icon in tab.bounding_boxes(css("#main .kind-icon")) {
+    for inset in [1.0, icon.width - 1.0] {
+      tab.point_at(css("#main"), icon.x - frame.x + inset, icon.y - frame.y + inset)
+      tab.pointer_down()
+      tab.pointer_up()
+      expect showing(tab) == "S{at}"
+      tab.click("Back")
+    }
+  }
+}
