@@ -141,16 +141,17 @@
   pointer-events: none;
 }
 
-/* A link covers its part, and is covered in turn by the links inside that part. */
+/* A link covers its part, and is covered in turn by the links inside that part. Only its
+   ::after is raised, so the margin that glows around it never takes a click from another link. */
 .hotspot {
   all: unset;
   position: absolute;
-  z-index: 1;
   inset: -4px;
   border-radius: 8px;
   cursor: pointer;
   --glow: var(--link);
 }
+.hotspot::after { content: ""; position: absolute; z-index: 1; inset: 4px }
 .hotspot.broken { --glow: #e5353f; outline: 2px dashed var(--glow) }
 .hotspot:is(:hover, :focus-visible) {
   background: color-mix(in srgb, var(--glow) 10%, transparent);
