@@ -53,6 +53,13 @@ test "dragging narrower catches at the first overflow, and Escape undoes the dra
   expect tab.value("Width") == "768" and tab.count(css(".blamed, .flagged")) == 0
 }
 
+test "the arrow keys catch at the first overflow when the preview is zoomed out" {
+  tab = open_with("screen A\n  image min 1067")
+  tab.press_in(css(".handle"), "left")
+  expect verdict(tab)[..2]
+    == ["Overflows at 1098 px", "The first overflow is at 1098 px, on line 2."]
+}
+
 test "the edge stays with the pointer when the preview is zoomed out" {
   tab = open_with(pair)
   expect tab.bounding_box(css("#main")).width < 800.0
