@@ -85,7 +85,7 @@ view Handle() {
     size={viewport.width}
     least={scale.narrowest}
     most={scale.widest}
-    step={10}
+    step={scale.key_step}
     on.grab={viewport.grab()}
     on.move={viewport.drag(value)}
     on.release={viewport.release()}

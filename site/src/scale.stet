@@ -7,6 +7,9 @@ pub type Width = Int where narrowest <= it <= widest
 // The preview's size on the display, as a percentage of its real size.
 pub type Zoom = Int where 10 <= it <= 100
 
+// How far an arrow key moves the preview's edge across the display.
+pub const key_step = 10
+
 // A drag pauses at the first overflow for this far, or it would usually skip that exact width.
 const catch_distance = 12
 
@@ -23,12 +26,25 @@ pub fn dragged_width(from: Width, distance: Int, zoom: Zoom, catch_at: Int?) -> 
   claim if distance <= 0 { result <= from }
   claim if distance >= 0 { result >= from }
 
+  // Unless it's caught or at a limit, the edge is within a pixel of the pointer.
+  claim catch_at == Int(result)
+    or result == narrowest
+    or result == widest
+    or ((result - from) * zoom - distance * 100).abs() < zoom
+
   wanted = from + distance * 100 / zoom
   if catch_at is some(first) and first < from and first - catch_distance <= wanted <= first {
     return to_width(first)
   }
 
   to_width(wanted)
+}
+
+// At any zoom, a move inward of up to a key's step can't take the edge past the first overflow.
+pub proof fn small_moves_are_caught(from: Width, before: Int, after: Int, zoom: Zoom, first: Int) {
+  require first < from and before - key_step <= after <= before
+  require dragged_width(from, before, zoom, first) > first
+  claim dragged_width(from, after, zoom, first) >= first
 }
 
 expect zoom_to_fit(1200, 900) == 75 and zoom_to_fit(375, 900) == 100 and zoom_to_fit(375, -8) == 10
