@@ -73,6 +73,10 @@ The proofs begin with each line's words, labels and arrows, and end with the lay
 - Every piece that contains itself is reported, however many other pieces lie between. (loops.stet, references.stet, design.stet)
 - No other piece is said to contain itself, in the problems or in a sketch, and the loop that a report names is a real one. (references.stet, design.stet, origins.stet)
 
+**The preview's edge,** at any zoom:
+
+- The width that's worked out for a drag follows the pointer, unless it's at the first overflow or at a limit. In a drag that began wider than the first overflow, no move of up to 10 px on the display, which is an arrow key's step, can skip it. A faster move can. (scale.stet)
+
 ## What's only tested
 
 - Splitting a line into words, labels and arrows, and which line its indent puts it inside.
@@ -83,7 +87,8 @@ The proofs begin with each line's words, labels and arrows, and end with the lay
 - All the other reports, and the wording of every one.
 - That the page draws each part with the width, flag and link that were worked out, that labels fit, and where a blamed line's highlight is drawn.
 - That the top bar and the toolbar, with all of the Width box's number, fit in windows from 320 px up.
-- Dragging, clicking through, the overview, saving, files and shared links.
+- That a drag is given the right distance, zoom and first overflow.
+- Clicking through, the overview, saving, files and shared links.
 
 ## Stet's parts
 

@@ -10,7 +10,8 @@ pub type Zoom = Int where 10 <= it <= 100
 // How far an arrow key moves the preview's edge across the display.
 pub const key_step = 10
 
-// A drag pauses at the first overflow for this far, or it would usually skip that exact width.
+// A drag pauses at the first overflow for this far across the display, or it would usually skip
+// that exact width.
 const catch_distance = 12
 
 pub fn to_width(pixels: Int) -> Width { pixels.clamp(narrowest, widest) }
@@ -33,7 +34,8 @@ pub fn dragged_width(from: Width, distance: Int, zoom: Zoom, catch_at: Int?) -> 
     or ((result - from) * zoom - distance * 100).abs() < zoom
 
   wanted = from + distance * 100 / zoom
-  if catch_at is some(first) and first < from and first - catch_distance <= wanted <= first {
+  reach = catch_distance * 100 / zoom
+  if catch_at is some(first) and first < from and first - reach <= wanted <= first {
     return to_width(first)
   }
 
