@@ -1,6 +1,7 @@
 import test_tabs { BoundingBox, BrowserTab, css, role }
 import ./design { read_design }
-import ./helpers { navigation_bar, open_with, set_width }
+import ./helpers { navigation_bar, open_page, open_with, paste_outline, set_width }
+import ./kinds { Kind }
 import ./layout { place }
 import ./samples { Sample }
 
@@ -21,6 +22,27 @@ test "at its minimum width, each kind of control really has room for its label" 
   for i, box in boxes {
     expect box.x <= ends[i].x and ends[i].x + ends[i].width <= box.x + box.width
   }
+}
+
+// The labels that the browser draws wider than their room, in controls at their narrowest.
+fn labels_that_spill(kind: Kind, labels: [Text]) -> List<Text> {
+  tab = open_page()
+  tab.click("Phone")
+  set_width(tab, 32)
+  paste_outline(tab, "screen A{labels.map(label => "\n{kind.name} \"{label}\" min 0").join("")}")
+  boxes = tab.bounding_boxes(css("#main .part:has(> .words)"))
+  drawn = tab.bounding_boxes(css("#main .words"))
+  var spilled = List<Text>()
+  for at, label in labels {
+    if drawn[at].width + F64(kind.trim) > boxes[at].width { spilled.push(label) }
+  }
+
+  spilled
+}
+
+test "a label with wide letters, a dash or a ligature has room" {
+  expect labels_that_spill(:link, ["ЖЕНЩИНЫ", "Œuvres", "More…", "A — B"]) == []
+  expect labels_that_spill(:text, ["identiﬁcation", "𝐁𝐨𝐥𝐝"]) == []
 }
 
 test "nested rows, cards and lists are drawn to the pixel" {
