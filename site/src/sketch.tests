@@ -1,4 +1,5 @@
 import test_tabs { BoundingBox, BrowserTab, css, role }
+import unicode
 import ./design { read_design }
 import ./helpers { navigation_bar, open_page, open_with, paste_outline, set_width }
 import ./kinds { Kind }
@@ -43,6 +44,25 @@ fn labels_that_spill(kind: Kind, labels: [Text]) -> List<Text> {
 test "a label with wide letters, a dash or a ligature has room" {
   expect labels_that_spill(:link, ["ЖЕНЩИНЫ", "Œuvres", "More…", "A — B"]) == []
   expect labels_that_spill(:text, ["identiﬁcation", "𝐁𝐨𝐥𝐝"]) == []
+}
+
+// European and Vietnamese letters, punctuation, common signs, arrows and ligatures.
+const everyday_characters = [
+  ('¡', 'ſ'), ('Ơ', 'ơ'), ('Ư', 'ư'), ('Ș', 'ț'), ('Ά', 'ώ'), ('Ѐ', 'џ'), ('Ґ', 'ґ'), ('Ẁ', 'ẅ'),
+  ('Ạ', 'ỹ'), ('‐', '‛'), ('„', '…'), ('‰', '‰'), ('€', '€'), ('№', '№'), ('™', '™'), ('←', '↓'),
+  ('ﬁ', 'ﬂ'),
+]
+
+test "a word of any everyday character has room, whether or not it may wrap" {
+  set_time_limit(120s)
+  var labels = List<Text>()
+  for (first, last) in everyday_characters {
+    for code in Int(first)..=Int(last) {
+      if unicode.is_printable(Char(code)) { labels.push("{Char(code)}".repeat(8)) }
+    }
+  }
+
+  expect labels_that_spill(each(Kind.link, Kind.button, Kind.heading), labels) == []
 }
 
 test "nested rows, cards and lists are drawn to the pixel" {
