@@ -38,7 +38,7 @@ The brief leaves these open, so they're this page's choices.
 - A stretchy part's *unstacked width* is the least at which it fits with no row stacked, whether itself or one at any depth inside it, through columns, cards, lists and pieces. A fixed part counts at its own width, and rows inside it may still stack.
 - When a row has room for its gaps, its padding and every child's unstacked width, no child gets less. One whose share by `grow` would be too small is held at its unstacked width, and the others share the rest. That goes for `nostack` rows and fixed ones too. With less room, the children are only held at the least that they need, so a row inside a row may stack first.
 - Nothing is ever squeezed. A part that has too little room keeps its minimum, sticks out and is flagged. A fixed part that's too small for its contents grows to hold them, and is flagged at every width.
-- Labels are measured from a table of Arial's widths, so the numbers are the same on every machine. Characters outside ASCII are estimated. Heights and line breaks are left to the browser.
+- Labels are measured from a table of Arial's widths, so the numbers are the same on every machine. Characters outside ASCII are estimated, on the wide side for everyday Latin, Greek and Cyrillic letters and punctuation. Heights and line breaks are left to the browser.
 - If a line gives an option twice, that's reported, and the last one counts.
 - A tab indents to the next multiple of two spaces.
 - Names are case-sensitive. A number can be at most 4,000. A screen is cut short, with a report, past 1,500 parts or 40 levels, where each `use` counts as one.

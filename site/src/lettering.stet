@@ -1,5 +1,6 @@
 // Measures text without a browser, so that an outline has the same widths on every machine.
 // sketch.css draws with Arial, Helvetica or Liberation Sans, whose letters are all this wide.
+import unicode
 
 pub table Face | pixels: Int | is_bold: Bool {
   body         | 16          | false
@@ -23,16 +24,27 @@ const bold_widths: List<u8> = [
   62, 28, 28, 56, 28, 89, 62, 62, 62, 62, 39, 56, 34, 62, 56, 78, 56, 56, 50, 39, 28, 39, 59,
 ]
 
-// Chinese, Japanese, Korean and emoji are wide, and a line may break between any two of them.
-fn stands_alone(c: Char) -> Bool { c >= '\u{2e80}' }
+// The everyday characters that are wider than the usual guess, by the width that's enough for them.
+const within_85 = Set.of("¼½¾ÒÓÔÕÖØĜĞĠĢĲŌŎŐŵẁẃẅỌỎỐỒỔỖỘΌΏΘΜΟΦΨΩπψωώМОшщ".chars.list())
+const within_100 = Set.of("ÆæŒœŴẀẂẄƠƯỚỜỞỠỢỨỪỬỮỰΈΉΎЂЋЖФЪЫфыюљњ—―…‰™".chars.list())
+const within_115 = Set.of("ЉЊШЩЮ№".chars.list())
 
-// Outside ASCII, this is a guess that errs on the wide side.
+// Chinese, Japanese, Korean and emoji are wide, and a line may break between any two of them. It
+// may break between half-width kana, and between flags, too.
+fn stands_alone(c: Char) -> Bool {
+  unicode.char_width(c) == 2 or c is '\u{ff66}'..='\u{ff9d}' | '\u{1f1e6}'..='\u{1f1ff}'
+}
+
+// Outside ASCII, this is a guess. It's wide enough for all that sketch.tests lists.
 fn Face.hundredths(self, c: Char) -> Int {
   if c is ' '..='~' {
     at = Int(c) - Int(' ')
     return if @is_bold { bold_widths[at] } else { regular_widths[at] }
   }
 
+  if within_85.has(c) { return 85 }
+  if within_100.has(c) { return 100 }
+  if within_115.has(c) { return 115 }
   if c >= '\u{2190}' { 125 } else { 75 }
 }
 
@@ -59,5 +71,5 @@ pub fn Face.longest_word(self, text: Str) -> Int {
 // "Go" is 78 + 56 hundredths of 16 pixels, or 78 + 62 in bold.
 expect Face.body.line_width("Go") == 22 and Face.strong.line_width("Go") == 23
 expect Face.body.longest_word("iiiii Go a") == 22
-expect Face.body.longest_word("山登り") == 20
+expect Face.body.longest_word("山登り") == 20 and Face.body.longest_word("ﾔﾏ😀😀") == 20
 expect Face.heading.line_width("") == 0
