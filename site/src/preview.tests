@@ -143,6 +143,17 @@ test "on a phone, the Width box shows its whole number, and the buttons beside i
   }
 }
 
+// How much wider a frame is than the screen that's drawn in it.
+fn spare_in_frame(tab: BrowserTab, id: Str) -> F64 {
+  tab.bounding_box(css("#{id}")).width - tab.bounding_box(css("#{id} > .drawing > .part")).width
+}
+
+test "on a phone, the phone's frame is no wider than its screen" {
+  tab = open_window(375, false)
+  tab.click("Both")
+  expect spare_in_frame(tab, "phone") == 0.0
+}
+
 test "no control is cut off, whatever the window and the width" {
   set_time_limit(120s)
   tab = open_window(1440, each(false, true))
