@@ -154,6 +154,17 @@ test "on a phone, the phone's frame is no wider than its screen" {
   expect spare_in_frame(tab, "phone") == 0.0
 }
 
+test "each frame is just as wide as its screen, at any zoom" {
+  tab = open_with(pair)
+  for window in [320, 760, 1440] {
+    tab.resize(window, 740)
+    for width in [scale.narrowest, 1100, scale.widest] {
+      set_width(tab, width)
+      for id in ["main", "phone"] { expect spare_in_frame(tab, id) == 0.0 }
+    }
+  }
+}
+
 test "no control is cut off, whatever the window and the width" {
   set_time_limit(120s)
   tab = open_window(1440, each(false, true))
