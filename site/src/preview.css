@@ -51,6 +51,7 @@
 
 .frame {
   flex: none;
+  width: max-content;
   min-height: 667px;
   zoom: var(--zoom);
   border-radius: 10px;
