@@ -51,7 +51,8 @@ The proofs begin with each line's words, labels and arrows, and end with the lay
 
 - Reading loses, invents and reorders no line. Each one that isn't blank or a comment begins a screen or a piece, belongs to the nearest one above it, or is reported as outside any. None ends up inside a control or a `use`. (outline.stet, outline_rules.stet)
 - A line is read with the kind or the piece that it names, and its link. A part's line is read with its last `min`, `width` and `grow`. If it loses a `min` or a `width`, as by a bad number or a repeat, the line is reported. After `use` or an arrow, those words are part of a name. (items.stet, wording.stet, outline_rules.stet)
-- Unless it's reported as cut short, a screen has just the parts that its lines, lists and pieces ask for, in order. A line's own part has that line's number, kind, sizes and link. The link on a `use` goes to the piece's outermost parts, unless they have their own or stand in for a piece that can't be drawn. (design.stet, expand.stet, plan.stet, sizing.stet)
+- Every screen is a stretchy column, with no minimum of its own. (design.stet, plan.stet)
+- Unless it's reported as cut short, a screen has just the parts that its lines, lists and pieces ask for, in order. A line's own part has that line's number, kind, `min`, `width`, `grow` and link. The link on a `use` goes to the piece's outermost parts, unless they have their own or stand in for a piece that can't be drawn. (design.stet, expand.stet, plan.stet, sizing.stet)
 - At any width, and even on a screen that's cut short, the part that's laid out for a line has that line's link, and is at least as wide as its `min`. With a `width`, it's exactly that wide, or is wider and flagged. With both, the larger counts as its `width`. (design.stet, origins.stet)
 
 **The layout,** for every tree of parts, at every width and depth:
@@ -81,7 +82,7 @@ The proofs begin with each line's words, labels and arrows, and end with the lay
 
 - Splitting a line into words, labels and arrows, and which line its indent puts it inside.
 - Reading labels, a list's number, and the options other than `min`, `width` and `grow`.
-- Filling in blanks, measuring labels, each kind's defaults, and the screen's own padding.
+- Filling in blanks, measuring labels, a part's `height`, each kind's defaults, and the screen's own padding.
 - That a screen is only cut short past its limits, and which parts it then keeps.
 - Which child gets an odd pixel.
 - All the other reports, and the wording of every one.

@@ -4,7 +4,7 @@ import ./layout { place }
 import ./origins { is_drawn_as_stated, is_sized_as_stated, placing_keeps_what_is_stated }
 import ./outline { Definition, find_named, read_outline }
 import ./parts { Part }
-import ./plan { is_built_from }
+import ./plan { fills_its_frame, is_built_from }
 import ./problems { Problem }
 import ./references { check_references, is_deserved, reports_broken_links, reports_loops }
 import ./shares { Pixels }
@@ -32,6 +32,8 @@ pub fn read_design(text: Str) -> Design {
   claim every screen in result.screens {
     every part in screen.root.children { is_sized_as_stated(read_outline(text).definitions, part) }
   }
+
+  claim every screen in result.screens { fills_its_frame(screen.root) }
 
   source = read_outline(text)
   var screens = List<Screen>(), too_large = List<Problem>()

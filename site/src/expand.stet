@@ -6,7 +6,8 @@ import ./origins { is_sized_as_stated }
 import ./outline { Definition, Line, find_named }
 import ./parts { Part, Sizing, Sketch }
 import ./plan {
-  Context, all_follow, is_built_from, list_entries, plain_text, plans_of, plans_of_line, repeated,
+  Context, all_follow, fills_its_frame, is_built_from, list_entries, plain_text, plans_of,
+  plans_of_line, repeated,
 }
 import ./references { contains_itself, pieces_used, uses_piece }
 import ./sizing { sizing_of }
@@ -33,6 +34,7 @@ pub data Expansion { root: Part, is_cut_short: Bool }
 
 pub fn expand_screen(definitions: [Definition], screen: Definition) -> Expansion {
   proved require definitions.has(screen)
+  claim fills_its_frame(result.root)
   claim result.is_cut_short or is_built_from(definitions, screen, result.root)
   claim every part in result.root.children { is_sized_as_stated(definitions, part) }
 

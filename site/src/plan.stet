@@ -4,7 +4,7 @@ import ./expand { max_nesting }
 import ./items { Settings }
 import ./kinds { Kind }
 import ./outline { Definition, Line, find_named }
-import ./parts { Part }
+import ./parts { Part, Sizing }
 import ./sizing { is_sized_by }
 
 pub spec data Plan {
@@ -24,6 +24,11 @@ pub spec data Context {
   open_pieces: List<Size> = [],
   used_at: List<Int> = [],
   link: Text? = none,
+}
+
+// A screen is a stretchy column, with no minimum of its own.
+pub spec fn fills_its_frame(root: Part) -> Bool {
+  root.sizing is Sizing { min: 0, weight: 1, label_width: 0, flow: :down, .. }
 }
 
 pub spec fn is_built_from(definitions: [Definition], screen: Definition, root: Part) -> Bool {
