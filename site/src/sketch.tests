@@ -65,6 +65,19 @@ test "a word of any everyday character has room, whether or not it may wrap" {
   expect labels_that_spill(each(Kind.link, Kind.button, Kind.heading), labels) == []
 }
 
+// How far each select's arrow is from its right edge.
+fn arrow_insets(lines: [Text]) -> List<F64> {
+  tab = open_with("screen A\n{lines.join("\n")}")
+  tab.click("Tablet")
+  boxes = tab.bounding_boxes(css("#main .kind-select"))
+  arrows = tab.bounding_boxes(css("#main .chevron"))
+  List.filled_by(lines.size, i => boxes[i].x + boxes[i].width - arrows[i].x - arrows[i].width)
+}
+
+test "a select with no label has its arrow on the right" {
+  expect arrow_insets(["select"]) == [14.0]
+}
+
 test "nested rows, cards and lists are drawn to the pixel" {
   tab = open_with(
     "screen A\n  card\n    list pad 3\n      row gap 7\n        field\n        card\n        image"
