@@ -74,8 +74,11 @@ fn arrow_insets(lines: [Text]) -> List<F64> {
   List.filled_by(lines.size, i => boxes[i].x + boxes[i].width - arrows[i].x - arrows[i].width)
 }
 
-test "a select with no label has its arrow on the right" {
-  expect arrow_insets(["select"]) == [14.0]
+test "a select has its arrow on the right, whatever its label and its width" {
+  sizes = ["", "min 0", "width 10", "width 300"]
+  lines =
+    ["", `""`, `" "`, `"Country"`].flat_map(label => sizes.map(size => "select {label} {size}"))
+  expect arrow_insets(lines) == List.filled(lines.size, 14.0)
 }
 
 test "nested rows, cards and lists are drawn to the pixel" {
