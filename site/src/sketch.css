@@ -80,12 +80,11 @@
 :is(.kind-button, .kind-tag).stressed { background: var(--ink); color: white }
 
 .kind-field, .kind-select {
-  justify-content: space-between;
   padding: 0 14px;
   color: var(--pencil);
   background: white;
 }
-.chevron { flex: none; width: 18px; height: 18px; color: var(--ink) }
+.chevron { flex: none; width: 18px; height: 18px; margin-left: auto; color: var(--ink) }
 
 .toggle {
   flex: none;
