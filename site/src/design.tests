@@ -1,3 +1,7 @@
+import ./overflow { spills }
+import ./row_sums { sums_in }
+import ./scale { Width }
+
 test "only screens are drawn, and only the first of each name" {
   found = read_design("piece A\nscreen A\n  text\nscreen B\nscreen A")
   expect found.screens.map(screen => "{screen.name} {screen.line}") == ["A 2", "B 4"]
@@ -24,4 +28,52 @@ test "a link on a screen's or a piece's own line is reported" {
 
 test "an arrow in a quoted name isn't a link" {
   expect read_design("screen \"Cart → Pay\"\n  button -> \"Cart → Pay\"").problems == []
+}
+
+const openings: List<Text> = [
+  "screen A", "screen B", "piece A", `piece B {x}`, "use A", "use B", "row", "row nostack", "card",
+  "list 3", "button", "text", "image", "->", "",
+]
+
+const details: List<Text> = [
+  "",
+  "",
+  `"{x} {"`,
+  `"`,
+  "min 0",
+  "min 4000",
+  "width 1",
+  "width 300",
+  "grow 4000",
+  "pad 4000",
+  "gap 0",
+  "min",
+  "-> A",
+  "-> C",
+  "->",
+  "//",
+]
+
+data Jumbled { indent: u8, opening: u8, details: [u8; 2] }
+
+fn Jumbled.text(self) -> Text {
+  rest = @details.map(choice => details[choice % details.size]).join(" ")
+  "{" ".repeat(@indent % 4)}{openings[@opening % openings.size]} {rest}"
+}
+
+// The proofs don't rule out a panic, and the editor looks up each of these lines in the text.
+test "any jumble of lines is laid out, and every remark is about one of them" (
+  lines: List<Jumbled>,
+  width: Width,
+) {
+  text = "screen A\n{lines.map(line => line.text()).join("\n")}"
+  found = read_design(text)
+  var remarks = found.problems.map(it => (it.line, it.fault.message()))
+  for screen in found.screens {
+    root = place(screen.root, width)
+    remarks.append(spills(root).map(it => (it.sketch.line, it.message())))
+    remarks.append(sums_in(root).map(it => (it.line, it.text)))
+  }
+
+  for (line, _) in remarks { expect not text.lines()[line - 1].is_blank() }
 }
