@@ -26,6 +26,14 @@ test "a link on a screen's or a piece's own line is reported" {
   ]
 }
 
+test "an arrow needs no space before it" {
+  found = read_design("screen A\n  card->Gone\n  button primary→A\nscreen Splash->Gone")
+  expect found.problems == [
+    Problem { line: 4, fault: :link_on_header("screen") },
+    Problem { line: 2, fault: :missing_screen("Gone") },
+  ]
+}
+
 test "an arrow in a quoted name isn't a link" {
   expect read_design("screen \"Cart → Pay\"\n  button -> \"Cart → Pay\"").problems == []
 }
