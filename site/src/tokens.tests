@@ -22,3 +22,13 @@ test "a line splits into the tokens that were typed" (typed: List<(Room, Typed)>
   note = if has_note { ` // width 9 "a" -> B` } else { "" }
   expect split_line("{line}{note}") == typed.map(((_, it)) => it.token)
 }
+
+test "only two words need any room between them" (typed: List<Typed>) {
+  var line = ""
+  for at, it in typed {
+    if at > 0 and typed[at - 1].token is :word(_) and it.token is :word(_) { line.push(' ') }
+    line.add(it.text)
+  }
+
+  expect split_line(line) == typed.map(it => it.token)
+}
