@@ -27,12 +27,20 @@ pub fn split_line(line: Str) -> List<Token> {
 
 fn next_token(edit input: scan.Scanner) -> Token {
   if input.eat("->") or input.eat("→") { return :arrow }
-  if not eat_quote(edit input) {
-    return :word(input.eat_chars_while(c => not is_blank(c) and not is_quote(c)))
-  }
+  if not eat_quote(edit input) { return :word(eat_word(edit input)) }
 
   label: Text = input.eat_chars_while(c => not is_quote(c))
   if eat_quote(edit input) { :label(label) } else { :unclosed_label(label) }
+}
+
+// A word ends at a blank, a quote or an arrow, but may have hyphens.
+fn eat_word(edit input: scan.Scanner) -> Text {
+  start = input.offset()
+  loop {
+    _ = input.eat_chars_while(c => not is_blank(c) and not is_quote(c) and c is not ('-' | '→'))
+    var ahead = copy input
+    if ahead.eat("->") or not input.eat("-") { return input.text_since(start) }
+  }
 }
 
 fn eat_quote(edit input: scan.Scanner) -> Bool {
