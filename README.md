@@ -29,6 +29,20 @@ The browser keeps one outline, and **File** opens or downloads others. If it can
     stet prove          # proves the claims
     stet release        # writes the site to site/dist
 
+## Questions for the owner
+
+The brief doesn't settle these. Each says what the page does today.
+
+1. **Should a colleague be told that a screen is cut short?** Only the list of problems says so, and Present and shared links hide that. A button after `list 1499` is just missing, and the verdict "Fits" leaves out the parts that were dropped.
+2. **Should a `min` that's refused still hold?** `field min 5000` and `field min 300 min 100` are listed as problems, but the field may be narrower than 5000 or 300, with no flag in the sketch. The largest number could count instead.
+3. **Should `min` ever make a part smaller?** It replaces the kind's usual minimum, so `avatar min 20` is half the usual size, and `avatar min 0` is a dot. It could apply only upward on parts that don't stretch.
+4. **Should a row of fixed parts fill its width?** It leaves the rest empty, so its children and gaps add up to less. Its gaps could widen instead.
+5. **How should a link with no words look?** The page says to click what's blue, but a linked dummy text, dummy list, divider or row of images only shows it under the pointer or the focus.
+6. **Do other scripts need better widths?** A Thai sentence counts as one word, and is flagged where it would wrap. Some Arabic and Armenian letters are wider than their estimate, and could stick out with no flag. The browser could measure them, but the numbers would then differ between machines.
+7. **Should Undo outlast Present?** The field's history is lost on Present, on a reload, and when the window's width crosses 760 px, so a deletion just before can't be taken back. The page could keep earlier versions.
+8. **Should a whole outline have a limit?** Only each screen has. 200 ordinary screens take 0.1 s a keystroke, but a chain of 2,000 pieces takes 5 s, and a label of 10 KB in `list 1499` takes 8 s. So a hostile shared link can freeze its tab.
+9. **Should a name be able to hold anything?** `screen Home min 400` and `screen Home// note` are taken as names, with no report. Options and comments could be picked out there too.
+
 ## How it lays things out
 
 The brief leaves these open, so they're this page's choices.
@@ -50,7 +64,7 @@ The proofs begin with each line's words, labels and arrows, and end with the lay
 **From a line to its part,** for every outline:
 
 - Reading loses, invents and reorders no line. Each one that isn't blank or a comment begins a screen or a piece, belongs to the nearest one above it, or is reported as outside any. None ends up inside a control or a `use`. (outline.stet, outline_rules.stet)
-- A line is read with the kind or the piece that it names, and its link. A part's line is read with its last `min`, `width` and `grow`. If it loses a `min` or a `width`, as by a bad number or a repeat, the line is reported. After `use` or an arrow, those words are part of a name. (items.stet, wording.stet, outline_rules.stet)
+- A line is read with the kind or the piece that it names, and its link. A part's line is read with its last `min`, `width` and `grow`. If it loses a `min` or a `width`, as by a bad number or a repeat, the line is reported. After `screen`, `piece`, `use` or an arrow, those words are part of a name. (items.stet, wording.stet, outline_rules.stet)
 - Every screen is a stretchy column, with no minimum of its own. (design.stet, plan.stet)
 - Unless it's reported as cut short, a screen has just the parts that its lines, lists and pieces ask for, in order. A line's own part has that line's number, kind, `min`, `width`, `grow` and link. The link on a `use` goes to the piece's outermost parts, unless they have their own or stand in for a piece that can't be drawn. (design.stet, expand.stet, plan.stet, sizing.stet)
 - At any width, and even on a screen that's cut short, the part that's laid out for a line has that line's link, and is at least as wide as its `min`. With a `width`, it's exactly that wide, or is wider and flagged. With both, the larger counts as its `width`. (design.stet, origins.stet)
@@ -80,6 +94,7 @@ The proofs begin with each line's words, labels and arrows, and end with the lay
 
 ## What's only tested
 
+- That the lines are those that the field shows.
 - Splitting a line into words, labels and arrows, and which line its indent puts it inside.
 - Reading labels, a list's number, and the options other than `min`, `width` and `grow`.
 - Filling in blanks, measuring labels, a part's `height`, each kind's defaults, and the screen's own padding.
