@@ -90,7 +90,7 @@ The proofs begin with each line's words, labels and arrows, and end with the lay
 
 **The preview's edge,** at any zoom:
 
-- The width that's worked out for a drag follows the pointer, unless it's at the first overflow or at a limit. In a drag that began wider than the first overflow, no move of up to 10 px on the display, which is an arrow key's step, can skip it. A faster move can. (scale.stet)
+- The width that's worked out for a drag follows the pointer, unless that's past a limit, or less than 20 px past the first overflow. In a drag that began wider than the first overflow, no move of up to 10 px on the display, which is an arrow key's step, can skip it. A faster move can. (scale.stet)
 
 ## What's only tested
 

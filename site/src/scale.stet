@@ -27,11 +27,11 @@ pub fn dragged_width(from: Width, distance: Int, zoom: Zoom, catch_at: Int?) -> 
   claim if distance <= 0 { result <= from }
   claim if distance >= 0 { result >= from }
 
-  // Unless it's caught or at a limit, the edge is within a pixel of the pointer.
-  claim catch_at == Int(result)
-    or result == narrowest
-    or result == widest
-    or ((result - from) * zoom - distance * 100).abs() < zoom
+  // The edge is within a pixel of the pointer, unless that has gone past a limit, or just past the
+  // catch. This is how far it is to the pointer's right, in hundredths of the display's pixels.
+  spec lead = (result - from) * zoom - distance * 100
+  claim lead > -zoom or result == widest
+  claim lead < zoom or result == narrowest or (catch_at == Int(result) and lead < 20 * 100)
 
   wanted = from + distance * 100 / zoom
   reach = catch_distance * 100 / zoom
