@@ -29,33 +29,36 @@ The browser keeps one outline, and **File** opens or downloads others. If it can
     stet prove          # proves the claims
     stet release        # writes the site to site/dist
 
-## Questions for the owner
-
-The brief doesn't settle these. Each says what the page does today.
-
-1. **Should a colleague be told that a screen is cut short?** Only the list of problems says so, and Present and shared links hide that. A button after `list 1499` is just missing, and the verdict "Fits" leaves out the parts that were dropped.
-2. **Should a `min` that's refused still hold?** `field min 5000` and `field min 300 min 100` are listed as problems, but the field may be narrower than 5000 or 300, with no flag in the sketch. The largest number could count instead.
-3. **Should `min` ever make a part smaller?** It replaces the kind's usual minimum, so `avatar min 20` is half the usual size, and `avatar min 0` is a dot. It could apply only upward on parts that don't stretch.
-4. **Should a row of fixed parts fill its width?** It leaves the rest empty, so its children and gaps add up to less. Its gaps could widen instead.
-5. **How should a link with no words look?** The page says to click what's blue, but a linked dummy text, dummy list, divider or row of images only shows it under the pointer or the focus.
-6. **Do other scripts need better widths?** A Thai sentence counts as one word, and is flagged where it would wrap. Some Arabic and Armenian letters are wider than their estimate, and could stick out with no flag. The browser could measure them, but the numbers would then differ between machines.
-7. **Should Undo outlast Present?** The field's history is lost on Present, on a reload, and when the window's width crosses 760 px, so a deletion just before can't be taken back. The page could keep earlier versions.
-8. **Should a whole outline have a limit?** Only each screen has. 200 ordinary screens take 0.1 s a keystroke, but a chain of 2,000 pieces takes 5 s, and a label of 10 KB in `list 1499` takes 8 s. So a hostile shared link can freeze its tab.
-9. **Should a name be able to hold anything?** `screen Home min 400` and `screen Home// note` are taken as names, with no report. Options and comments could be picked out there too.
-
 ## How it lays things out
 
-The brief leaves these open, so they're this page's choices.
-
-- Stretchy parts share what the fixed ones leave, in proportion to their `grow`. One that would fall below its minimum is held there. A row with no `width` is a stretchy part, but its children only fill it if one of them stretches too.
+- Stretchy parts share what the fixed ones leave, in proportion to their `grow`. One that would fall below its minimum is held there. A row with no `width` is a stretchy part, but its children only fill it if one of them stretches too. A row with only fixed parts leaves the rest empty, and its gaps never widen.
 - A row stacks when its children can't all have the least that they need, unless it says `nostack`.
 - A stretchy part's *unstacked width* is the least at which it fits with no row stacked, whether itself or one at any depth inside it, through columns, cards, lists and pieces. A fixed part counts at its own width, and rows inside it may still stack.
 - When a row has room for its gaps, its padding and every child's unstacked width, no child gets less. One whose share by `grow` would be too small is held at its unstacked width, and the others share the rest. That goes for `nostack` rows and fixed ones too. With less room, the children are only held at the least that they need, so a row inside a row may stack first.
 - Nothing is ever squeezed. A part that has too little room keeps its minimum, sticks out and is flagged. A fixed part that's too small for its contents grows to hold them, and is flagged at every width.
 - Labels are measured from a table of Arial's widths, so the numbers are the same on every machine. Characters outside ASCII are estimated, on the wide side for everyday Latin, Greek and Cyrillic letters and punctuation. Heights and line breaks are left to the browser.
-- If a line gives an option twice, that's reported, and the last one counts.
+- On a stretchy part, `min` replaces the usual minimum, up or down. On one that neither stretches nor has a `width`, it only ever widens it, and `width` is the way to make it smaller.
+
+## How it reads a line
+
+- No part is ever narrower than any `min` on its line. Of several, the largest counts, and one without a usable number cancels none of the others. For any other option, the last counts. A repeat is reported either way.
+- A number can be at most 4,000, and a larger one is reported. After `min` or `width`, a larger whole number counts as 4,000, however long it is.
+- Outside quotes, `//` always begins a comment, so a name that has `//` needs quotes.
+- Names are case-sensitive, and options aren't picked out of them. `screen Home min 400` names a screen "Home min 400".
 - A tab indents to the next multiple of two spaces.
-- Names are case-sensitive. A number can be at most 4,000. A screen is cut short, with a report, past 1,500 parts or 40 levels, where each `use` counts as one.
+
+## What it shows
+
+- Every link that can be clicked through to a screen shows blue, without the pointer or the focus. No part changes its size for that.
+- A screen that's cut short says so, without scrolling, in the preview, in Present, in a shared link and in All screens. Nothing says that it fits. Overflows among the parts that are drawn are still flagged and blamed.
+- Undo and Redo carry on through Present, and through any change in the window's width.
+
+## Limits
+
+- A screen is cut short past 1,500 parts or 40 levels, where each `use` counts as one.
+- A whole outline has no limit. 200 ordinary screens take 0.1 s a keystroke, but a chain of 2,000 pieces takes 5 s, and a label of 10 KB in `list 1499` takes 8 s. So a hostile shared link can freeze its tab.
+- Other scripts have only rough widths, since the numbers must be the same on every machine. A Thai sentence counts as one word, and is flagged where it would wrap. Some Arabic and Armenian letters are wider than their estimate, and could stick out with no flag.
+- A reload loses Undo and Redo.
 
 ## What's proved
 
