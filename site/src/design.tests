@@ -1,4 +1,4 @@
-import ./overflow { spills }
+import ./overflow { first_overflow, lines_blamed_at, spills }
 import ./row_sums { sums_in }
 import ./scale { Width }
 
@@ -36,6 +36,30 @@ test "an arrow needs no space before it" {
 
 test "an arrow in a quoted name isn't a link" {
   expect read_design("screen \"Cart → Pay\"\n  button -> \"Cart → Pay\"").problems == []
+}
+
+test "a comment needs no space before it" {
+  found = read_design("""
+    screen Home// start here
+      button "Go" -> In/out// later
+      field min 300// wide
+      text "a//b"
+    screen In/out
+      button "Back" -> Home
+    """)
+  expect found.problems == []
+  expect found.screens.map(screen => screen.name) == ["Home", "In/out"]
+  expect found.screens.filter_map(it => it.root.children[0].sketch.link) == ["In/out", "Home"]
+
+  home = found.screens[0].root
+  expect home.children[2].sketch.label == "a//b"
+  expect first_overflow(home) == :at_or_below(331) and lines_blamed_at(home, 331) == [3]
+}
+
+test "a name may hold an option's words, or two slashes if it's quoted" {
+  found = read_design("screen Home min 400\n  link -> \"a//b\"// note\nscreen \"a//b\"")
+  expect found.problems == []
+  expect found.screens.map(screen => screen.name) == ["Home min 400", "a//b"]
 }
 
 const openings: List<Text> = [
