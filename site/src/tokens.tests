@@ -32,3 +32,11 @@ test "only two words need any room between them" (typed: List<Typed>) {
 
   expect split_line(line) == typed.map(it => it.token)
 }
+
+test "a comment changes nothing on its line, whatever it touches and whatever it says" (
+  typed: List<(Room, Typed)>,
+  note: Text,
+) {
+  line = typed.map(((room, it)) => "{room.text}{it.text}").join("")
+  expect split_line("{line}//{note}") == typed.map(((_, it)) => it.token)
+}
