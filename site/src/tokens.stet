@@ -33,14 +33,19 @@ fn next_token(edit input: scan.Scanner) -> Token {
   if eat_quote(edit input) { :label(label) } else { :unclosed_label(label) }
 }
 
-// A word ends at a blank, a quote or an arrow, but may have hyphens.
+// A word ends at a blank, a quote, an arrow or a comment, but may have hyphens and slashes.
 fn eat_word(edit input: scan.Scanner) -> Text {
   start = input.offset()
   loop {
-    _ = input.eat_chars_while(c => not is_blank(c) and not is_quote(c) and c is not ('-' | '→'))
+    _ = input.eat_chars_while(
+      c => not is_blank(c) and not is_quote(c) and c is not ('-' | '/' | '→')
+    )
     var ahead = copy input
-    if ahead.eat("->") or not input.eat("-") { return input.text_since(start) }
+    if ahead.eat("->") or ahead.eat("//") { break }
+    if not input.eat("-") and not input.eat("/") { break }
   }
+
+  input.text_since(start)
 }
 
 fn eat_quote(edit input: scan.Scanner) -> Bool {
