@@ -1,3 +1,7 @@
+import ./design { read_design }
+import ./layout { place }
+import ./overflow { first_overflow }
+
 fn min_and_weight(kind: Kind, label: Str, settings: Settings) -> (Int, Int) {
   found = sizing_of(kind, label, settings)
   (found.min, found.weight)
@@ -24,4 +28,22 @@ test "text stays readable, and never breaks a word" {
 
 test "an icon's name takes no room" {
   expect min_and_weight(:icon, "settings", Settings {}) == (24, 0)
+}
+
+test "a minimum only widens a part that doesn't stretch, and a width makes it smaller" {
+  found = read_design("""
+    screen A
+      avatar min 0
+      avatar min 20
+      avatar min 60
+      avatar width 20
+      icon min 0
+    """)
+  expect found.problems == []
+  expect place(found.screens[0].root, 1100).children.map(it => it.width) == [40, 40, 60, 20, 24]
+}
+
+test "a stretchy part's minimum can be less than its usual one" {
+  (line, first) = each(("field min 40", 71), ("avatar grow min 20", 51))
+  expect first_overflow(read_design("screen A\n{line}").screens[0].root) == :at_or_below(first)
 }
