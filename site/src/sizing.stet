@@ -49,6 +49,14 @@ pub fn sizing_of(kind: Kind, label: Str, settings: Settings) -> Sizing {
   }
 }
 
+// A part that doesn't stretch is as wide as it would be without its `min`, unless that's wider.
+pub proof fn a_minimum_only_widens(kind: Kind, label: Str, settings: Settings) {
+  require not kind.stretches and settings.grow is none
+
+  spec without = sizing_of(kind, label, Settings { ..settings, min: none })
+  claim sizing_of(kind, label, settings).min == max(without.min, settings.min else 0)
+}
+
 fn usual_min(kind: Kind, label: Str) -> Int {
   if not wraps(kind) { return kind.least }
   whole = if kind == :text and label.is_empty() {
