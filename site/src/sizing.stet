@@ -7,14 +7,18 @@ import ./parts { Flow, Sizing }
 // Unless it's told otherwise, text isn't squeezed narrower than this, where it's hard to read.
 const readable_width = 96
 
-// Whether it's sized just as its line says. Only a wider label can raise a stated minimum.
+// Whether it's sized just as its line says. Only a wider label can raise a stated minimum, or the
+// usual size of a part that doesn't stretch.
 pub spec fn is_sized_by(kind: Kind, settings: Settings, sizing: Sizing) -> Bool {
   opaque
   has_size = if settings.width is some(width) {
     sizing.weight == 0 and sizing.min == max(width, settings.min else 0)
   } else {
+    usual = if kind.stretches or settings.grow is not none { 0 } else { kind.least }
     sizing.weight == (settings.grow else u16(kind.stretches))
-      and if settings.min is some(stated) { sizing.min == max(stated, sizing.label_width) }
+      and if settings.min is some(stated) {
+        sizing.min == max(max(stated, usual), sizing.label_width)
+      }
   }
 
   has_size
@@ -35,8 +39,10 @@ pub fn sizing_of(kind: Kind, label: Str, settings: Settings) -> Sizing {
   weight = if settings.width is not none { 0 } else { settings.grow else u16(kind.stretches) }
   least: Int = if settings.width is some(width) {
     max(width, settings.min else 0)
-  } else {
+  } else if kind.stretches or settings.grow is not none {
     max(label_width, settings.min.map(stated => Int(stated)) else usual_min(kind, label))
+  } else {
+    max(max(label_width, usual_min(kind, label)), settings.min else 0)
   }
 
   Sizing {
