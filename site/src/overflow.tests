@@ -33,6 +33,47 @@ test "each line is blamed once, for its worst spill, and the worst line comes fi
   ]
 }
 
+fn reports(body: Str) -> List<Text> {
+  read_design("screen Test\n{body}").problems.map(it => "{it.line}: {it.fault.message()}")
+}
+
+// How wide the first part is, and whether it's flagged.
+fn first_part(body: Str, width: Pixels) -> (Int, Bool) {
+  part = place(root_of(body), width).children[0]
+  (part.width, part.is_flagged())
+}
+
+fn expect_first_overflow_on_line_2(body: Str, width: Pixels) {
+  expect first_overflow(root_of(body)) == :at_or_below(width)
+  expect lines_blamed_at(root_of(body), width) == [2]
+}
+
+test "of several minimums the largest counts, and the line is reported" {
+  line = each("field min 300 min 100", "field min 100 min 300", "field min 300 min")
+  expect first_part(line, 375) == (343, false) and first_part(line, 300) == (300, true)
+  expect reports(line)[0] == "2: “field” can't have a second “min”."
+  expect_first_overflow_on_line_2(line, 331)
+}
+
+test "a minimum or a width above 4000 counts as 4000, and its report says so" {
+  option = each("min", "width")
+  line = "field {option} {each("4001", "5000", "+5000px", "99999999999999999999999")}"
+  expect first_part(line, 1100) == (4000, true)
+  expect reports(line) == ["2: This number is too large for “{option}”, so it counts as 4000."]
+  expect_first_overflow_on_line_2(line, 4031)
+}
+
+test "a minimum that's negative or isn't whole is reported, and leaves the usual one" {
+  line = "field min {each("300.5", "99999999999999999999999.5", "-99999999999999999999999")}"
+  expect reports(line) == ["2: “min” needs a whole number from 0 to 4000."]
+  expect_first_overflow_on_line_2(line, 151)
+}
+
+test "a part whose kind is misspelled keeps its minimum" {
+  expect first_part("colum min 300", 300) == (300, true)
+  expect reports("colum primary min 300").size == 1
+}
+
 // How much of the width each takes from what's in it.
 table Holder | line: Str      | padding: Int {
   row        | "row"          | 0
