@@ -4,7 +4,8 @@ import ./kinds { Kind }
 import ./problems { Fault }
 import ./tokens { Token, name_of }
 import ./wording {
-  drops_no_size, has_digit, has_sizes, has_sizes_up_to, is_read_from, keeps_every_size, number_in,
+  drops_no_size, has_digit, has_sizes, has_sizes_up_to, is_read_from, keeps_every_size,
+  meets_every_min, number_in, options_in,
 }
 
 const max_number = 4000
@@ -34,6 +35,10 @@ pub data Item {
 pub fn read_item(tokens: [Token], edit faults: List<Fault>) -> Item {
   require not tokens.is_empty()
   claim is_read_from(tokens, result)
+  claim if result.subject is :part(_) {
+    meets_every_min(options_in(tokens), result.settings.min else 0)
+  }
+
   claim faults.size > old faults.size or keeps_every_size(tokens, result)
   claim if tokens.has(:arrow) { faults.size > old faults.size or result.link is not none }
   claim every fault in faults {

@@ -54,9 +54,23 @@ spec fn last_given(words: [Text], end: Int, option: Str, low: Int) -> u16? {
 pub spec fn keeps_every_size(tokens: [Token], item: Item) -> Bool {
   opaque
   if tokens.size == 0 or item.subject is :piece(_) { return true }
+  drops_no_size(options_in(tokens), options_in(tokens).size, item.settings)
+}
+
+// The words between a line's first one and its arrow.
+pub spec fn options_in(tokens: [Token]) -> [Text] {
+  if tokens.size == 0 { return [] }
   rest = tokens[1..]
-  words = words_in(rest[..rest.find(:arrow) else rest.size])
-  drops_no_size(words, words.size, item.settings)
+  words_in(rest[..rest.find(:arrow) else rest.size])
+}
+
+// Whether no `min` asks for more than this width, where one above 4000 counts as 4000.
+pub spec fn meets_every_min(words: [Text], width: Int) -> Bool {
+  every at in 1..words.size {
+    if words[at - 1].lower_ascii() == "min" and whole_number_in(words[at]) is some(stated) {
+      width >= min(stated, 4000)
+    }
+  }
 }
 
 // Whether every `min` and `width` before `end` has a number after it, and that number was kept.
@@ -76,6 +90,10 @@ pub spec fn has_digit(word: Str) -> Bool {
 }
 
 pub spec fn number_in(word: Str, low: Int) -> u16? {
-  number = try parsed_int(if word.ends_with("px") { word[..word.size - 2] } else { word })
+  number = try whole_number_in(word)
   if low <= number <= 4000 { u16.of(number) } else { none }
+}
+
+spec fn whole_number_in(word: Str) -> Int? {
+  parsed_int(if word.ends_with("px") { word[..word.size - 2] } else { word })
 }
