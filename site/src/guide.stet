@@ -36,7 +36,7 @@ const topics = [
         field grow 2
         field min 160
       """,
-    explanation: "A part with a width is fixed. Stretchy parts share what's left in proportion to their grow, which is 1 unless you say, and none goes below its min. Buttons, links, tags, icons and avatars only stretch if they say grow. Otherwise a min can only widen them, so use width to make one smaller.",
+    explanation: "A part with a width is fixed. Stretchy parts share what's left in proportion to their grow, which is 1 unless you say, and none goes below its min. Buttons, links, tags, icons and avatars only stretch if they say grow. Otherwise a min can only widen them, so use width to make one smaller. Of several mins the largest counts, and a min or a width above 4000 counts as 4000.",
   },
   Topic {
     title: "Rows inside rows",

@@ -5,7 +5,7 @@ import ./problems { Fault }
 import ./tokens { Token, name_of }
 import ./wording {
   drops_no_size, has_digit, has_sizes, has_sizes_up_to, is_read_from, keeps_every_size,
-  meets_every_min, number_in, options_in,
+  meets_every_min, number_in, options_in, size_in,
 }
 
 const max_number = 4000
@@ -54,7 +54,11 @@ pub fn read_item(tokens: [Token], edit faults: List<Fault>) -> Item {
 
   kind = Kind.from_name(keyword) else {
     faults.push(:unknown_kind(tokens[0].text()))
-    return Item { subject: :part(:column), link }
+
+    // The options can't be judged without a kind, but no part may be narrower than its `min`.
+    var unreported = List<Fault>()
+    stated = read_settings(:column, words, edit unreported)
+    return Item { subject: :part(:column), settings: Settings { min: stated.min }, link }
   }
 
   if labels.size > 0 and not takes_label(kind) {
@@ -109,6 +113,7 @@ fn suits(option: Option, kind: Kind) -> Bool {
 
 fn read_settings(kind: Kind, words: [Text], edit faults: List<Fault>) -> Settings {
   claim has_sizes(words, result)
+  claim meets_every_min(words, result.min else 0)
   claim faults.size > old faults.size or drops_no_size(words, words.size, result)
   claim every fault in faults {
     (old faults).has(fault) or not fault.is_loop_or_broken_link()
@@ -155,8 +160,10 @@ fn read_settings(kind: Kind, words: [Text], edit faults: List<Fault>) -> Setting
 // `unread` has the words that follow the option, with the next one last.
 fn Settings.set(edit self, option: Option, edit unread: List<Text>, edit faults: List<Fault>) {
   match option {
-    :width => @width = read_number("width", 1, edit unread, edit faults)
-    :min => @min = read_number("min", 0, edit unread, edit faults)
+    :width => @width = read_size("width", 1, edit unread, edit faults)
+    :min => if read_size("min", 0, edit unread, edit faults) is some(stated) {
+      @min = max(stated, @min else 0)
+    }
     :grow if is_number_next(unread) => @grow = read_number("grow", 1, edit unread, edit faults)
     :grow => @grow = 1
     :height => @height = read_number("height", 1, edit unread, edit faults)
@@ -169,6 +176,29 @@ fn Settings.set(edit self, option: Option, edit unread: List<Text>, edit faults:
 
 fn is_number_next(unread: [Text]) -> Bool {
   unread.last() is some(word) and word.bytes.any(byte => byte.is_digit())
+}
+
+// A size that's too large counts as the largest, even if it has too many digits for an Int.
+fn read_size(option: Str, low: Int, edit unread: List<Text>, edit faults: List<Fault>) -> u16? {
+  claim if (old unread).last() is some(word) and has_digit(word) {
+    result == size_in(word, low) and unread + [word] == old unread
+  } else {
+    result is none and unread == old unread
+  }
+
+  if unread.last() is some(word) and is_too_large(word) {
+    _ = unread.pop()
+    faults.push(:capped_number(option, max_number))
+    return max_number
+  }
+
+  read_number(option, low, edit unread, edit faults)
+}
+
+fn is_too_large(word: Str) -> Bool {
+  signed = word.strip_suffix("px") else word
+  digits = signed.strip_prefix("+") else signed
+  digits.bytes.parse_size_clamped() is some(number) and number > max_number
 }
 
 fn read_number(option: Str, low: Int, edit unread: List<Text>, edit faults: List<Fault>) -> u16? {

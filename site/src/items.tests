@@ -53,8 +53,17 @@ test "a piece's name runs up to its first label" {
 }
 
 test "a number has to be whole, and in range" {
-  line = "image width " + each("", "0", "-5", "1.5", "50%", "4001", "99999999999999999999")
+  line = "image width " + each("", "0", "-5", "1.5", "50%")
   expect messages(line) == ["“width” needs a whole number from 1 to 4000."]
+}
+
+test "only after min or width does a number that's too large count as 4000" {
+  number = each("4001", "99999999999999999999")
+  expect parsed("image width {number}").0.settings == Settings { width: 4000 }
+  expect parsed("image width {number}").1 == [:capped_number("width", 4000)]
+
+  (item, faults) = parsed("list {each("", "grow", "height", "gap", "pad")} {number}")
+  expect item.settings == Settings {} and faults is [:bad_number(_, _, 4000)]
 }
 
 test "each mistake gets one sentence" {
@@ -73,9 +82,10 @@ test "each mistake gets one sentence" {
   expect parsed(`use Card "a" min 80`).1 == [:unknown_option("min"), :unknown_option("80")]
 }
 
-test "an option that's given twice is reported, since only the last one counts" {
+test "an option that's given twice is reported, and the last counts unless it's a min" {
   expect messages("field min 300 Min 100") == ["“field” can't have a second “min”."]
-  expect parsed("field min 300 Min 100").0.settings == Settings { min: 100 }
+  expect parsed("field min 300 Min 100").0.settings == Settings { min: 300 }
+  expect parsed("row width 5000 gap 9 width 60 gap 2").0.settings == Settings { width: 60, gap: 2 }
   expect messages("image width 80 height 80 width 60") == ["“image” can't have a second “width”."]
 }
 

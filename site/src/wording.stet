@@ -36,21 +36,33 @@ pub spec fn has_sizes(words: [Text], settings: Settings) -> Bool {
 }
 
 pub spec fn has_sizes_up_to(words: [Text], end: Int, settings: Settings) -> Bool {
-  settings.min == last_given(words, end, "min", 0)
-    and settings.width == last_given(words, end, "width", 1)
-    and settings.grow == last_given(words, end, "grow", 1)
+  settings.min == largest_min(words, end)
+    and settings.width == last_given(words, end, "width")
+    and settings.grow == last_given(words, end, "grow")
 }
 
-// The number after the option's last appearance before `end`, if it's in range. A bare `grow` is 1.
-spec fn last_given(words: [Text], end: Int, option: Str, low: Int) -> u16? {
+// The largest usable number that follows a `min` before `end`.
+spec fn largest_min(words: [Text], end: Int) -> u16? {
   if end <= 0 or end > words.size { return none }
-  if words[end - 1].lower_ascii() != option { return last_given(words, end - 1, option, low) }
-  if words.get(end) is some(word) and has_digit(word) { return number_in(word, low) }
+  earlier = largest_min(words, end - 1)
+  if words[end - 1].lower_ascii() != "min" or end == words.size { return earlier }
+  stated = size_in(words[end], 0) else return earlier
+  if earlier is some(other) and other > stated { other } else { stated }
+}
+
+// The number after the option's last appearance before `end`, if it's usable. A bare `grow` is 1.
+spec fn last_given(words: [Text], end: Int, option: Str) -> u16? {
+  if end <= 0 or end > words.size { return none }
+  if words[end - 1].lower_ascii() != option { return last_given(words, end - 1, option) }
+  if words.get(end) is some(word) and has_digit(word) {
+    return if option == "width" { size_in(word, 1) } else { number_in(word, 1) }
+  }
+
   if option == "grow" { 1 } else { none }
 }
 
-// Whether a part has every `min` and `width` that's written on its line. After `use` or an arrow,
-// those words are part of a name.
+// Whether a part has every `min` and `width` just as it's written. After `use` or an arrow, those
+// words are part of a name.
 pub spec fn keeps_every_size(tokens: [Token], item: Item) -> Bool {
   opaque
   if tokens.size == 0 or item.subject is :piece(_) { return true }
@@ -92,6 +104,10 @@ pub spec fn has_digit(word: Str) -> Bool {
 pub spec fn number_in(word: Str, low: Int) -> u16? {
   number = try whole_number_in(word)
   if low <= number <= 4000 { u16.of(number) } else { none }
+}
+
+pub spec fn size_in(word: Str, low: Int) -> u16? {
+  if (try whole_number_in(word)) > 4000 { 4000 } else { number_in(word, low) }
 }
 
 spec fn whole_number_in(word: Str) -> Int? {
