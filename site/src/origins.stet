@@ -1,9 +1,11 @@
 // What must never happen to a line on its way to the sketch, even on a screen that's cut short.
 // It's worded without plan.stet, so that the two can't share a mistake. None of this is ever run.
 import ./layout { Placed, mirrors }
-import ./outline { Definition, Line, find_named }
+import ./outline { Definition, Line, find_named, invents_no_line }
 import ./parts { Part, Sizing, Sketch }
 import ./references { contains_itself }
+import ./tokens { Token, split_line }
+import ./wording { meets_every_min, options_in }
 
 // Each part that's drawn, at any depth, has the number of a line of the outline, and does what that
 // line says. It's never narrower than its `min` or `width`, nor wider than its `width` unflagged.
@@ -68,5 +70,29 @@ pub proof fn placing_keeps_what_is_stated(definitions: [Definition], part: Part,
     is_drawn_as_stated(definitions, placed.children[i])
   } by {
     placing_keeps_what_is_stated(definitions, part.children[i], placed.children[i])
+  }
+}
+
+// No part, at any depth, is narrower than any `min` that's typed on its line. A list's `min` is for
+// the list and not its labels, and a `use` can't have one.
+pub spec fn keeps_every_min(lines: [Str], placed: Placed) -> Bool {
+  if not (1 <= placed.sketch.line <= lines.size) { return false }
+  tokens = split_line(lines[placed.sketch.line - 1])
+  (placed.sketch.is_stand_in
+      or is_list_label(tokens, placed.sketch)
+      or meets_every_min(options_in(tokens), placed.width))
+    and every child in placed.children { keeps_every_min(lines, child) }
+}
+
+spec fn is_list_label(tokens: [Token], sketch: Sketch) -> Bool {
+  sketch.kind == :text and tokens.first() is some(first) and first.text().lower_ascii() == "list"
+}
+
+pub proof fn what_is_stated_has_every_min(lines: [Str], definitions: [Definition], placed: Placed) {
+  require invents_no_line(lines, definitions) and is_drawn_as_stated(definitions, placed)
+  claim keeps_every_min(lines, placed)
+
+  prove every child in placed.children { keeps_every_min(lines, child) } by {
+    what_is_stated_has_every_min(lines, definitions, child)
   }
 }

@@ -34,7 +34,7 @@ spec fn is_accounted_for(
 }
 
 // Each screen, piece and line says what the text does at its number.
-spec fn invents_no_line(lines: [Str], definitions: [Definition]) -> Bool {
+pub spec fn invents_no_line(lines: [Str], definitions: [Definition]) -> Bool {
   every definition in definitions {
     1 <= definition.line <= lines.size
       and is_header(split_line(lines[definition.line - 1]), definition.role, definition.name)

@@ -30,7 +30,8 @@ pub fn Fault.message(self) -> Text {
     :unknown_kind(word) => "There's no part called “{word}”. Try row, column, text or button."
     :unknown_option(word) => "“{word}” isn't an option here. If it's a label, put it in quotes."
     :bad_number(option, low, high) => "“{option}” needs a whole number from {low} to {high}."
-    :capped_number(option, high) => "This number is too large for “{option}”, so it counts as {high}."
+    :capped_number(option, high) =>
+      "This number is too large for “{option}”, so it counts as {high}."
     :misplaced(what, kind) => "“{kind}” can't have {what}."
     :fixed_and_stretchy => "“width” makes this fixed, so it can't have “min” or “grow” too."
     :unclosed_quote => "This label needs a closing quote."

@@ -11,7 +11,11 @@ pub spec fn is_read_from(tokens: [Token], item: Item) -> Bool {
   arrow = rest.find(:arrow) else rest.size
   target = if arrow < rest.size { name_in(rest[arrow + 1..]) } else { [] }
   has_link = if item.link is some(link) { link == target and target != [] } else { target == [] }
-  has_link and has_subject(first.text().lower_ascii(), rest[..arrow], item)
+  has_link
+    and has_subject(first.text().lower_ascii(), rest[..arrow], item)
+    and if item.subject is :part(_) {
+      meets_every_min(options_in(tokens), item.settings.min else 0)
+    }
 }
 
 spec fn has_subject(keyword: Str, details: [Token], item: Item) -> Bool {
