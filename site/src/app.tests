@@ -1,5 +1,6 @@
-import test_tabs { css, open_blank_tab, open_tab }
-import ./helpers { paste_outline }
+import test_tabs { BrowserTab, css, open_blank_tab, open_tab }
+import ./helpers { open_with, paste_outline, words }
+import ./share_link { to_fragment }
 
 with test_tabs
 
@@ -34,6 +35,51 @@ test "on a phone, the outline is above a phone-sized preview, and both fit" {
   expect tab.value("Width") == "375"
   expect tab.bounding_box(css("#problems")).y < tab.bounding_box(css("#main")).y
   expect not tab.overflows_horizontally(css("html, #stage"))
+}
+
+// Checks what's said in one part of the page, which has to be in sight if it's about a cut.
+fn expect_told(tab: BrowserTab, place: Str, is_cut_short: Bool) {
+  expect tab.has_text(css(place), "cut short") == is_cut_short
+  if not is_cut_short { return }
+  expect not tab.has_text(css("body"), "Fits")
+
+  notice = tab.bounding_boxes(css("{place} p", showing: "cut short"))[0]
+  for around in [tab.bounding_box(css(place)), tab.bounding_box(css(".app"))] {
+    expect around.x <= notice.x and notice.x + notice.width <= around.x + around.width
+    expect around.y <= notice.y and notice.y + notice.height <= around.y + around.height
+  }
+}
+
+// Goes through the preview, Present and a shared link, and opens All screens in each.
+fn expect_told_everywhere(tab: BrowserTab, is_cut_short: Bool) {
+  link = "/#{to_fragment(tab.value("Outline"))}"
+  for step in 0..3 {
+    if step == 1 { tab.click("Present") }
+    if step == 2 { tab.visit(link) }
+    expect_told(tab, ".preview", is_cut_short)
+    tab.click("All screens")
+    expect_told(tab, ".overview", is_cut_short)
+    tab.press("escape")
+  }
+}
+
+fn long_list(size: Int) -> Text {
+  "screen A\n  list {size}\n    text\n  button \"Next\" width 2000 -> A"
+}
+
+test "a screen that has lost its last button says so, and doesn't say that it fits" {
+  set_time_limit(120s)
+  tab = open_with(long_list(1499))
+  expect tab.count(css("#main .kind-button")) == 0
+  expect_told_everywhere(tab, true)
+}
+
+test "a screen with just room for its last button isn't said to be cut short" {
+  set_time_limit(120s)
+  tab = open_with(long_list(1498))
+  expect words(tab) == ["Next"]
+  expect tab.is_visible("The first overflow is at 2031 px, on line 4.")
+  expect_told_everywhere(tab, false)
 }
 
 test "random use never panics" {
