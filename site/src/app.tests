@@ -1,4 +1,4 @@
-import test_tabs { BrowserTab, css, open_blank_tab, open_tab }
+import test_tabs { BrowserTab, css, open_blank_tab, open_tab, role }
 import ./helpers { open_with, paste_outline, words }
 import ./share_link { to_fragment }
 
@@ -56,6 +56,7 @@ fn expect_told_everywhere(tab: BrowserTab, is_cut_short: Bool) {
   for step in 0..3 {
     if step == 1 { tab.click("Present") }
     if step == 2 { tab.visit(link) }
+    tab.click(role(:tab, "A"))
     expect_told(tab, ".preview", is_cut_short)
     tab.click("All screens")
     expect_told(tab, ".overview", is_cut_short)
@@ -80,6 +81,21 @@ test "a screen with just room for its last button isn't said to be cut short" {
   expect words(tab) == ["Next"]
   expect tab.is_visible("The first overflow is at 2031 px, on line 4.")
   expect_told_everywhere(tab, false)
+}
+
+test "whoever sees a screen is told just if it's past either limit, even in a small window" {
+  set_time_limit(120s)
+  excess = each(0, 1)
+  many = "list {1499 + excess}\n space"
+  deep = List.filled_by(40 + excess, depth => "{" ".repeat(depth)}column").join("\n")
+
+  // The screens before it put its thumbnail out of sight.
+  tab = open_with("screen X\nscreen Y\nscreen Z\nscreen A\n{each(many, deep)}")
+  tab.resize(320, 568)
+  expect_told_everywhere(tab, excess > 0)
+
+  tab.click(role(:tab, "X"))
+  expect_told(tab, ".preview", false)
 }
 
 test "random use never panics" {

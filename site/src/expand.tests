@@ -91,3 +91,36 @@ test "a label that doubles in each piece stays small" {
   root = expanded("use P0 \"ab\"\n{pieces}\npiece P30 \{x}\n  text \"\{x}\"").root
   expect root.children[0].sketch.label == "{"ab".repeat(1000)}…"
 }
+
+type Excess = Int where -1 <= it <= 1
+type Few = Int where 1 <= it <= 6
+data Block { repeats: Few, labels: Few, icons: Few }
+
+test "however its parts add up, a screen is cut short just past 1,500" (
+  blocks: [Block; 3],
+  excess: Excess,
+) {
+  var lines = "", pieces = "", count = 0
+  for at, block in blocks {
+    lines.add("list {block.repeats}{` "a"`.repeat(block.labels)}\n use P{at}\n")
+    pieces.add("piece P{at}\n{" icon\n".repeat(block.icons)}")
+    count += 1 + block.repeats * (block.labels + 1 + block.icons)
+  }
+
+  expect expanded("list {1499 + excess - count}\n{lines}{pieces}").is_cut_short == (excess > 0)
+}
+
+type Level = row | card | list | piece
+
+test "however its levels add up, a screen is cut short just past 40" (
+  levels: [Level; 40],
+  excess: Excess,
+) {
+  var text = ""
+  for depth, level in levels[..39 + excess] {
+    line = if level == :piece { "use P{depth}\npiece P{depth}" } else { "{level.name}" }
+    text.add("{line}\n{" ".repeat(depth + 1)}")
+  }
+
+  expect expanded("{text}icon").is_cut_short == (excess > 0)
+}
