@@ -69,7 +69,7 @@ The proofs begin with each line's words, labels and arrows, and end with the lay
 - Reading loses, invents and reorders no line. Each one that isn't blank or a comment begins a screen or a piece, belongs to the nearest one above it, or is reported as outside any. None ends up inside a control or a `use`. (outline.stet, outline_rules.stet)
 - A line is read with the kind or the piece that it names, and its link. A part's line is read with its largest `min`, and its last `width` and `grow`, where a `min` or a `width` above 4,000 counts as 4,000. If one of those two isn't kept just as it's written, the line is reported. A line whose kind is unknown is read as a column, with its `min` and no other size. After `screen`, `piece`, `use` or an arrow, those words are part of a name. (items.stet, wording.stet, outline_rules.stet)
 - Every screen is a stretchy column, with no minimum of its own. (design.stet, plan.stet)
-- Unless it's reported as cut short, a screen has just the parts that its lines, lists and pieces ask for, in order. A line's own part has that line's number, kind, `min`, `width`, `grow` and link. The link on a `use` goes to the piece's outermost parts, unless they have their own or stand in for a piece that can't be drawn. (design.stet, expand.stet, plan.stet, sizing.stet)
+- Unless it's both marked for the views and reported as cut short, a screen has just the parts that its lines, lists and pieces ask for, in order. A line's own part has that line's number, kind, `min`, `width`, `grow` and link. The link on a `use` goes to the piece's outermost parts, unless they have their own or stand in for a piece that can't be drawn. (design.stet, expand.stet, plan.stet, sizing.stet)
 - At any width, and even on a screen that's cut short, the part that's laid out for a line has that line's link, and is at least as wide as its `min`. With a `width`, it's exactly that wide, or is wider and flagged. With both, the larger counts as its `width`. (design.stet, origins.stet)
 - That part is never narrower than any `min` that's typed on its line, where one above 4,000 counts as 4,000. A list's `min` is for the list and not its labels, and a `use` can't have one. (design.stet, origins.stet, wording.stet)
 - A part that doesn't stretch is sized as it would be without its `min`, unless that's wider. (sizing.stet)
@@ -103,7 +103,7 @@ The proofs begin with each line's words, labels and arrows, and end with the lay
 - Splitting a line into words, labels and arrows, and which line its indent puts it inside.
 - Reading labels, a list's number, and the options other than `min`, `width` and `grow`.
 - Filling in blanks, measuring labels, a part's `height`, each kind's defaults, and the screen's own padding.
-- That a screen is only cut short past its limits, and which parts it then keeps.
+- That a screen is only marked as cut short past its limits, which parts it then keeps, and that each view says so.
 - Which child gets an odd pixel.
 - All the other reports, and the wording of every one.
 - That the page draws each part with the width, flag and link that were worked out, that labels fit, and where a blamed line's highlight is drawn.

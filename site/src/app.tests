@@ -1,5 +1,5 @@
 import test_tabs { BrowserTab, css, open_blank_tab, open_tab, role }
-import ./helpers { open_with, paste_outline, words }
+import ./helpers { nested_columns, open_with, paste_outline, words }
 import ./share_link { to_fragment }
 
 with test_tabs
@@ -37,11 +37,11 @@ test "on a phone, the outline is above a phone-sized preview, and both fit" {
   expect not tab.overflows_horizontally(css("html, #stage"))
 }
 
-// Checks what's said in one part of the page, which has to be in sight if it's about a cut.
+// Checks what one part of the page says of the last screen. Word of a cut has to be in sight.
 fn expect_told(tab: BrowserTab, place: Str, is_cut_short: Bool) {
   expect tab.has_text(css(place), "cut short") == is_cut_short
   if not is_cut_short { return }
-  expect not tab.has_text(css("body"), "Fits")
+  expect not tab.has_text(css(".preview, .overview li:last-child"), "Fits")
 
   notice = tab.bounding_boxes(css("{place} p", showing: "cut short"))[0]
   for around in [tab.bounding_box(css(place)), tab.bounding_box(css(".app"))] {
@@ -87,7 +87,7 @@ test "whoever sees a screen is told just if it's past either limit, even in a sm
   set_time_limit(120s)
   excess = each(0, 1)
   many = "list {1499 + excess}\n space"
-  deep = List.filled_by(40 + excess, depth => "{" ".repeat(depth)}column").join("\n")
+  deep = nested_columns(40 + excess)
 
   // The screens before it put its thumbnail out of sight.
   tab = open_with("screen X\nscreen Y\nscreen Z\nscreen A\n{each(many, deep)}")

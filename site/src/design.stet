@@ -13,7 +13,7 @@ import ./references { check_references, is_deserved, reports_broken_links, repor
 import ./shares { Pixels }
 import ./tokens { split_line }
 
-pub data Screen { key name: Text, line: Int, last_line: Int, root: Part }
+pub data Screen { key name: Text, line: Int, last_line: Int, root: Part, is_cut_short: Bool }
 
 pub data Design { screens: List<Screen>, problems: List<Problem> }
 
@@ -55,13 +55,14 @@ pub fn read_design(text: Str) -> Design {
       line: definition.line,
       last_line,
       root: expansion.root,
+      is_cut_short: expansion.is_cut_short,
     })
   }
 
   Design { screens, problems: source.problems + check_references(source.definitions) + too_large }
 }
 
-// A screen has just the parts that its lines ask for, unless it's reported as cut short.
+// A screen has just the parts that its lines ask for, unless it's marked and reported as cut short.
 spec fn is_as_written(definitions: [Definition], screen: Screen, problems: [Problem]) -> Bool {
   at = find_named(definitions, :screen, screen.name) else return false
   is_reported = any problem in problems {
@@ -69,7 +70,7 @@ spec fn is_as_written(definitions: [Definition], screen: Screen, problems: [Prob
   }
 
   screen.line == definitions[at].line
-    and (is_reported or is_built_from(definitions, definitions[at], screen.root))
+    and if screen.is_cut_short { is_reported } else { is_built_from(definitions, definitions[at], screen.root) }
 }
 
 // For any text and at any width, every part that's drawn keeps its line's `min`, `width` and link.

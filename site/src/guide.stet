@@ -26,7 +26,7 @@ const topics = [
           card
             text
       """,
-    explanation: "A row stacks its parts when they no longer fit side by side, unless it says nostack. A list with a number repeats what's in it.",
+    explanation: "A row stacks its parts when they no longer fit side by side, unless it says nostack. A list with a number repeats what's in it. Past 1,500 parts or 40 levels, a screen is cut short, and says so.",
   },
   Topic {
     title: "Widths",

@@ -16,6 +16,10 @@ pub const navigation_bar = """
       avatar
   """
 
+pub fn nested_columns(levels: Int) -> Text {
+  List.filled_by(levels, depth => "{" ".repeat(depth)}column").join("\n")
+}
+
 pub fn open_page(address: Str = "/") -> BrowserTab {
   tab = open_blank_tab()
   tab.resize(1440, 900)

@@ -12,6 +12,7 @@ import ./viewport { phone_width }
 
 pub view Overview(on.close) {
   live reachable = reachable_names(document.current.screens)
+  live cut_short = document.current.screens.filter(it => it.is_cut_short).map(it => "“{it.name}”")
 
   <dialog.Dialog class="overview" aria-label="Overview" on.close={on.close()}>
     <div class="row">
@@ -20,6 +21,13 @@ pub view Overview(on.close) {
         <Icon name={icons.x}/>
       </button>
     </div>
+    // Their own thumbnails may be too far down to see.
+    if not @cut_short.is_empty() {
+      <p class="alert warning">
+        "{@cut_short.size.with_noun("screen is", "screens are")} cut short, with parts missing: {@cut_short.join(", ")}."
+      </p>
+    }
+
     <ul>
       for screen in document.current.screens {
         <Thumbnail
@@ -42,6 +50,7 @@ view Thumbnail(screen: Screen, is_reachable: Bool, on.choose) {
     .map(name => if tour.has_screen(name) { name } else { "{name} (missing)" })
 
   <li>
+    if screen.is_cut_short { <p class="cut-short">"Cut short"</p> }
     <div class="thumbnail" inert><div class="shrunk"><Drawing root={@on_phone}/></div></div>
     <button class="plain" aria-label="Open {screen.name}" on.click={on.choose()}>
       {screen.name}
@@ -52,6 +61,7 @@ view Thumbnail(screen: Screen, is_reachable: Bool, on.choose) {
     <p class.failing={@on_phone.has_overflow}>
       match first_overflow(screen.root) {
         :at_every_width => "Overflows at every width"
+        :at_or_below(width) if screen.is_cut_short => "What's drawn overflows at {width} px"
         :at_or_below(width) => "Fits down to {width + 1} px"
       }
     </p>

@@ -1,5 +1,5 @@
 import test_tabs { css }
-import ./helpers { open_with, words }
+import ./helpers { nested_columns, open_with, words }
 
 with test_tabs
 
@@ -33,4 +33,17 @@ test "the overview shows where each screen leads, how narrow it goes, and if it'
   tab.pointer_down()
   tab.pointer_up()
   expect words(tab) == ["Wide"] and tab.count(css(".overview")) == 0
+}
+
+test "only the screens that are cut short are marked, and none of those is said to fit" {
+  deep = nested_columns(41)
+  tab = open_with("screen A\navatar\n{deep}\nscreen B\navatar\nscreen C\ntag width 1\n{deep}")
+  tab.click("All screens")
+  expect tab.is_visible("2 screens are cut short, with parts missing: “A”, “C”.")
+  expect tab.texts(css(".overview li > :is(button, p)")).join("; ")
+    == [
+      "Cut short; A; Leads nowhere; What's drawn overflows at 71 px",
+      "B; Leads nowhere; Fits down to 72 px; Can't be reached from the first screen",
+      "Cut short; C; Leads nowhere; Overflows at every width; Can't be reached from the first screen",
+    ].join("; ")
 }

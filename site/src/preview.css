@@ -1,4 +1,5 @@
 .preview { display: flex; flex-direction: column; height: 100%; background: var(--desk) }
+.cut-short { flex: none; margin: 0; padding: 6px 24px; border-radius: 0; font-size: 13px }
 
 .toolbar {
   display: flex;

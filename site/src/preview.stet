@@ -13,6 +13,12 @@ import ./viewport { Device }
 
 pub view Preview(screen: Screen) {
   <div class="preview">
+    if screen.is_cut_short {
+      <p class="alert warning cut-short" role="status">
+        "This screen is cut short. Parts are missing."
+      </p>
+    }
+
     <Toolbar/>
     <div id="stage" on.mount={watch_width(element)} style.--zoom={F64(viewport.zoom) / 100.0}>
       if viewport.phone_layout is some(root) {

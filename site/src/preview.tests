@@ -1,5 +1,5 @@
 import test_tabs { BrowserTab, css, open_blank_tab }
-import ./helpers { open_with, set_width }
+import ./helpers { nested_columns, open_with, paste_outline, set_width }
 
 with test_tabs
 
@@ -115,6 +115,18 @@ test "a part that's too small for its label overflows at every width, and is lis
     "No width is wide enough.",
     "Line 2 This button is fixed at 50 px, but what's in it needs 59.",
   ]
+}
+
+test "on a screen that's cut short, what's drawn is still flagged and blamed" {
+  deep = nested_columns(41)
+  tab = open_with("screen A\nimage min 300\n{deep}")
+  expect verdict(tab) == ["Cut short", "The first overflow is at 331 px, on line 2."]
+  tab.click("Show me")
+  expect verdict(tab)[0] == "Overflows at 331 px" and tab.has_text(css(".preview"), "cut short")
+  expect tab.attribute(css(".flagged"), "data-line") == "2" and tab.count(css("#blamed-2")) == 1
+
+  paste_outline(tab, "screen A\n{deep}")
+  expect verdict(tab) == ["Cut short", "Nothing that's drawn can overflow."]
 }
 
 // The look makes buttons larger on a touch screen, which leaves the toolbar less room.

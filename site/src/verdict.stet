@@ -10,13 +10,22 @@ import ./scale
 import ./viewport
 
 pub view Verdict(screen: Screen) {
-  fits = viewport.main_spills.is_empty()
+  overflows = not viewport.main_spills.is_empty()
+
+  // The parts that were left out of a screen might not fit.
+  fits = not overflows and not screen.is_cut_short
 
   <section id="verdict" aria-label="Overflow">
     <div class="summary">
       <strong class.failing={not fits}>
         <Icon name={if fits { icons.circle_check } else { icons.triangle_alert }}/>
-        "{if fits { "Fits" } else { "Overflows" }} at {viewport.width} px"
+        if fits {
+          "Fits at {viewport.width} px"
+        } else if overflows {
+          "Overflows at {viewport.width} px"
+        } else {
+          "Cut short"
+        }
       </strong>
       <FirstOverflow screen={screen}/>
     </div>
@@ -46,7 +55,8 @@ view Sums(root: Placed) {
 view FirstOverflow(screen: Screen) {
   match first_overflow(screen.root) {
     :at_every_width => <p>"No width is wide enough."</p>
-    :at_or_below(width) if width < scale.narrowest => <p>"Nothing here can overflow."</p>
+    :at_or_below(width) if width < scale.narrowest =>
+      <p>"Nothing {if screen.is_cut_short { "that's drawn" } else { "here" }} can overflow."</p>
     :at_or_below(width) => {
       lines = lines_blamed_at(screen.root, width).map(line => "{line}")
       noun = if lines.size == 1 { "line" } else { "lines" }
