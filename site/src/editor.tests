@@ -1,5 +1,6 @@
-import test_tabs { BrowserTab }
+import test_tabs { BrowserTab, css, role }
 import ./helpers { open_with, words }
+import ./share_link { to_fragment }
 
 with test_tabs
 
@@ -46,5 +47,53 @@ test "a deletion can be undone and redone after a detour" {
   tab = delete_last_line()
   take_detour(tab, each(Detour.all))
   expect_undo(tab)
+  expect_redo(tab)
+}
+
+// Everything that changes the page around the field, without editing the outline.
+type Step = present_or_edit | resize | measure | look_at_all_screens | open_a_shared_link
+
+// Takes the steps, and then comes back to the outline.
+fn wander(tab: BrowserTab, steps: [Step]) {
+  for step in steps {
+    match step {
+      :present_or_edit => click_first(tab, ["Present", "Edit", "My outline"])
+      :resize =>
+        tab.resize(if tab.bounding_box(css(".app")).width < 760.0 { 760 } else { 759 }, 900)
+      :measure => click_first(tab, ["Measure"])
+      :look_at_all_screens => {
+        tab.click("All screens")
+        tab.press("escape")
+      }
+      // Its problem and its overflow are on a line that the person's own outline hasn't got.
+      :open_a_shared_link => tab.visit("/#{to_fragment("screen B\n\n\n\n\nimage min 5000")}")
+    }
+  }
+
+  // An outline that's out of sight mustn't be changed.
+  if not tab.is_visible("Outline") {
+    shown = words(tab)
+    for keys in ["ctrl+shift+z", "ctrl+z"] {
+      tab.press(keys)
+      expect words(tab) == shown
+    }
+  }
+
+  click_first(tab, ["Edit", "My outline"])
+}
+
+fn click_first(tab: BrowserTab, labels: [Str]) {
+  if labels.first_where(label => tab.is_visible(role(:button, label))) is some(label) {
+    tab.click(label)
+  }
+}
+
+test "Undo and Redo carry on through anything but an edit or a reload" {
+  set_time_limit(120s)
+  steps = [each(Step.present_or_edit, Step.resize), each(Step.all)]
+  tab = delete_last_line()
+  wander(tab, steps)
+  expect_undo(tab)
+  wander(tab, steps)
   expect_redo(tab)
 }
