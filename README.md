@@ -58,7 +58,7 @@ The browser keeps one outline, and **File** opens or downloads others. If it can
 - A screen is cut short past 1,500 parts or 40 levels, where each `use` counts as one.
 - A whole outline has no limit. 200 ordinary screens take 0.1 s a keystroke, but a chain of 2,000 pieces takes 5 s, and a label of 10 KB in `list 1499` takes 8 s. So a hostile shared link can freeze its tab.
 - Other scripts have only rough widths, since the numbers must be the same on every machine. A Thai sentence counts as one word, and is flagged where it would wrap. Some Arabic and Armenian letters are wider than their estimate, and could stick out with no flag.
-- A reload loses Undo and Redo.
+- Undo and Redo are the browser's own. A reload loses them, and typing in the Width box counts as a step.
 
 ## What's proved
 
@@ -109,7 +109,7 @@ The proofs begin with each line's words, labels and arrows, and end with the lay
 - That the page draws each part with the width, flag and link that were worked out, that labels fit, and where a blamed line's highlight is drawn.
 - That the top bar and the toolbar, with all of the Width box's number, fit in windows from 320 px up.
 - That a drag is given the right distance, zoom and first overflow.
-- Clicking through, the overview, saving, files and shared links.
+- Clicking through, Undo and Redo, the overview, saving, files and shared links.
 
 ## Stet's parts
 

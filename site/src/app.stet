@@ -47,23 +47,35 @@ view Page() {
     }
 
     <main>
-      if mode.is_presenting {
-        <Sketches/>
-      } else {
-        <Panes
-          key={@is_narrow}
-          is_stacked={@is_narrow}
-          panes={if @is_narrow { stacked } else { side_by_side }}
-        >
-          view pane(index) {
-            if index == 0 { <Editor/> } else { <Sketches/> }
-          }
-        </Panes>
-      }
+      if mode.is_presenting { <Sketches/> }
+      <Workspace/>
     </main>
     <dialog.ConfirmDialog/>
     <toasts.ToastList/>
   </div>
+}
+
+// The browser keeps Undo and Redo with the outline's field, so this is hidden but never replaced.
+view Workspace() {
+  var sizes: List<Int> = []
+
+  // A width that a pane was dragged to is no use as its height.
+  task forget_sizes {
+    restart on @is_narrow
+
+    @sizes = []
+  }
+
+  <Panes
+    hidden={mode.is_presenting}
+    is_stacked={@is_narrow}
+    panes={if @is_narrow { stacked } else { side_by_side }}
+    sizes={edit @sizes}
+  >
+    view pane(index) {
+      if index == 0 { <Editor/> } else if not mode.is_presenting { <Sketches/> }
+    }
+  </Panes>
 }
 
 view Sketches() {

@@ -37,6 +37,23 @@ test "on a phone, the outline is above a phone-sized preview, and both fit" {
   expect not tab.overflows_horizontally(css("html, #stage"))
 }
 
+test "the panes start afresh when the window's width crosses 760 px" {
+  tab = open_with("screen A")
+  divider = css("[role=separator]:not(.handle)")
+  usual_width = tab.bounding_box(css(".editor")).width
+  tab.press_in(divider, "end")
+  expect tab.bounding_box(css(".editor")).width > usual_width
+
+  tab.resize(700, 900)
+  editor = tab.bounding_box(css(".editor"))
+  expect editor.width == 700.0 and editor.height == 230.0
+  tab.press_in(divider, "down")
+  expect tab.bounding_box(css(".editor")).height > 230.0
+
+  tab.resize(1440, 900)
+  expect tab.bounding_box(css(".editor")).width == usual_width
+}
+
 // Checks what one part of the page says of the last screen. Word of a cut has to be in sight.
 fn expect_told(tab: BrowserTab, place: Str, is_cut_short: Bool) {
   expect tab.has_text(css(place), "cut short") == is_cut_short

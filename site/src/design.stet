@@ -70,7 +70,11 @@ spec fn is_as_written(definitions: [Definition], screen: Screen, problems: [Prob
   }
 
   screen.line == definitions[at].line
-    and if screen.is_cut_short { is_reported } else { is_built_from(definitions, definitions[at], screen.root) }
+    and if screen.is_cut_short {
+      is_reported
+    } else {
+      is_built_from(definitions, definitions[at], screen.root)
+    }
 }
 
 // For any text and at any width, every part that's drawn keeps its line's `min`, `width` and link.

@@ -3,15 +3,24 @@ import icons { Icon }
 import extra/code_view { Mark }
 import ./caret
 import ./document
+import ./mode
+import ./problems { Problem }
 import ./viewport
 
 pub view Editor() {
-  live found = document.current.problems.sorted_by(problem => problem.line)
+  // The field keeps the person's own outline while a shared one is shown.
+  live found: List<Problem> = if document.shared is :outline(_) {
+    []
+  } else {
+    document.current.problems.sorted_by(problem => problem.line)
+  }
 
   <div class="editor">
     <div class="sheet" role="presentation" on.click={caret.follow()}>
+      // The browser sends Undo even to a hidden field, where it would use up a step for nothing.
       <document.Field
         marks={marks_on(document.text, @found.map(problem => problem.line))}
+        on.beforeinput={if mode.is_presenting { event.prevent_default() }}
         on.input={caret.follow()}
         on.keyup={caret.follow()}
         on.blur={caret.leave()}

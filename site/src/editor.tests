@@ -1,5 +1,5 @@
 import test_tabs { BrowserTab, css, role }
-import ./helpers { open_with, words }
+import ./helpers { open_with, set_width, words }
 import ./share_link { to_fragment }
 
 with test_tabs
@@ -27,12 +27,18 @@ fn expect_redo(tab: BrowserTab) {
   expect tab.value("Outline") == shortened and words(tab) == ["Go"]
 }
 
-type Detour = present | narrow | narrow_and_back
+type Detour = present | present_at_another_width | narrow | narrow_and_back
 
 fn take_detour(tab: BrowserTab, detour: Detour) {
   match detour {
     :present => {
       tab.click("Present")
+      tab.click("Edit")
+    }
+    // The browser has one history for all the page's fields.
+    :present_at_another_width => {
+      tab.click("Present")
+      set_width(tab, 500)
       tab.click("Edit")
     }
     :narrow => tab.resize(700, 900)
@@ -44,6 +50,7 @@ fn take_detour(tab: BrowserTab, detour: Detour) {
 }
 
 test "a deletion can be undone and redone after a detour" {
+  set_time_limit(120s)
   tab = delete_last_line()
   take_detour(tab, each(Detour.all))
   expect_undo(tab)

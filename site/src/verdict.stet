@@ -55,8 +55,9 @@ view Sums(root: Placed) {
 view FirstOverflow(screen: Screen) {
   match first_overflow(screen.root) {
     :at_every_width => <p>"No width is wide enough."</p>
-    :at_or_below(width) if width < scale.narrowest =>
-      <p>"Nothing {if screen.is_cut_short { "that's drawn" } else { "here" }} can overflow."</p>
+    :at_or_below(width) if width < scale.narrowest => <p>
+      "Nothing {if screen.is_cut_short { "that's drawn" } else { "here" }} can overflow."
+    </p>
     :at_or_below(width) => {
       lines = lines_blamed_at(screen.root, width).map(line => "{line}")
       noun = if lines.size == 1 { "line" } else { "lines" }
