@@ -18,8 +18,27 @@ EVERYDAY = [
     "text",
 ]
 
+# Labels with little or nothing to color, and contents that could hide what's around them.
+LABELS = ['"Go"', '"1"', '""', '" "', '"."', '"😀"', '"1️⃣"']
+CONTENTS = ["", "\n text", "\n image height 20", '\n tag "New" primary grow']
+
 MARGIN = 6  # How far outside a part its blue may be. The parts are 16 px apart.
 ENOUGH = 20  # Fewer blue pixels than this would be missed.
+
+
+def every_kind():
+    with open("site/src/kinds.stet", encoding="utf-8") as file:
+        kinds = re.findall(r"^  (\w+) +\| (true|false) ", file.read(), re.MULTILINE)
+    assert kinds, "the table of kinds wasn't found"
+
+    for kind, holds in kinds:
+        # The second is tiny, and the third is flagged.
+        yield from (f"{kind} {option} @" for option in ["primary", "width 1", "width 350"])
+        if holds == "true":
+            yield from (f"{kind} pad 0 @{inside}" for inside in CONTENTS)
+        else:
+            yield from (f"{kind} {label} height 1 @" for label in LABELS)
+        yield f"column gap 0\n image height 8\n {kind} height 1 @\n image height 8"
 
 
 def present(cases, link):
@@ -29,7 +48,7 @@ def present(cases, link):
         f"tab = open_with({json.dumps(outline, ensure_ascii=False)})",
         'tab.click("Phone")',
         'tab.click("Present")',
-        "tab.resize(480, 3000)",
+        'tab.resize(480, 300 + tab.bounding_box(css("#main")).height.to_int_clamped(0, 8000))',
         'tab.screenshot("blue-links")',
         'boxes = tab.bounding_boxes(css("#main > .drawing > .part > .part"))',
         'for it in boxes { Console.print("box {it.x} {it.y} {it.width} {it.height}") }',
@@ -71,6 +90,11 @@ def read_png(path):
     filtered, stride = zlib.decompress(packed), 1 + width * step
     rows, above = [], bytes(step + width * step)
     for start in range(0, height * stride, stride):
+        # Most rows only say that they're the same as the one above.
+        if rows and filtered[start] in (2, 4) and not any(filtered[start + 1 : start + stride]):
+            rows.append(rows[-1])
+            continue
+
         # A row begins with a pixel of zeros, for the first real one to be predicted from.
         row = bytearray(step) + filtered[start + 1 : start + stride]
         for i in range(step, len(row)):
@@ -98,5 +122,8 @@ def faults_in(cases):
             yield f"{case!r} has a link, but only {blue} blue pixels"
 
 
-faults = list(faults_in(EVERYDAY))
+# A picture can be at most 8000 px tall, so it takes two.
+all_cases = EVERYDAY + list(every_kind())
+half = len(all_cases) // 2
+faults = [*faults_in(all_cases[:half]), *faults_in(all_cases[half:])]
 sys.exit("\n".join(faults) or 0)
