@@ -22,12 +22,12 @@ Scamp turns an indented outline into clickable wireframes, at a phone's width an
 - **Measure** shows how each row's width was shared.
 - **Present** hides the outline, and **Share** makes a link that holds it, for a colleague to click through.
 
-The browser keeps one outline, and **File** opens or downloads others. If it can't be saved, the page says so, and the browser asks before you leave. To run the page, you need Node 22.15 or later, and the tests need Chromium too.
+The browser keeps one outline, and **File** opens or downloads others. If it can't be saved, the page says so, and the browser asks before you leave. To run the page, you need Node 22.15 or later, and the tests need Chromium and Python 3 too.
 
-    stet run --watch    # serves the page
-    stet test           # runs the tests
-    stet prove          # proves the claims
-    stet release        # writes the site to site/dist
+    stet run --watch       # serves the page
+    stet test --scripts    # runs the tests
+    stet prove             # proves the claims
+    stet release           # writes the site to site/dist
 
 ## How it lays things out
 
@@ -49,7 +49,7 @@ The browser keeps one outline, and **File** opens or downloads others. If it can
 
 ## What it shows
 
-- Every link that can be clicked through to a screen shows blue, without the pointer or the focus. No part changes its size for that.
+- Every link that can be clicked through to a screen shows blue, without the pointer or the focus. A part's own border, picture or letters turn blue. One that has none gets a blue ring, as every linked row, column and list does. No part changes its size for that. A link to a missing screen has a dashed red line in place of the ring, and Measure turns links off.
 - A screen that's cut short says so, without scrolling, in the preview, in Present, in a shared link and in All screens. Nothing says that it fits. Overflows among the parts that are drawn are still flagged and blamed.
 - Undo and Redo carry on through Present, and through any change in the window's width.
 
@@ -107,6 +107,7 @@ The proofs begin with each line's words, labels and arrows, and end with the lay
 - Which child gets an odd pixel.
 - All the other reports, and the wording of every one.
 - That the page draws each part with the width, flag and link that were worked out, that labels fit, and where a blamed line's highlight is drawn.
+- That every kind of link shows blue and keeps its size, which test/blue_links.py checks in pictures.
 - That the top bar and the toolbar, with all of the Width box's number, fit in windows from 320 px up.
 - That a drag is given the right distance, zoom and first overflow.
 - Clicking through, Undo and Redo, the overview, saving, files and shared links.

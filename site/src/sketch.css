@@ -161,7 +161,21 @@
   color: var(--link);
 }
 :is(.kind-row, .kind-column, .kind-list):has(> .hotspot) { color: var(--link) }
-.kind-card:has(> .hotspot)::before { border-color: var(--link) }
+
+/* These two are raised, so that nothing in the part or beside it can cover them. */
+.kind-card:has(> .hotspot)::before { z-index: 1; border-color: var(--link) }
+.ringed:not(.broken)::before {
+  content: "";
+  position: absolute;
+  z-index: 1;
+  inset: 0;
+  border: 2px solid var(--link);
+  border-radius: inherit;
+  pointer-events: none;
+}
+
+/* A ring goes around a flag, and not over it. */
+.flagged > .ringed:not(.broken)::before { inset: -2px }
 
 .measured .part > :not(.part) { pointer-events: none }
 .measured { cursor: crosshair }

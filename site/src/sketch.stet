@@ -1,11 +1,14 @@
 // Draws a screen that has been laid out. Every width and gap is set from the layout, so the
 // browser only decides the heights.
 import icons { Icon }
+import unicode
 import ./caret
 import ./layout { Placed }
 import ./mode
 import ./parts { Sketch }
 import ./tour
+
+const smallest_clear_picture = 16
 
 pub view Drawing(root: Placed) {
   <div class="drawing" class.measured={mode.is_measuring}><DrawnPart placed={root}/></div>
@@ -30,7 +33,7 @@ view DrawnPart(placed: Placed, is_in_row: Bool = false) {
     on.click={if mode.is_measuring and event.target_is_self { caret.go_to(sketch.line) }}
   >
     if not mode.is_measuring and sketch.link is some(target) {
-      <Hotspot sketch={sketch} target={target}/>
+      <Hotspot placed={placed} target={target}/>
     }
     if sketch.kind.holds {
       for i, child in placed.children key i {
@@ -47,15 +50,35 @@ view DrawnPart(placed: Placed, is_in_row: Bool = false) {
   </div>
 }
 
-view Hotspot(sketch: Sketch, target: Str) {
+view Hotspot(placed: Placed, target: Str) {
+  sketch = placed.sketch
   name = if sketch.label.is_empty() { sketch.kind.name } else { sketch.label[..] }
 
   <button
     class="hotspot"
     class.broken={not tour.has_screen(target)}
+    class.ringed={not has_ink(placed)}
     aria-label="{name}, leads to {target}"
     on.click={tour.go_to(target)}
   ></button>
+}
+
+// Whether the part itself has a border, a picture or letters, which its link turns blue.
+fn has_ink(placed: Placed) -> Bool {
+  match placed.sketch.kind {
+    :card | :button | :field | :select | :checkbox | :switch | :image => true
+    :avatar | :icon => placed.width >= smallest_clear_picture
+    :heading | :text | :link | :tag => has_letters(placed.sketch.label)
+    :row | :column | :list | :divider | :space => false
+  }
+}
+
+// Emoji keep their own colors, and these two marks can make one of a letter or a digit.
+fn has_letters(label: Str) -> Bool {
+  if label.contains("\u{fe0f}") or label.contains("\u{20e3}") { return false }
+  label.chars.any(
+    c => (unicode.is_letter(c) or c.is_digit()) and not unicode.is_default_ignorable(c)
+  )
 }
 
 view Control(sketch: Sketch) {
