@@ -108,6 +108,8 @@ def read_png(path):
 def predict(method, left, up, corner):
     if method < 4:
         return (0, left, up, (left + up) // 2)[method]
+    if up == corner:
+        return left  # The next line would say the same, but slowly.
     return min(left, up, corner, key=lambda near: abs(left + up - corner - near))
 
 
