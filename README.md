@@ -41,7 +41,7 @@ The browser keeps one outline, and **File** opens or downloads others. If it can
 
 ## How it reads a line
 
-- No part is ever narrower than any `min` on its line. Of several, the largest counts, and one without a usable number cancels none of the others. For any other option, the last counts. A repeat is reported either way.
+- No part is ever narrower than any `min` on its line. Of several, the largest counts, and one without a usable number cancels none of the others. For any other option, the last counts. A repeat is reported either way. A line whose kind is misspelled keeps its `min` too, but a `use` has no options.
 - A number can be at most 4,000, and a larger one is reported. After `min` or `width`, a larger whole number counts as 4,000, however long it is.
 - Outside quotes, `//` always begins a comment, so a name that has `//` needs quotes.
 - Names are case-sensitive, and options aren't picked out of them. `screen Home min 400` names a screen "Home min 400".
@@ -55,7 +55,7 @@ The browser keeps one outline, and **File** opens or downloads others. If it can
 
 ## Limits
 
-- A screen is cut short past 1,500 parts or 40 levels, where each `use` counts as one.
+- A screen is cut short past 1,500 parts or 40 levels, where each `use` counts as one, even of an empty piece.
 - A whole outline has no limit. 200 ordinary screens take 0.1 s a keystroke, but a chain of 2,000 pieces takes 5 s, and a label of 10 KB in `list 1499` takes 8 s. So a hostile shared link can freeze its tab.
 - Other scripts have only rough widths, since the numbers must be the same on every machine. A Thai sentence counts as one word, and is flagged where it would wrap. Some Arabic and Armenian letters are wider than their estimate, and could stick out with no flag.
 - Undo and Redo are the browser's own. A reload loses them, and typing in the Width box counts as a step.
@@ -67,7 +67,7 @@ The proofs begin with each line's words, labels and arrows, and end with the lay
 **From a line to its part,** for every outline:
 
 - Reading loses, invents and reorders no line. Each one that isn't blank or a comment begins a screen or a piece, belongs to the nearest one above it, or is reported as outside any. None ends up inside a control or a `use`. (outline.stet, outline_rules.stet)
-- A line is read with the kind or the piece that it names, and its link. A part's line is read with its largest `min`, and its last `width` and `grow`, where a `min` or a `width` above 4,000 counts as 4,000. If one of those two isn't kept just as it's written, the line is reported. A line whose kind is unknown is read as a column, with its `min` and no other size. After `screen`, `piece`, `use` or an arrow, those words are part of a name. (items.stet, wording.stet, outline_rules.stet)
+- A line is read with the kind or the piece that it names, and its link. A part's line is read with its largest `min`, and its last `width` and `grow`, where a `min` or a `width` above 4,000 counts as 4,000. If a `min` or a `width` isn't kept just as it's written, the line is reported. A line whose kind is unknown is read as a column, with its `min` and no other size. After `screen`, `piece`, `use` or an arrow, those words are part of a name. (items.stet, wording.stet, outline_rules.stet)
 - Every screen is a stretchy column, with no minimum of its own. (design.stet, plan.stet)
 - Unless it's both marked for the views and reported as cut short, a screen has just the parts that its lines, lists and pieces ask for, in order. A line's own part has that line's number, kind, `min`, `width`, `grow` and link. The link on a `use` goes to the piece's outermost parts, unless they have their own or stand in for a piece that can't be drawn. (design.stet, expand.stet, plan.stet, sizing.stet)
 - At any width, and even on a screen that's cut short, the part that's laid out for a line has that line's link, and is at least as wide as its `min`. With a `width`, it's exactly that wide, or is wider and flagged. With both, the larger counts as its `width`. (design.stet, origins.stet)

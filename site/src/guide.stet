@@ -36,7 +36,16 @@ const topics = [
         field grow 2
         field min 160
       """,
-    explanation: "A part with a width is fixed. Stretchy parts share what's left in proportion to their grow, which is 1 unless you say, and none goes below its min. Buttons, links, tags, icons and avatars only stretch if they say grow. Otherwise a min can only widen them, so use width to make one smaller. Of several mins the largest counts, and a min or a width above 4000 counts as 4000.",
+    explanation: "A part with a width is fixed. Stretchy parts share what's left in proportion to their grow, which is 1 unless you say, and none goes below its min. Buttons, links, tags, icons and avatars only stretch if they say grow. A row with only fixed parts leaves the rest empty.",
+  },
+  Topic {
+    title: "Minimums",
+    example: """
+      field min 40
+      avatar min 60
+      avatar width 20
+      """,
+    explanation: "On a stretchy part, min replaces the usual minimum, up or down. On any other it only widens the part, so use width to make that smaller. Of several mins on a line the largest counts, and for other options the last does. A min or a width above 4000 counts as 4000.",
   },
   Topic {
     title: "Rows inside rows",
