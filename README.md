@@ -67,7 +67,7 @@ The proofs begin with each line's words, labels and arrows, and end with the lay
 **From a line to its part,** for every outline:
 
 - Reading loses, invents and reorders no line. Each one that isn't blank or a comment begins a screen or a piece, belongs to the nearest one above it, or is reported as outside any. None ends up inside a control or a `use`. (outline.stet, outline_rules.stet)
-- A line is read with the kind or the piece that it names, and its link. A part's line is read with its largest `min`, and its last `width` and `grow`, where a `min` or a `width` above 4,000 counts as 4,000. If a `min` or a `width` isn't kept just as it's written, the line is reported. A line whose kind is unknown is read as a column, with its `min` and no other size. After `screen`, `piece`, `use` or an arrow, those words are part of a name. (items.stet, wording.stet, outline_rules.stet)
+- A line is read with the kind or the piece that it names, and its link. A part's line is read with its largest `min`, and its last `width` and `grow`, where a `min` or a `width` above 4,000 counts as 4,000. If a `min` or a `width` isn't kept just as it's written, the line is reported. A line whose kind is unknown is read as a column, and of its sizes only the `min` is sure to be met. After `screen`, `piece`, `use` or an arrow, those words are part of a name. (items.stet, wording.stet, outline_rules.stet)
 - Every screen is a stretchy column, with no minimum of its own. (design.stet, plan.stet)
 - Unless it's both marked for the views and reported as cut short, a screen has just the parts that its lines, lists and pieces ask for, in order. A line's own part has that line's number, kind, `min`, `width`, `grow` and link. The link on a `use` goes to the piece's outermost parts, unless they have their own or stand in for a piece that can't be drawn. (design.stet, expand.stet, plan.stet, sizing.stet)
 - At any width, and even on a screen that's cut short, the part that's laid out for a line has that line's link, and is at least as wide as its `min`. With a `width`, it's exactly that wide, or is wider and flagged. With both, the larger counts as its `width`. (design.stet, origins.stet)
