@@ -18,8 +18,8 @@ Scamp turns an indented outline into clickable wireframes, at a phone's width an
 
 - **Type** on the left, and the sketches follow. **Guide** has the whole language.
 - **Click** what's blue to go from screen to screen. **All screens** shows where each one leads.
-- **Drag** the preview's edge. It catches at the first width where something overflows, and the line to blame turns red.
-- **Measure** shows how each row's width was shared.
+- **Drag** the preview's edge. It catches wherever something begins to overflow, and the line to blame turns red.
+- **Measure** shows how each row's or grid's width was shared.
 - **Present** hides the outline, and **Share** makes a link that holds it, for a colleague to click through.
 
 The browser keeps one outline, and **File** opens or downloads others. If it can't be saved, the page says so, and the browser asks before you leave. To run the page, you need Node 22.15 or later, and the tests need Chromium and Python 3 too.
@@ -33,15 +33,48 @@ The browser keeps one outline, and **File** opens or downloads others. If it can
 
 - Stretchy parts share what the fixed ones leave, in proportion to their `grow`. One that would fall below its minimum is held there. A row with no `width` is a stretchy part, but its children only fill it if one of them stretches too. A row with only fixed parts leaves the rest empty, and its gaps never widen.
 - A row stacks when its children can't all have the least that they need, unless it says `nostack`.
-- A stretchy part's *unstacked width* is the least at which it fits with no row stacked, whether itself or one at any depth inside it, through columns, cards, lists and pieces. A fixed part counts at its own width, and rows inside it may still stack.
+- A stretchy part's *unstacked width* is the least at which it fits with no row stacked, whether itself or one at any depth inside it, through columns, grids, cards, lists and pieces. A fixed part counts at its own width, and rows inside it may still stack.
 - When a row has room for its gaps, its padding and every child's unstacked width, no child gets less. One whose share by `grow` would be too small is held at its unstacked width, and the others share the rest. That goes for `nostack` rows and fixed ones too. With less room, the children are only held at the least that they need, so a row inside a row may stack first.
 - Nothing is ever squeezed. A part that has too little room keeps its minimum, sticks out and is flagged. A fixed part that's too small for its contents grows to hold them, and is flagged at every width.
 - Labels are measured from a table of Arial's widths, so the numbers are the same on every machine. Characters outside ASCII are estimated, on the wide side for everyday Latin, Greek and Cyrillic letters and punctuation. Heights and line breaks are left to the browser.
 - On a stretchy part, `min` replaces the usual minimum, up or down. On one that neither stretches nor has a `width`, it only ever widens it, and `width` is the way to make it smaller.
 
+## Grids
+
+    grid 6 across 4
+      card min 240
+
+- A `grid` is stretchy, and holds parts and takes options and a link as a column does. `grid 6` repeats its contents six times. Unlike a list, it has no labels, and no dummy text when it's empty.
+- Its parts fill columns from left to right, line after line, with `gap` both ways. A short last line keeps to the same columns.
+- It has the most columns that fit inside its padding, with their gaps, when each is as wide as the largest unstacked width among its parts. It has at least one, and no more than it has parts. With `across 4` the limit is 4 instead, even if that leaves columns empty.
+- Columns share the width equally, and odd pixels go one each to the leftmost. So the columns, gaps and padding always add up to the grid's width, and no two columns differ by more than a pixel.
+- A stretchy part fills its column, whatever its `grow`. Any other keeps its width, at the column's left.
+- Wrapping isn't stacking. A grid's least and unstacked widths are those of a column with the same contents.
+- Measure adds up a grid's columns, including the empty ones, unless it has just one column with at most one part.
+
+## Breakpoints
+
+    row
+      link "My trips" from 700
+      icon "menu" under 700
+
+- `from 700` shows a part only when its frame is 700 px or wider, and `under 700` only when it's narrower. A part may have both. Each frame and thumbnail goes by its own width. A `use` can't have either, so put them on the piece's parts, or on a column around the `use`.
+- At any width, a screen is laid out exactly as if its hidden parts, and all that's in them, weren't there. They're never flagged or blamed, and can't be clicked or focused. Hiding all of a list's lines brings no dummy text.
+- Problems in hidden lines are still reported, and hidden parts count toward a screen's limits, at every width.
+- In All screens, "Leads to" and "Can't be reached from the first screen" count hidden links too. Of any other screen, it says at which of 375, 768 and 1100 px the links shown there don't reach it.
+
+## Overflows
+
+- With breakpoints, a screen can fit at 375 and 1100 px, yet overflow between them. Something is flagged at a width exactly when that width is in a reported range. Ranges that touch are one, and a range may have no top. The *first overflow* is the top of the range with the widest widths.
+- The verdict gives every range, widest first, with the lines that are blamed at its top, or at its bottom if it has no top. **Show me** goes to that width. The ruler shades the ranges, and All screens gives them too.
+- A screen whose only range runs all the way down is told by its top, as in "The first overflow is at 331 px" and "Fits down to 332 px".
+- The preview is never narrower than 32 px, so a range that's wholly below that isn't reported, and one that covers every width is blamed at 32 px. A screen with no breakpoints differs in two ways. If nothing in it can overflow, its ruler marks 31 px, and if it always overflows, it only says "No width is wide enough".
+- A drag inward catches at each top. Where tops are close together they take turns, and each holds the edge for as long as it would alone.
+
 ## How it reads a line
 
-- No part is ever narrower than any `min` on its line. Of several, the largest counts, and one without a usable number cancels none of the others. For any other option, the last counts. A repeat is reported either way. A line whose kind is misspelled keeps its `min` too, but a `use` has no options.
+- No part is ever narrower than any `min` on its line. Of several, the largest counts, and one without a usable number cancels none of the others. For any other option, the last counts. A repeat is reported either way. A line whose kind is misspelled keeps its `min`, `from` and `under` too, but a `use` has no options.
+- `from`, `under` and `across` take whole numbers from 1 to 4,000. Otherwise they're reported and ignored, so an earlier one on the line still counts. A line whose `from` isn't less than its `under` is reported, and never shows. Only a grid takes `across`.
 - A number can be at most 4,000, and a larger one is reported. After `min` or `width`, a larger whole number counts as 4,000, however long it is.
 - Outside quotes, `//` always begins a comment, so a name that has `//` needs quotes.
 - Names are case-sensitive, and options aren't picked out of them. `screen Home min 400` names a screen "Home min 400".
@@ -49,7 +82,7 @@ The browser keeps one outline, and **File** opens or downloads others. If it can
 
 ## What it shows
 
-- Every link that can be clicked through to a screen shows blue, without the pointer or the focus. A part's own border, picture or letters turn blue. One that has none gets a blue ring, as every linked row, column and list does. No part changes its size for that. A link to a missing screen has a dashed red line in place of the ring, and Measure turns links off.
+- Every link that can be clicked through to a screen shows blue, without the pointer or the focus. A part's own border, picture or letters turn blue. One that has none gets a blue ring, as every linked row, column, grid and list does. No part changes its size for that. A link to a missing screen has a dashed red line in place of the ring, and Measure turns links off.
 - A screen that's cut short says so, without scrolling, in the preview, in Present, in a shared link and in All screens. Nothing says that it fits. Overflows among the parts that are drawn are still flagged and blamed.
 - Undo and Redo carry on through Present, and through any change in the window's width.
 
