@@ -95,7 +95,12 @@ fn Expander.part(edit self, kind: Kind, line: Line, inside: [Line], scope: Scope
   }
 
   inner = Scope { ..scope, nesting: scope.nesting + 1, link: none }
-  children = if kind == :list { @entries(line, inside, inner) } else { @parts_of(inside, inner) }
+  children = match kind {
+    :list => @entries(line, inside, inner)
+    :grid => @repeat(inside, settings.repeats else 1, inner)
+    else => @parts_of(inside, inner)
+  }
+
   sketch = Sketch {
     ..scope.sketch(kind, line, label),
     link: scope.link_for(line),
@@ -104,6 +109,24 @@ fn Expander.part(edit self, kind: Kind, line: Line, inside: [Line], scope: Scope
   }
 
   Part(sketch, sizing_of(kind, label, settings), children)
+}
+
+fn Expander.repeat(edit self, lines: [Line], times: u16, scope: Scope) -> List<Part> {
+  proved require is_chain(@definitions, scope.open_pieces)
+  proved require every line in lines { scope.has_line(@definitions, line) }
+  spec written = plans_of(old @definitions, lines, scope.context())
+  claim every part in result { is_sized_as_stated(@definitions, part) }
+  claim @carries_on_from(old self)
+  claim @is_cut_short or all_follow(result, repeated(written, times))
+
+  var made = List<Part>()
+  for round in 0..times {
+    invariant @is_cut_short or all_follow(made, repeated(written, round))
+
+    made.append(@parts_of(lines, scope))
+  }
+
+  made
 }
 
 // A list has its labels and then its lines, repeated. With neither, it has some dummy text.

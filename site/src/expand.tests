@@ -35,6 +35,12 @@ test "a list repeats its labels and its lines" {
   expect shown("list") == ["list (text, text, text)"]
 }
 
+test "a grid repeats its lines, and has no labels or dummy text" {
+  expect shown("grid 2 -> A\n  image\n  text") == ["grid -> A (image, text, image, text)"]
+  expect shown("grid\n  image") == ["grid (image)"]
+  expect shown(each("grid", "grid 3", `grid "a"`)) == ["grid"]
+}
+
 test "a piece's parts take the place of its use, and its outermost ones take the link" {
   expect shown("row\n  use P -> A\npiece P\n  card\n    text\n  button -> B")
     == ["row (card -> A (text), button Button -> B)"]

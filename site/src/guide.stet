@@ -59,6 +59,18 @@ const topics = [
     explanation: "A stretchy part's unstacked width is the least at which it fits with no row stacked, whether itself or one anywhere inside it. When a row has room for all its parts' unstacked widths, none gets less, and the rest is shared by grow. That goes for nostack rows too. With less room, the rows inside may stack. A fixed part counts at its own width, so rows in it may still stack.",
   },
   Topic {
+    title: "Grids",
+    example: """
+      grid 6 gap 16
+        card min 240
+          image
+      grid across 4
+        image
+        image
+      """,
+    explanation: "A grid puts its parts in equal columns, line after line, and a number repeats what's in it. It has as many columns as fit when each has the largest unstacked width among its parts, but no more than it has parts. With across 4 the limit is 4 instead, even if some columns are left empty. A stretchy part fills its column, and any other keeps its width.",
+  },
+  Topic {
     title: "Controls",
     example: """
       heading "Title"

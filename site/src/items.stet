@@ -18,6 +18,7 @@ pub data Settings {
   gap: u16? = none,
   pad: u16? = none,
   repeats: u16? = none,
+  across: u16? = none,
   stacks: Bool = true,
   is_primary: Bool = false,
 }
@@ -97,15 +98,16 @@ fn read_use(tokens: [Token], edit faults: List<Fault>) -> Item {
 }
 
 fn takes_label(kind: Kind) -> Bool {
-  kind is not (:row | :column | :card | :avatar | :divider | :space)
+  kind is not (:row | :column | :grid | :card | :avatar | :divider | :space)
 }
 
-type Option = width | min | grow | height | gap | pad | nostack | primary
+type Option = width | min | grow | height | gap | pad | across | nostack | primary
 
 fn suits(option: Option, kind: Kind) -> Bool {
   match option {
     :width | :min | :grow | :height => true
     :gap | :pad => kind.holds
+    :across => kind == :grid
     :nostack => kind == :row
     :primary => kind is :button | :text | :tag | :checkbox | :switch | :card
   }
@@ -120,8 +122,8 @@ fn read_settings(kind: Kind, words: [Text], edit faults: List<Fault>) -> Setting
   }
 
   var settings = Settings {}, unread = words.reversed(), given = Set<Option>()
-  if kind == :list and is_number_next(unread) {
-    settings.repeats = read_number("list", 1, edit unread, edit faults)
+  if kind is :list | :grid and is_number_next(unread) {
+    settings.repeats = read_number(kind.name, 1, edit unread, edit faults)
   }
 
   while unread.pop() is some(word) {
@@ -169,6 +171,9 @@ fn Settings.set(edit self, option: Option, edit unread: List<Text>, edit faults:
     :height => @height = read_number("height", 1, edit unread, edit faults)
     :gap => @gap = read_number("gap", 0, edit unread, edit faults)
     :pad => @pad = read_number("pad", 0, edit unread, edit faults)
+    :across => if read_number("across", 1, edit unread, edit faults) is some(stated) {
+      @across = stated
+    }
     :nostack => @stacks = false
     :primary => @is_primary = true
   }

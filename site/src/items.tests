@@ -26,6 +26,22 @@ test "rows and lists have options of their own" {
   expect parsed("list 4 width 200").0.settings == Settings { repeats: 4, width: 200 }
 }
 
+test "only a grid takes across, which is ignored without a number from 1 to 4000" {
+  expect parsed("grid 6 across 4 gap 8").0.settings == Settings { repeats: 6, across: 4, gap: 8 }
+  expect messages("row across 2") == ["“row” can't have “across”."]
+  expect parsed("grid across 3 across 0").0.settings == Settings { across: 3 }
+
+  line = "grid across {each("", "0", "4001", "1.5")}"
+  expect messages(line) == ["“across” needs a whole number from 1 to 4000."]
+  expect parsed(line).0 == parsed("grid").0
+}
+
+test "a grid refuses what a column does, and a number that a list does" {
+  expect messages(`grid "a"`) == ["“grid” can't have a label."]
+  expect messages("grid nostack") == ["“grid” can't have “nostack”."]
+  expect messages("grid 0") == ["“grid” needs a whole number from 1 to 4000."]
+}
+
 type Number = u16 where 1 <= it <= 4000
 
 test "a row's options are read in any order" (numbers: [Number; 5], seed: Int) {

@@ -4,6 +4,7 @@
 pub table Kind | holds: Bool | stretches: Bool | least: u8 | trim: u8 | pad: u8 {
   row          | true        | true            | 0         | 0        | 0
   column       | true        | true            | 0         | 0        | 0
+  grid         | true        | true            | 0         | 0        | 0
   card         | true        | true            | 0         | 0        | 16
   list         | true        | true            | 0         | 0        | 0
   heading      | false       | true            | 0         | 0        | 0

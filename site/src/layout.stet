@@ -1,5 +1,6 @@
 // Gives each part of a screen its width. Heights are left to the browser.
-import ./parts { Part, Sizing, Sketch }
+import ./columns { are_even, divide_into_columns, is_most_that_fit }
+import ./parts { Part, Sizing, Sketch, widest_unstacked }
 import ./shares { Demand, Pixels, is_not_ahead, share_out }
 
 // A part at one width of the preview. These claims hold for every part, however deep it is.
@@ -9,6 +10,7 @@ pub type Placed {
   pub readonly room: Pixels,  // The width that it may take. It's flagged if it takes more.
   pub readonly width: Pixels,
   pub readonly is_across: Bool,
+  pub readonly columns: List<Pixels>,  // Only a grid has these.
   pub readonly children: List<Placed>,
   pub readonly has_overflow: Bool,
 }
@@ -18,6 +20,12 @@ pub type Placed {
       + @sizing.gap * max(0, @children.size - 1)
       + 2 * @sizing.pad
     if @children.any(child => child.sizing.weight > 0) { total == @width } else { total <= @width }
+  }
+  // A grid's columns, gaps and padding add up to its width, and no two differ by more than one.
+  claim @columns.is_empty() == (@sizing.flow != :in_columns)
+  claim if @sizing.flow == :in_columns {
+    @columns.sum() + @sizing.gap * (@columns.size - 1) + 2 * @sizing.pad == @width
+      and are_even(@columns)
   }
   // Nothing shrinks below its minimum, or squeezes its label.
   claim @width >= @sizing.min and @width >= @sizing.label_width
@@ -42,7 +50,7 @@ pub type Placed {
 pub fn Placed.is_flagged(self) -> Bool { @width > @room }
 
 pub fn Placed.is_stacked(self) -> Bool {
-  @sizing.flow != :down and not @is_across and @children.size > 1
+  @sizing.flow.is_row() and not @is_across and @children.size > 1
 }
 
 pub spec fn overflows_in(part: Part, room: Int) -> Bool { part.never_fits or room < part.need }
@@ -71,13 +79,14 @@ pub spec fn mirrors(part: Part, placed: Placed) -> Bool {
 // and then it shares its width by `grow`. A part that's flagged is already as narrow as it can be.
 spec fn follows_rules(part: Part, placed: Placed) -> Bool {
   should_be_across = match part.sizing.flow {
-    :down => false
+    :down | :in_columns => false
     :across_if_it_fits => part.abreast <= placed.width
     :always_across => true
   }
 
   placed.is_across == should_be_across
     and (if placed.is_across { shares_by_grow(part, placed.width, placed.children) })
+    and (if part.sizing.flow == :in_columns { follows_grid_rules(part, placed) })
     and (if placed.is_flagged() { placed.width == part.least })
     and placed.children.size == part.children.size
     and every i, child in part.children { follows_rules(child, placed.children[i]) }
@@ -103,6 +112,24 @@ spec fn held_at(row: Part, width: Int, child: Part) -> Int {
   if width >= all_unstacked { child.unstacked } else { child.need }
 }
 
+// A grid has the most columns that can each hold its widest part, and its parts take them in turn.
+spec fn follows_grid_rules(grid: Part, placed: Placed) -> Bool {
+  inside = placed.width - 2 * grid.sizing.pad
+  widest = widest_unstacked(grid.children)
+  limit = if grid.sizing.max_columns is some(stated) { Int(stated) } else { grid.children.size }
+  is_most_that_fit(placed.columns.size, widest, grid.sizing.gap, inside, limit)
+    and every i, child in placed.children {
+      sits_in_column(child, placed.columns[i % placed.columns.size])
+    }
+}
+
+// A stretchy part fills its column, and any other keeps its width. Only a flagged one is wider.
+spec fn sits_in_column(placed: Placed, column: Int) -> Bool {
+  if placed.is_flagged() { return placed.width > column or placed.sizing.weight == 0 }
+  placed.width <= column
+    and placed.width == if placed.sizing.weight > 0 { column } else { placed.sizing.min }
+}
+
 pub fn place(part: Part, offered: Pixels) -> Placed {
   claim is_placing(part, offered, result)
   claim stacks_just_when_short(part, offered, result)
@@ -110,8 +137,16 @@ pub fn place(part: Part, offered: Pixels) -> Placed {
 
   room = room_for(part, offered)
   width = max(room, part.least)
-  is_across = part.sizing.flow != :down and part.abreast <= width
-  children = if is_across { place_across(part, width) } else { place_down(part, width) }
+  is_across = part.sizing.flow.is_row() and part.abreast <= width
+  columns = columns_of(part, width)
+  children = if is_across {
+    place_across(part, width)
+  } else if columns.size > 1 {
+    place_in_columns(part, columns)
+  } else {
+    place_down(part, width)
+  }
+
   has_overflow = width > room or children.any(child => child.has_overflow)
   Placed {
     sketch: part.sketch,
@@ -119,6 +154,7 @@ pub fn place(part: Part, offered: Pixels) -> Placed {
     room,
     width,
     is_across,
+    columns,
     children,
     has_overflow,
   }
@@ -152,6 +188,31 @@ fn place_down(part: Part, width: Pixels) -> List<Placed> {
   claim every i in 0..result.size { follows_rules(part.children[i], result[i]) }
 
   part.children.map(child => place(child, width - 2 * part.sizing.pad))
+}
+
+fn columns_of(part: Part, width: Pixels) -> List<Pixels> {
+  proved require width >= 2 * part.sizing.pad
+
+  if part.sizing.flow != :in_columns { return [] }
+  limit: Size = if part.sizing.max_columns is some(stated) { stated } else { part.children.size }
+  room = width - 2 * part.sizing.pad
+  divide_into_columns(room, part.sizing.gap, widest_unstacked(part.children), limit)
+}
+
+fn place_in_columns(part: Part, columns: [Pixels]) -> List<Placed> {
+  proved require columns.size > 0
+  claim result.size == part.children.size
+  claim every i in 0..result.size {
+    is_placing(part.children[i], columns[i % columns.size], result[i])
+  }
+
+  claim every i in 0..result.size {
+    stacks_just_when_short(part.children[i], columns[i % columns.size], result[i])
+  }
+
+  claim every i in 0..result.size { follows_rules(part.children[i], result[i]) }
+
+  List.filled_by(part.children.size, i => place(part.children[i], columns[i % columns.size]))
 }
 
 fn place_across(part: Part, width: Pixels) -> List<Placed> {

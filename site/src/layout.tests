@@ -59,7 +59,7 @@ fn root_of(outline: Str) -> Part { read_design(outline).screens[0].root }
 // The widths in each row, from the top: "1 2" if they're side by side, and "1 / 2" if stacked.
 fn rows_in(placed: Placed) -> List<Text> {
   inner = placed.children.flat_map(child => rows_in(child))
-  if placed.sizing.flow == :down { return inner }
+  if not placed.sizing.flow.is_row() { return inner }
   [widths(placed).map(width => "{width}").join(if placed.is_across { " " } else { " / " })] + inner
 }
 
@@ -144,4 +144,59 @@ test "holding one row can bring another down to its unstacked width, and no odd 
 
   // The children have 601 px. A quarter would do for `narrow`, until `wide` has taken 300.
   expect rows_at(outer, 641) == ["80 140 81 300", "60 60", "140 140"]
+}
+
+fn grid_at(body: Str, width: Pixels) -> Placed {
+  place(root_of("screen A\n{body}"), width).children[0]
+}
+
+test "a grid has the most columns that fit, and a short last line keeps to them" {
+  cards = "grid 6\n  card min 240"
+  expect grid_at(cards, 1100).columns == [258, 258, 258, 258]
+  expect widths(grid_at(cards, 1100)) == [258, 258, 258, 258, 258, 258]
+  expect grid_at(cards, 1028).columns == [240, 240, 240, 240]
+  expect widths(grid_at(cards, 1027)) == [324, 324, 323, 324, 324, 323]
+  expect grid_at(cards, 768).columns == [362, 362]
+  expect grid_at(cards, 375).columns == [343]
+  expect grid_at(cards, 2000).columns == [318, 318, 318, 318, 318, 318]
+
+  root = root_of("screen A\n{cards}")
+  expect first_overflow(root) == :at_or_below(271) and lines_blamed_at(root, 271) == [3]
+}
+
+test "a grid has no more columns than parts, unless it says how many go across" {
+  expect widths(grid_at("grid 2\n  image", 1100)) == [528, 528]
+  expect widths(grid_at("grid 2 across 4\n  image", 1100)) == [258, 258]
+  expect grid_at("grid 2 across 4\n  image", 1100).columns == [258, 258, 258, 258]
+  expect grid_at("grid 6 across 2\n  image", 1100).columns == [528, 528]
+  expect grid_at("grid across 4\n  image min 500", 1100).columns == [528, 528]
+  expect grid_at("grid", 1100).columns == [1068]
+}
+
+test "in a grid, a stretchy part fills its column whatever its grow, and a fixed one doesn't" {
+  mixed = "grid pad 10 gap 20\n  field grow 5\n  image width 100\n  field"
+  expect widths(grid_at(mixed, 1100)) == [336, 100, 336]
+  expect widths(grid_at(mixed, 375)) == [152, 100, 152]
+}
+
+test "a grid gives up a column before a row in it stacks" {
+  pairs = "grid 4\n  row\n    field\n    field"
+  expect grid_at(pairs, 1076).columns == [252, 252, 252, 252]
+  expect grid_at(pairs, 1075).columns.size == 3
+  expect grid_at(pairs, 548).columns == [252, 252] and grid_at(pairs, 547).columns == [515]
+
+  root = root_of("screen A\n{pairs}")
+  for width in 283..1200 {
+    grid = place(root, width).children[0]
+    expect grid.children.count(it => it.is_stacked()) == if width == 283 { 4 } else { 0 }
+    expect not grid.is_stacked()
+  }
+
+  expect first_overflow(root) == :at_or_below(151)
+}
+
+test "a row holds a grid as it would a column with the same contents" {
+  root = image_and_fields(holder: "grid 3 across 3 pad 16")
+  expect rows_at(root, 1100)[..2] == ["612 444", "200 200"]
+  expect rows_at(root, 535)[..2] == ["259 232", "200 / 200"]
 }

@@ -15,7 +15,9 @@ pub data Sketch {
   is_stand_in: Bool = false,
 }
 
-pub type Flow = down | across_if_it_fits | always_across
+pub type Flow = down | in_columns | across_if_it_fits | always_across
+
+pub fn Flow.is_row(self) -> Bool { self is :across_if_it_fits | :always_across }
 
 // With a weight of 0 a part is fixed, and `min` is the width that it's meant to have.
 pub data Sizing {
@@ -25,6 +27,7 @@ pub data Sizing {
   flow: Flow = :down,
   gap: Pixels = 0,
   pad: Pixels = 0,
+  max_columns: u16? = none,  // Without this, a grid may have a column for each part.
 }
 
 // The width of the gaps in a row of `count` children.
@@ -60,7 +63,7 @@ pub type Part {
   claim @unstacked >= @need
   claim if @sizing.weight == 0 {
     @unstacked == @need
-  } else if @sizing.flow == :down {
+  } else if @sizing.flow is :down | :in_columns {
     (every child in @children { @unstacked >= child.unstacked + 2 * @sizing.pad })
       and (@unstacked == @need
         or any child in @children { @unstacked == child.unstacked + 2 * @sizing.pad })
@@ -85,12 +88,19 @@ pub fn Part.new(take sketch: Sketch, sizing: Sizing, take children: List<Part>) 
   least = if sizing.weight == 0 { need } else { rigid }
   never_fits = (sizing.weight == 0 and need > sizing.min) or children.any(child => child.never_fits)
 
-  unstacked_inside = if sizing.flow == :down {
-    children.max_by(child => child.unstacked)?.unstacked else 0
-  } else {
+  unstacked_inside = if sizing.flow.is_row() {
     children.sum(child => child.unstacked) + sizing.gaps(children.size)
+  } else {
+    widest_unstacked(children)
   }
 
   unstacked = if sizing.weight == 0 { need } else { max(need, unstacked_inside + padding) }
   Part { sketch, sizing, children, abreast, least, need, unstacked, never_fits }
+}
+
+pub fn widest_unstacked(parts: [Part]) -> Pixels {
+  claim every part in parts { result >= part.unstacked }
+  claim if parts.is_empty() { result == 0 } else { any part in parts { result == part.unstacked } }
+
+  parts.max_by(part => part.unstacked)?.unstacked else 0
 }

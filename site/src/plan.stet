@@ -93,6 +93,8 @@ pub spec fn plans_of_line(
       written = plans_of(definitions, inside, inner)
       children = if kind == :list {
         list_entries(line, inside.is_empty(), written, inner)
+      } else if kind == :grid {
+        repeated(written, line.item.settings.repeats else 1)
       } else {
         written
       }

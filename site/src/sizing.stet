@@ -22,7 +22,9 @@ pub spec fn is_sized_by(kind: Kind, settings: Settings, sizing: Sizing) -> Bool 
   }
 
   has_size
-    and (sizing.flow == :down) == (kind != :row)
+    and (sizing.flow == :down) == (kind != :row and kind != :grid)
+    and (sizing.flow == :in_columns) == (kind == :grid)
+    and sizing.max_columns == settings.across
     and (sizing.flow == :always_across) == (kind == :row and not settings.stacks)
     and (if settings.gap is some(gap) { sizing.gap == gap })
     and (if settings.pad is some(pad) { sizing.pad == pad })
@@ -52,6 +54,7 @@ pub fn sizing_of(kind: Kind, label: Str, settings: Settings) -> Sizing {
     flow: flow_of(kind, settings.stacks),
     gap: settings.gap else usual_gap(kind),
     pad: settings.pad else kind.pad,
+    max_columns: settings.across,
   }
 }
 
@@ -96,5 +99,6 @@ table face_of(kind: Kind) -> Face {
 table flow_of(kind: Kind, stacks: Bool) -> Flow {
   :row | true  => :across_if_it_fits
   :row | false => :always_across
+  :grid | _ => :in_columns
   _    | _     => :down
 }

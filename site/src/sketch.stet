@@ -69,7 +69,7 @@ fn has_ink(placed: Placed) -> Bool {
     :card | :button | :field | :select | :checkbox | :switch | :image => true
     :avatar | :icon => placed.width >= smallest_clear_picture
     :heading | :text | :link | :tag => has_letters(placed.sketch.label)
-    :row | :column | :list | :divider | :space => false
+    :row | :column | :grid | :list | :divider | :space => false
   }
 }
 
