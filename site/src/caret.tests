@@ -30,6 +30,29 @@ test "measuring shows each child's width, and each row's sum" {
   expect tab.count(css(".gauge, #sums")) == 0
 }
 
+test "measuring adds up a grid's columns, even those that are empty or not filled" {
+  tab = open_with("""
+    screen A
+      grid 6
+        card min 240
+      grid across 3 pad 10 gap 20
+        image width 100
+      grid
+        image
+    """)
+  tab.click("Measure")
+  expect tab.texts(css("#main .gauge")) == List<Text>.filled(6, "258") + ["100", "1068"]
+  expect tab.texts(css("#sums li")) == [
+    "Line 2 258 + 12 + 258 + 12 + 258 + 12 + 258 = 1068 px",
+    "Line 4 10 + 336 + 20 + 336 + 20 + 336 + 10 = 1068 px",
+  ]
+
+  set_width(tab, 1027)
+  expect tab.texts(css("#sums li"))[0] == "Line 2 324 + 12 + 324 + 12 + 323 = 995 px"
+  set_width(tab, 375)
+  expect tab.texts(css("#sums li"))[0] == "Line 2 343 = 343 px"
+}
+
 test "while measuring, a click on a part puts the caret at the end of its line" {
   tab = open_with("screen A\n  card -> B\n    button \"Go\nscreen B\npiece P")
   tab.click("Measure")
@@ -52,7 +75,7 @@ test "no gauge covers another, however the rows are nested" {
   tab = open_with(navigation_bar)
   tab.click("Desktop")
   tab.click("Measure")
-  outlines = ["row", "row pad 5", "column", "list 2", "card"].map(holder => {
+  outlines = ["row", "row pad 5", "column", "list 2", "card", "grid 4 gap 0"].map(holder => {
     "screen A\n row\n  image\n  {holder}\n   row\n    field\n    field\n    field"
   })
 

@@ -64,7 +64,7 @@ test "a name may hold an option's words, or two slashes if it's quoted" {
 
 const openings: List<Text> = [
   "screen A", "screen B", "piece A", `piece B {x}`, "use A", "use B", "row", "row nostack", "card",
-  "list 3", "button", "text", "image", "->", "",
+  "list 3", "grid 3", "button", "text", "image", "->", "",
 ]
 
 const details: List<Text> = [
@@ -79,6 +79,7 @@ const details: List<Text> = [
   "grow 4000",
   "pad 4000",
   "gap 0",
+  "across 4000",
   "min",
   "-> A",
   "-> C",

@@ -102,12 +102,20 @@ test "the first overflow is blamed on just the images that need most" (images: [
   expect lines_blamed_at(root, widest - 1) == expected
 }
 
-const sample_parts: List<Text> = ["row", "row nostack", "card", "list 2", "image", `button "Go"`]
+const sample_parts: List<Text> = [
+  "row",
+  "row nostack",
+  "card",
+  "list 2",
+  "grid 2",
+  "image",
+  `button "Go"`,
+]
 
 test "generated outlines overflow at the widths that are said" (choices: [(u8, u8, u8); 8]) {
   lines = choices.map(((indent, kind, size)) => {
     option = ["", "", "min {size}", "grow {size % 3 + 1}", "width {Int(size) + 150}"][size % 5]
-    "{" ".repeat(indent % 4)}{sample_parts[kind % 6]} {option}"
+    "{" ".repeat(indent % 4)}{sample_parts[kind % sample_parts.size]} {option}"
   })
 
   root = root_of(lines.join("\n"))

@@ -1,10 +1,10 @@
-// Spells out how each row's width was shared.
+// Spells out how each row's or grid's width was shared.
 import ./layout { Placed }
 import ./shares { Pixels }
 
 pub data RowSum { key line: Int, text: Text }
 
-// A row that's repeated by a list or a piece is described where it first appears.
+// One that's repeated by a list, a grid or a piece is described where it first appears.
 pub fn sums_in(root: Placed) -> List<RowSum> {
   var sums = List<RowSum>()
   add_sums(root, edit sums)
@@ -13,8 +13,8 @@ pub fn sums_in(root: Placed) -> List<RowSum> {
 
 fn add_sums(placed: Placed, edit sums: List<RowSum>) {
   line = placed.sketch.line
-  if placed.sketch.kind == :row
-      and placed.children.size > 1
+  if placed.sketch.kind is :row | :grid
+      and (placed.children.size > 1 or placed.columns.size > 1)
       and not sums.any(sum => sum.line == line) {
     sums.push(RowSum { line, text: describe(placed) })
   }
@@ -25,8 +25,9 @@ fn add_sums(placed: Placed, edit sums: List<RowSum>) {
 fn describe(row: Placed) -> Text {
   if row.is_stacked() { return "Stacked, since it doesn't fit in {row.width} px" }
 
+  shares = if row.is_across { row.children.map(child => child.width) } else { row.columns }
   padding: List<Pixels> = if row.sizing.pad > 0 { [row.sizing.pad] } else { [] }
-  terms = padding + row.children.flat_map(child => [row.sizing.gap, child.width])[1..] + padding
+  terms = padding + shares.flat_map(share => [row.sizing.gap, share])[1..] + padding
   sum = "{terms.map(term => "{term}").join(" + ")} = {terms.sum()} px"
   spare = row.width - terms.sum()
   if spare == 0 { sum } else { "{sum}, with {spare} to spare" }

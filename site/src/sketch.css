@@ -18,14 +18,17 @@
 /* The browser may neither stretch nor shrink a part. */
 .part { position: relative; display: flex; flex: none; align-items: center; box-sizing: border-box }
 
-.kind-row, .kind-column, .kind-card, .kind-list {
+.kind-row, .kind-column, .kind-grid, .kind-card, .kind-list {
   flex-direction: column;
   align-items: flex-start;
   gap: var(--part-gap);
   padding: var(--part-pad);
 }
 .across { flex-direction: row; align-items: center }
-.across > :is(.kind-column, .kind-card, .kind-list) { align-self: stretch }
+.kind-grid { display: grid; align-content: start }
+:is(.across, .kind-grid) > :is(.kind-column, .kind-grid, .kind-card, .kind-list) {
+  align-self: stretch;
+}
 
 /* A border is drawn on a layer of its own, so that it takes no width. */
 :is(.kind-card, .kind-button, .kind-field, .kind-select, .kind-image, .kind-avatar)::before {
@@ -160,7 +163,7 @@
 .part:has(> .hotspot):not(:has(.part), .kind-button.stressed, .kind-tag.stressed) {
   color: var(--link);
 }
-:is(.kind-row, .kind-column, .kind-list):has(> .hotspot) { color: var(--link) }
+:is(.kind-row, .kind-column, .kind-grid, .kind-list):has(> .hotspot) { color: var(--link) }
 
 /* These two are raised, so that nothing in the part or beside it can cover them. */
 .kind-card:has(> .hotspot)::before { z-index: 1; border-color: var(--link) }
@@ -194,4 +197,5 @@
 .gauge b { padding: 0 5px; border-radius: 5px; background: var(--gauge); color: white }
 
 /* Each row makes headroom inside itself for its gauges, which leaves every width as it was. */
-.measured .across { padding-top: calc(var(--part-pad) + 18px) }
+.measured :is(.across, .kind-grid) { padding-top: calc(var(--part-pad) + 18px) }
+.measured .kind-grid { row-gap: calc(var(--part-gap) + 18px) }

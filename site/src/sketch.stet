@@ -14,8 +14,13 @@ pub view Drawing(root: Placed) {
   <div class="drawing" class.measured={mode.is_measuring}><DrawnPart placed={root}/></div>
 }
 
-view DrawnPart(placed: Placed, is_in_row: Bool = false) {
+view DrawnPart(placed: Placed, has_gauge: Bool = false) {
   sketch = placed.sketch
+
+  // A grid's wider columns come first, and its last is never one of them.
+  narrow = placed.columns.last() else 0
+  wide_count = placed.columns.count(column => column > narrow)
+  narrow_count = placed.columns.size - wide_count
 
   <div
     class="part kind-{sketch.kind.name}"
@@ -30,6 +35,13 @@ view DrawnPart(placed: Placed, is_in_row: Bool = false) {
     style.min-height={if sketch.height is some(height) { "{height}px" }}
     style.--part-gap="{placed.sizing.gap}px"
     style.--part-pad="{placed.sizing.pad}px"
+    style.grid-template-columns={
+      if wide_count > 0 {
+        "repeat({wide_count}, {narrow + 1}px) repeat({narrow_count}, {narrow}px)"
+      } else if narrow_count > 0 {
+        "repeat({narrow_count}, {narrow}px)"
+      }
+    }
     on.click={if mode.is_measuring and event.target_is_self { caret.go_to(sketch.line) }}
   >
     if not mode.is_measuring and sketch.link is some(target) {
@@ -37,13 +49,13 @@ view DrawnPart(placed: Placed, is_in_row: Bool = false) {
     }
     if sketch.kind.holds {
       for i, child in placed.children key i {
-        <DrawnPart placed={child} is_in_row={placed.is_across}/>
+        <DrawnPart placed={child} has_gauge={placed.is_across or sketch.kind == :grid}/>
       }
     } else {
       <Control sketch={sketch}/>
     }
 
-    if mode.is_measuring and is_in_row { <span class="gauge"><b>{placed.width}</b></span> }
+    if mode.is_measuring and has_gauge { <span class="gauge"><b>{placed.width}</b></span> }
     if placed.is_flagged() {
       <span class="spill" style.width="{placed.width - placed.room}px"></span>
     }

@@ -93,6 +93,46 @@ test "nested rows, cards and lists are drawn to the pixel" {
     == ["35+228", "270+228", "505+228"]
 }
 
+// Each part of the first grid, as its left edge and width, with a slash between the grid's lines.
+fn drawn_cells(tab: BrowserTab, width: Int) -> Text {
+  set_width(tab, width)
+  left = tab.bounding_box(css("#main")).x
+  boxes = tab.bounding_boxes(css("#main [data-line='2'] > .part"))
+  var cells = List<Text>()
+  for at, box in boxes {
+    if at > 0 and box.y != boxes[at - 1].y { cells.push("/") }
+    cells.push("{box.x - left}+{box.width}")
+  }
+
+  cells.join(" ")
+}
+
+// The window is wide enough for the desktop's frame to be drawn at full size.
+fn open_unzoomed(outline: Str) -> BrowserTab {
+  tab = open_with(outline)
+  tab.resize(1800, 900)
+  tab.click("Desktop")
+  tab
+}
+
+test "a grid is drawn to the pixel, line after line, with its gap both ways" {
+  tab = open_unzoomed("screen A\n  grid 6 height 900 -> A\n    card min 240")
+  expect drawn_cells(tab, 1100) == "16+258 286+258 556+258 826+258 / 16+258 286+258"
+  expect drawn_cells(tab, 1027) == "16+324 352+324 688+323 / 16+324 352+324 688+323"
+
+  cards = tab.bounding_boxes(css("#main .kind-card"))
+  expect cards[3].y - cards[0].y - cards[0].height == 12.0
+}
+
+test "a fixed part is drawn at its column's left, and empty columns keep their room" {
+  tab = open_unzoomed("screen A\n grid pad 10 gap 20\n  field grow 5\n  image width 100\n  field")
+  expect drawn_cells(tab, 1100) == "26+336 382+100 738+336"
+  expect drawn_cells(tab, 375) == "26+152 198+100 / 26+152"
+
+  paste_outline(tab, "screen A\n  grid 2 across 4\n    image")
+  expect drawn_cells(tab, 1100) == "16+258 286+258"
+}
+
 test "a navigation bar's links are drawn on one line, on the desktop and on the phone" {
   tab = open_with(navigation_bar)
   for frame in ["main", "phone"] {
