@@ -1,6 +1,6 @@
 // Everything that follows from an outline's text: its screens, and what's wrong with it.
+import ./breakpoints { lay_out }
 import ./expand { expand_screen, max_nesting, max_parts }
-import ./layout { place }
 import ./origins {
   is_drawn_as_stated, is_sized_as_stated, keeps_every_min, placing_keeps_what_is_stated,
   what_is_stated_has_every_min,
@@ -82,7 +82,7 @@ pub proof fn screens_are_drawn_as_stated(text: Str, screen: Screen, width: Pixel
   require read_design(text).screens.has(screen)
 
   spec definitions = read_outline(text).definitions
-  spec drawn = place(screen.root, width).children
+  spec drawn = lay_out(screen.root, width).children
   claim every i in 0..drawn.size { is_drawn_as_stated(definitions, drawn[i]) } by {
     placing_keeps_what_is_stated(definitions, screen.root.children[i], drawn[i])
   }
@@ -94,7 +94,7 @@ pub proof fn no_minimum_is_dropped(text: Str, screen: Screen, width: Pixels) {
   require read_design(text).screens.has(screen)
 
   spec definitions = read_outline(text).definitions
-  spec drawn = place(screen.root, width).children
+  spec drawn = lay_out(screen.root, width).children
   claim every i in 0..drawn.size { keeps_every_min(text.lines(), drawn[i]) } by {
     placing_keeps_what_is_stated(definitions, screen.root.children[i], drawn[i])
     what_is_stated_has_every_min(text.lines(), definitions, drawn[i])

@@ -79,6 +79,8 @@ const details: List<Text> = [
   "grow 4000",
   "pad 4000",
   "gap 0",
+  "from 700",
+  "under 700",
   "across 4000",
   "min",
   "-> A",
@@ -103,7 +105,7 @@ test "any jumble of lines is laid out, and every remark is about one of them" (
   found = read_design(text)
   var remarks = found.problems.map(it => (it.line, it.fault.message()))
   for screen in found.screens {
-    root = place(screen.root, width)
+    root = lay_out(screen.root, width)
     remarks.append(spills(root).map(it => (it.sketch.line, it.message())))
     remarks.append(sums_in(root).map(it => (it.line, it.text)))
   }

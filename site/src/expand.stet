@@ -105,6 +105,8 @@ fn Expander.part(edit self, kind: Kind, line: Line, inside: [Line], scope: Scope
     ..scope.sketch(kind, line, label),
     link: scope.link_for(line),
     height: settings.height,
+    from: settings.from,
+    under: settings.under,
     is_primary: settings.is_primary,
   }
 

@@ -19,6 +19,8 @@ pub data Settings {
   pad: u16? = none,
   repeats: u16? = none,
   across: u16? = none,
+  from: u16? = none,
+  under: u16? = none,
   stacks: Bool = true,
   is_primary: Bool = false,
 }
@@ -56,10 +58,12 @@ pub fn read_item(tokens: [Token], edit faults: List<Fault>) -> Item {
   kind = Kind.from_name(keyword) else {
     faults.push(:unknown_kind(tokens[0].text()))
 
-    // The options can't be judged without a kind, but no part may be narrower than its `min`.
+    // The options can't be judged without a kind, but no part may be narrower than its `min`, or
+    // show where it's meant to be hidden.
     var unreported = List<Fault>()
     stated = read_settings(:column, words, edit unreported)
-    return Item { subject: :part(:column), settings: Settings { min: stated.min }, link }
+    settings = Settings { min: stated.min, from: stated.from, under: stated.under }
+    return Item { subject: :part(:column), settings, link }
   }
 
   if labels.size > 0 and not takes_label(kind) {
@@ -101,11 +105,11 @@ fn takes_label(kind: Kind) -> Bool {
   kind is not (:row | :column | :grid | :card | :avatar | :divider | :space)
 }
 
-type Option = width | min | grow | height | gap | pad | across | nostack | primary
+type Option = width | min | grow | height | gap | pad | across | from | under | nostack | primary
 
 fn suits(option: Option, kind: Kind) -> Bool {
   match option {
-    :width | :min | :grow | :height => true
+    :width | :min | :grow | :height | :from | :under => true
     :gap | :pad => kind.holds
     :across => kind == :grid
     :nostack => kind == :row
@@ -156,6 +160,10 @@ fn read_settings(kind: Kind, words: [Text], edit faults: List<Fault>) -> Setting
     faults.push(:fixed_and_stretchy)
   }
 
+  if settings.from is some(from) and settings.under is some(under) and from >= under {
+    faults.push(:never_shown)
+  }
+
   settings
 }
 
@@ -171,12 +179,17 @@ fn Settings.set(edit self, option: Option, edit unread: List<Text>, edit faults:
     :height => @height = read_number("height", 1, edit unread, edit faults)
     :gap => @gap = read_number("gap", 0, edit unread, edit faults)
     :pad => @pad = read_number("pad", 0, edit unread, edit faults)
-    :across => if read_number("across", 1, edit unread, edit faults) is some(stated) {
-      @across = stated
-    }
+    :across => update_number(edit @across, "across", edit unread, edit faults)
+    :from => update_number(edit @from, "from", edit unread, edit faults)
+    :under => update_number(edit @under, "under", edit unread, edit faults)
     :nostack => @stacks = false
     :primary => @is_primary = true
   }
+}
+
+// A number that can't be used is ignored, so it doesn't cancel an earlier one.
+fn update_number(edit kept: u16?, option: Str, edit unread: List<Text>, edit faults: List<Fault>) {
+  if read_number(option, 1, edit unread, edit faults) is some(stated) { kept = stated }
 }
 
 fn is_number_next(unread: [Text]) -> Bool {

@@ -42,6 +42,27 @@ test "a grid refuses what a column does, and a number that a list does" {
   expect messages("grid 0") == ["“grid” needs a whole number from 1 to 4000."]
 }
 
+test "any part takes from and under" (kind: Kind) {
+  (item, faults) = parsed("{kind.name} under 4000px FROM 1")
+  expect faults == [] and item.settings == Settings { from: 1, under: 4000 }
+}
+
+test "a breakpoint is ignored without a number from 1 to 4000" {
+  option = each("from", "under")
+  faulty = "{option} {each("", "0", "4001", "-7", "1.5")}"
+  expect messages("text {faulty}") == ["“{option}” needs a whole number from 1 to 4000."]
+  expect parsed("text {faulty}").0 == parsed("text").0
+  expect parsed("text {option} 9 {faulty}").0 == parsed("text {option} 9").0
+  expect parsed("text {option} 9 {option} 5").0 == parsed("text {option} 5").0
+}
+
+test "a line that can never show is reported, and a use has no breakpoints" {
+  expect messages("text under 700 from {each(700, 701)}")
+    == ["This never shows, since its “from” isn't less than its “under”."]
+  expect messages("text from 699 under 700") == []
+  expect parsed(`use Card "a" from 700`).1 == [:unknown_option("from"), :unknown_option("700")]
+}
+
 type Number = u16 where 1 <= it <= 4000
 
 test "a row's options are read in any order" (numbers: [Number; 5], seed: Int) {

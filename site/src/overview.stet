@@ -1,10 +1,10 @@
 // Every screen at once, with where each one leads and where it first overflows.
 import icons { Icon }
 import widgets/dialog
+import ./breakpoints { lay_out }
 import ./design { Screen }
 import ./document
 import ./flow { reachable_names, targets_of }
-import ./layout { place }
 import ./overflow { first_overflow }
 import ./sketch { Drawing }
 import ./tour
@@ -44,7 +44,7 @@ pub view Overview(on.close) {
 }
 
 view Thumbnail(screen: Screen, is_reachable: Bool, on.choose) {
-  live on_phone = place(screen.root, phone_width)
+  live on_phone = lay_out(screen.root, phone_width)
 
   targets = targets_of(screen.root)
     .map(name => if tour.has_screen(name) { name } else { "{name} (missing)" })

@@ -2,8 +2,8 @@
 import ./kinds { Kind }
 import ./shares { Pixels, Weight }
 
-// What a part looks like, and where it came from. `used_at` has the `use` lines that brought it
-// to its screen, from the outermost in.
+// What a part looks like, in which frames it shows, and where it came from. `used_at` has the `use`
+// lines that brought it to its screen, from the outermost in.
 pub data Sketch {
   kind: Kind,
   line: Int,
@@ -11,6 +11,8 @@ pub data Sketch {
   label: Text = "",
   link: Text? = none,
   height: u16? = none,
+  from: u16? = none,
+  under: u16? = none,
   is_primary: Bool = false,
   is_stand_in: Bool = false,
 }

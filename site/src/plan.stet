@@ -46,6 +46,8 @@ pub spec fn follows(part: Part, plan: Plan) -> Bool {
     and part.sketch.line == plan.line
     and part.sketch.used_at == plan.used_at
     and part.sketch.link == plan.link
+    and part.sketch.from == plan.settings.from
+    and part.sketch.under == plan.settings.under
     and part.sketch.is_stand_in == plan.is_stand_in
     and is_sized_by(plan.kind, plan.settings, part.sizing)
     and part.children.size == plan.children.size

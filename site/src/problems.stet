@@ -9,6 +9,7 @@ pub type Fault =
   | capped_number(option: Text, high: Int)
   | misplaced(what: Text, kind: Text)
   | fixed_and_stretchy
+  | never_shown
   | unclosed_quote
   | nameless(after: Text)
   | outside_any_screen
@@ -34,6 +35,7 @@ pub fn Fault.message(self) -> Text {
       "This number is too large for “{option}”, so it counts as {high}."
     :misplaced(what, kind) => "“{kind}” can't have {what}."
     :fixed_and_stretchy => "“width” makes this fixed, so it can't have “min” or “grow” too."
+    :never_shown => "This never shows, since its “from” isn't less than its “under”."
     :unclosed_quote => "This label needs a closing quote."
     :nameless(after) => "“{after}” needs a name after it."
     :outside_any_screen => "This isn't in a screen. Put a line such as “screen Home” above it."

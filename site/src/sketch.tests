@@ -1,9 +1,9 @@
 import test_tabs { BoundingBox, BrowserTab, css, role }
 import unicode
+import ./breakpoints { lay_out }
 import ./design { read_design }
 import ./helpers { navigation_bar, open_page, open_with, paste_outline, set_width }
 import ./kinds { Kind }
-import ./layout { place }
 import ./samples { Sample }
 
 with test_tabs
@@ -159,7 +159,7 @@ test "every part is drawn in order, with the line, width, flag and link that it 
     tab.click(role(:tab, screen.name))
     for width in [768, 150] {
       set_width(tab, width)
-      expect_drawn(tab, in_drawn_order(place(screen.root, width)))
+      expect_drawn(tab, in_drawn_order(lay_out(screen.root, width)))
     }
 
     expect tab.count(css("#main .flagged")) > 0 and tab.count(css("#main .hotspot")) > 0

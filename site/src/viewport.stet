@@ -1,5 +1,6 @@
 // How wide the preview is, and how the current screen is laid out at that width.
-import ./layout { Placed, place }
+import ./breakpoints { lay_out }
+import ./layout { Placed }
 import ./overflow { Spill, first_overflow, lines_to_blame, spills, worst_by_line }
 import ./scale { Width, Zoom, dragged_width, to_width, zoom_to_fit }
 import ./tour
@@ -31,10 +32,10 @@ pub live zoom: Zoom = if @device == :both {
   zoom_to_fit(@fitted_width, @stage_width - stage_margins)
 }
 
-pub live main_layout: Placed? = tour.screen.map(screen => place(screen.root, @width))
+pub live main_layout: Placed? = tour.screen.map(screen => lay_out(screen.root, @width))
 
 pub live phone_layout: Placed? = if @device == :both {
-  tour.screen.map(screen => place(screen.root, phone_width))
+  tour.screen.map(screen => lay_out(screen.root, phone_width))
 } else {
   none
 }

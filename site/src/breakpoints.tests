@@ -1,0 +1,120 @@
+import test_tabs { BrowserTab, css }
+import ./design { read_design }
+import ./helpers { Jumble, hotspot, open_with, set_width, text_of, words }
+import ./share_link { to_fragment }
+
+const sidebar = """
+  screen A
+    row
+      icon "menu" under 700
+      column width 220 from 700
+        text
+      field
+      field from 400 under 900
+  """
+
+fn root_of(outline: Str) -> Part { read_design(outline).screens[0].root }
+
+// The widths of what's in the screen's first part.
+fn widths_at(outline: Str, width: Pixels) -> List<Int> {
+  lay_out(root_of(outline), width).children[0].children.map(child => Int(child.width))
+}
+
+test "a row is shared among the parts that show at its frame's width" {
+  expect widths_at(sidebar, 1100) == [220, 836] and widths_at(sidebar, 900) == [220, 636]
+  expect widths_at(sidebar, 899) == [220, 311, 312] and widths_at(sidebar, 700) == [220, 212, 212]
+  expect widths_at(sidebar, 699) == [24, 309, 310] and widths_at(sidebar, 399) == [24, 331]
+}
+
+test "a hidden part has no cell in a grid, and doesn't widen its columns" {
+  grid = "screen A\n  grid 2\n    image\n    image min 900 from 1200"
+  expect widths_at(grid, 1100) == [528, 528] and widths_at(grid, 1200) == [1168, 1168, 1168, 1168]
+}
+
+test "hiding all of a list's lines brings no dummy text" {
+  list = "screen A\n  list 2\n    image from 700"
+  expect widths_at(list, 699) == [] and widths_at(list, 700) == [668, 668]
+}
+
+test "a piece's parts and a misspelled part go by their own lines" {
+  outline = "screen A\n row\n  use P\n  colum min 300 from 700\npiece P\n icon under 700\n avatar"
+  expect widths_at(outline, 699) == [24, 40] and widths_at(outline, 700) == [40, 616]
+}
+
+test "a line with a faulty breakpoint is reported, and never shows or always does" {
+  (line, count) = each(
+    ("text from 700 under 700", 0),
+    ("text from 0", 1),
+    ("text under 5000", 1),
+    ("text from", 1),
+  )
+
+  found = read_design("screen A\n  {line}")
+  expect found.problems.map(problem => problem.line) == [2]
+  for width in [32, 699, 700, 4000, 5000, 9999] {
+    expect lay_out(found.screens[0].root, width).children.size == count
+  }
+}
+
+test "any screen is laid out as it would be with its hidden lines left blank" (jumble: Jumble) {
+  root = root_of(text_of(jumble))
+  for width in [150, 199, 200, 299, 300, 301, 399, 400, 1100] {
+    expect described(lay_out(root, width))
+      == described(place(root_of(text_of(jumble, as_shown_at: width)), width))
+  }
+}
+
+// Each part's line, room, width and columns, in the order that they're drawn.
+fn described(placed: Placed) -> List<Text> {
+  columns = placed.columns.map(column => "{column}").join("+")
+  ["{placed.sketch.line}: {placed.room} {placed.width} {placed.is_across} {columns}"]
+    + placed.children.flat_map(child => described(child))
+}
+
+fn icons_and_columns(tab: BrowserTab, place: Str) -> (Int, Int) {
+  (tab.count(css("{place} .kind-icon")), tab.count(css("{place} [data-line='4']")))
+}
+
+test "each frame and thumbnail goes by its own width, even in Present or a link" with test_tabs {
+  set_time_limit(120s)
+  tab = open_with(sidebar)
+  for step in 0..3 {
+    if step == 1 { tab.click("Present") }
+    if step == 2 { tab.visit("/#{to_fragment(sidebar)}") }
+    expect icons_and_columns(tab, "#phone") == (1, 0) and icons_and_columns(tab, "#main") == (0, 1)
+    tab.click("All screens")
+    expect icons_and_columns(tab, ".thumbnail") == (1, 0)
+    tab.press("escape")
+  }
+}
+
+test "a hidden link isn't there to be clicked or focused" with test_tabs {
+  tab = open_with("screen A\n card from 700\n  link -> B\nscreen B\n text \"b\"\npiece P")
+  set_width(tab, 699)
+  expect tab.count(css(".hotspot")) == 0
+  set_width(tab, 700)
+  tab.click(hotspot(3))
+  expect words(tab) == ["b"]
+}
+
+test "hidden lines are still checked, and still count toward the limits" with test_tabs {
+  set_time_limit(120s)
+  tab = open_with("""
+    screen A
+      link from 700 -> Nowhere
+      grid 1500 from 700
+        text
+    piece P
+      column from 700
+        use P
+    """)
+  for device in ["Phone", "Desktop"] {
+    tab.click(device)
+    expect tab.is_visible("This screen is cut short. Parts are missing.")
+    expect tab.texts(css("#problems li")) == [
+      "Line 1 This screen is cut short. It can have 1,500 parts, nested 40 deep.",
+      "Line 2 There's no screen called “Nowhere”.",
+      "Line 5 “P” contains itself: P → P.",
+    ]
+  }
+}
