@@ -33,3 +33,20 @@ pub spec fn is_without_hidden(part: Part, width: Int, shown: Part) -> Bool {
     and shown.children.size == kept.size
     and every i, child in shown.children { is_without_hidden(kept[i], width, child) }
 }
+
+// The largest `from` or `under` inside the part that's at most `top`, or 0 if there's none.
+pub fn breakpoint_below(part: Part, top: Pixels?) -> Pixels {
+  var largest: Pixels = 0
+  for child in part.children {
+    own = max(if_at_most(child.sketch.from, top), if_at_most(child.sketch.under, top))
+    largest = max(largest, max(own, breakpoint_below(child, top)))
+  }
+
+  largest
+}
+
+fn if_at_most(breakpoint: u16?, top: Pixels?) -> Pixels {
+  if breakpoint is some(width) and width <= (top else width) { width } else { 0 }
+}
+
+pub fn has_breakpoints(root: Part) -> Bool { breakpoint_below(root, none) > 0 }

@@ -1,4 +1,5 @@
-import ./overflow { first_overflow, lines_blamed_at, spills }
+import ./overflow { lines_blamed_at, spills }
+import ./ranges { Range, overflow_ranges }
 import ./row_sums { sums_in }
 import ./scale { Width }
 
@@ -53,7 +54,7 @@ test "a comment needs no space before it" {
 
   home = found.screens[0].root
   expect home.children[2].sketch.label == "a//b"
-  expect first_overflow(home) == :at_or_below(331) and lines_blamed_at(home, 331) == [3]
+  expect overflow_ranges(home) == [Range { top: 331 }] and lines_blamed_at(home, 331) == [3]
 }
 
 test "a name may hold an option's words, or two slashes if it's quoted" {

@@ -1,7 +1,8 @@
 import ./design { read_design }
 import ./helpers { navigation_bar }
-import ./overflow { first_overflow, lines_blamed_at }
+import ./overflow { lines_blamed_at }
 import ./parts { Flow }
+import ./ranges { Range, overflow_ranges }
 
 fn part(sizing: Sizing, children: [Part] = []) -> Part {
   Part(Sketch { kind: :column, line: 1 }, sizing, children)
@@ -79,7 +80,7 @@ test "without room for every unstacked width, a row shares by grow, or stacks" {
   bar = root_of(navigation_bar)
   expect rows_at(bar, 681) == ["134 134 269 24 40", links_across.replace(" ", " / ")]
   expect rows_at(bar, 375) == ["343 / 343 / 343 / 24 / 40", links_across]
-  expect first_overflow(bar) == :at_or_below(151)
+  expect overflow_ranges(bar) == [Range { top: 151 }]
 }
 
 fn image_and_fields(outer: Str = "row", holder: Str = "card") -> Part {
@@ -134,7 +135,7 @@ test "a row that may not stack gives unstacked widths too, and overflows no soon
   root = image_and_fields(outer: "row nostack")
   expect rows_at(root, 1100) == ["612 444", "200 200"]
   expect rows_at(root, 324) == ["48 232", "200 / 200"] and not place(root, 324).has_overflow
-  expect first_overflow(root) == :at_or_below(323) and lines_blamed_at(root, 323) == [2]
+  expect overflow_ranges(root) == [Range { top: 323 }] and lines_blamed_at(root, 323) == [2]
 }
 
 test "holding one row can bring another down to its unstacked width, and no odd pixel is lost" {
@@ -161,7 +162,7 @@ test "a grid has the most columns that fit, and a short last line keeps to them"
   expect grid_at(cards, 2000).columns == [318, 318, 318, 318, 318, 318]
 
   root = root_of("screen A\n{cards}")
-  expect first_overflow(root) == :at_or_below(271) and lines_blamed_at(root, 271) == [3]
+  expect overflow_ranges(root) == [Range { top: 271 }] and lines_blamed_at(root, 271) == [3]
 }
 
 test "a grid has no more columns than parts, unless it says how many go across" {
@@ -192,7 +193,7 @@ test "a grid gives up a column before a row in it stacks" {
     expect not grid.is_stacked()
   }
 
-  expect first_overflow(root) == :at_or_below(151)
+  expect overflow_ranges(root) == [Range { top: 151 }]
 }
 
 test "a row holds a grid as it would a column with the same contents" {

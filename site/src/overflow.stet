@@ -1,19 +1,8 @@
-// Finds the first width at which a screen overflows as it's made narrower, and the parts to blame.
-import ./layout { Placed, place }
+// Finds the parts and the lines to blame when a screen overflows.
+import ./breakpoints { lay_out }
+import ./layout { Placed }
 import ./parts { Part, Sizing, Sketch }
 import ./shares { Pixels }
-
-pub type Overflow = at_every_width | at_or_below(Int)
-
-pub fn first_overflow(root: Part) -> Overflow {
-  if root.never_fits { :at_every_width } else { :at_or_below(root.need - 1) }
-}
-
-// Something overflows at that width and at every narrower one, and nothing does at any wider one.
-pub proof fn first_overflow_is_exact(root: Part, width: Pixels) {
-  claim spills(place(root, width)).is_empty()
-    == (first_overflow(root) is :at_or_below(first) and width > first)
-}
 
 // A part that's wider than its room.
 pub data Spill { sketch: Sketch, sizing: Sizing, width: Pixels, room: Pixels }
@@ -111,9 +100,9 @@ spec fn are_lines_of(all: [Spill], lines: [Int]) -> Bool {
 }
 
 pub fn lines_blamed_at(root: Part, width: Pixels) -> List<Int> {
-  claim are_lines_of(flagged_parts(place(root, width)), result)
+  claim are_lines_of(flagged_parts(lay_out(root, width)), result)
 
-  lines_to_blame(spills(place(root, width)))
+  lines_to_blame(spills(lay_out(root, width)))
 }
 
 pub fn Spill.message(self) -> Text {

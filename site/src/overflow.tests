@@ -1,4 +1,6 @@
 import ./design { read_design }
+import ./layout { place }
+import ./ranges { Range, overflow_ranges }
 
 fn root_of(body: Str) -> Part { read_design("screen Test\n{body}").screens[0].root }
 
@@ -10,7 +12,7 @@ test "a row stacks before anything in it overflows" {
   body = "row\n  image min 200\n  card\n    image min 250"
 
   // The screen and the card each have 16 pixels of padding on both sides.
-  expect first_overflow(root_of(body)) == :at_or_below(250 + 64 - 1)
+  expect overflow_ranges(root_of(body)) == [Range { top: 250 + 64 - 1 }]
   expect blamed(body, 314) == []
   expect blamed(body, 313) == ["5: This image needs 250 px, and has 249."]
 }
@@ -22,7 +24,7 @@ test "a row that can't stack is to blame, and not its children" {
 
 test "a fixed part that's too small overflows at every width" {
   body = "column width 100\n  image min 150"
-  expect first_overflow(root_of(body)) == :at_every_width
+  expect overflow_ranges(root_of(body)) == [Range { bottom: 0, top: none }]
   expect blamed(body, 2000) == ["2: This column is fixed at 100 px, but what's in it needs 150."]
 }
 
@@ -44,7 +46,7 @@ fn first_part(body: Str, width: Pixels) -> (Int, Bool) {
 }
 
 fn expect_first_overflow_on_line_2(body: Str, width: Pixels) {
-  expect first_overflow(root_of(body)) == :at_or_below(width)
+  expect overflow_ranges(root_of(body)) == [Range { top: width }]
   expect lines_blamed_at(root_of(body), width) == [2]
 }
 
@@ -98,7 +100,7 @@ test "the first overflow is blamed on just the images that need most" (images: [
   }
 
   root = root_of(body.join("\n"))
-  expect first_overflow(root) == :at_or_below(widest - 1)
+  expect overflow_ranges(root) == [Range { top: widest - 1 }]
   expect lines_blamed_at(root, widest - 1) == expected
 }
 
@@ -119,8 +121,8 @@ test "generated outlines overflow at the widths that are said" (choices: [(u8, u
   })
 
   root = root_of(lines.join("\n"))
-  first = first_overflow(root)
+  [Range { bottom: 0, top }] = overflow_ranges(root) else panic("there's one, from 0")
   for width in 0..600 by 7 {
-    expect place(root, width).has_overflow == not (first is :at_or_below(limit) and width > limit)
+    expect place(root, width).has_overflow == not (top is some(limit) and width > limit)
   }
 }

@@ -1,11 +1,12 @@
-// Every screen at once, with where each one leads and where it first overflows.
+// Every screen at once, with where each one leads and where it overflows.
 import icons { Icon }
 import widgets/dialog
 import ./breakpoints { lay_out }
 import ./design { Screen }
 import ./document
 import ./flow { reachable_names, targets_of }
-import ./overflow { first_overflow }
+import ./ranges { Range, reported_ranges }
+import ./scale
 import ./sketch { Drawing }
 import ./tour
 import ./viewport { phone_width }
@@ -45,6 +46,7 @@ pub view Overview(on.close) {
 
 view Thumbnail(screen: Screen, is_reachable: Bool, on.choose) {
   live on_phone = lay_out(screen.root, phone_width)
+  live overflows = reported_ranges(screen.root)
 
   targets = targets_of(screen.root)
     .map(name => if tour.has_screen(name) { name } else { "{name} (missing)" })
@@ -58,15 +60,21 @@ view Thumbnail(screen: Screen, is_reachable: Bool, on.choose) {
     <p>
       if targets.is_empty() { "Leads nowhere" } else { "Leads to {targets.join(", ")}" }
     </p>
-    <p class.failing={@on_phone.has_overflow}>
-      match first_overflow(screen.root) {
-        :at_every_width => "Overflows at every width"
-        :at_or_below(width) if screen.is_cut_short => "What's drawn overflows at {width} px"
-        :at_or_below(width) => "Fits down to {width + 1} px"
-      }
+    <p class.failing={@overflows.any(range => range.reaches(phone_width))}>
+      {describe(@overflows, screen.is_cut_short)}
     </p>
     if not is_reachable {
       <p class="failing">"Can't be reached from the first screen"</p>
     }
   </li>
+}
+
+fn describe(overflows: [Range], is_cut_short: Bool) -> Text {
+  first: Int = match overflows {
+    [] => scale.narrowest - 1
+    [Range { bottom: 0, top: some(top) }] => top
+    else => return "Overflows {overflows.map(range => range.text()).join(", and ")}"
+  }
+
+  if is_cut_short { "What's drawn overflows at {first} px" } else { "Fits down to {first + 1} px" }
 }

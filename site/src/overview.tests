@@ -1,5 +1,5 @@
 import test_tabs { css }
-import ./helpers { nested_columns, open_with, words }
+import ./helpers { endless_range, nested_columns, open_with, two_ranges, words }
 
 with test_tabs
 
@@ -46,4 +46,24 @@ test "only the screens that are cut short are marked, and none of those is said 
       "B; Leads nowhere; Fits down to 72 px; Can't be reached from the first screen",
       "Cut short; C; Leads nowhere; Overflows at every width; Can't be reached from the first screen",
     ].join("; ")
+}
+
+test "the overview gives every range, in red if one is at a phone's width or above" {
+  tab = open_with(
+    [
+      two_ranges,
+      endless_range.replace("screen A", "screen B"),
+      "screen C\n  field from 100",
+      "screen D\n  field from 700",
+    ].join("\n")
+  )
+  tab.click("All screens")
+  expect tab.texts(css(".overview li > p:nth-of-type(2)")) == [
+    "Overflows from 700 to 831 px, and at 331 px and below",
+    "Overflows at 700 px and up, and at 331 px and below",
+    "Overflows from 100 to 151 px",
+    "Fits down to 32 px",
+  ]
+  expect tab.count(css(".overview li:nth-child(-n+2) > p.failing:nth-of-type(2)")) == 2
+  expect tab.count(css(".overview li > p.failing:nth-of-type(2)")) == 2
 }

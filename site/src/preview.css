@@ -115,11 +115,14 @@
 }
 .danger-zone {
   position: absolute;
-  inset: 0 auto 0 0;
-  width: calc(var(--at) * var(--zoom));
+  inset: 0 auto 0 calc(var(--from) * var(--zoom));
+  width: calc((var(--at) - var(--from)) * var(--zoom));
   border-right: 2px solid var(--alarm);
   background: linear-gradient(transparent 13px, #e5353f2e 0);
 }
+.danger-zone.has-bottom { box-shadow: inset 1px 0 var(--alarm) }
+.danger-zone.endless { right: 0; width: auto }
+.danger-zone.endless.has-bottom { border-right: 0 }
 .danger-zone b {
   position: absolute;
   left: 100%;
@@ -128,4 +131,5 @@
   white-space: nowrap;
   color: var(--alarm);
 }
+.endless b { left: 0 }
 .danger-zone b::before { content: "overflows at " }

@@ -2,14 +2,18 @@
 import browser
 import icons { Icon }
 import extra/panes/divider { Divider }
+import ./breakpoints { has_breakpoints }
 import ./design { Screen }
 import ./layout { Placed }
 import ./mode
-import ./overflow { Overflow, first_overflow }
+import ./ranges { Range }
 import ./scale
 import ./sketch { Drawing }
 import ./verdict { Verdict }
 import ./viewport { Device }
+
+// How much of the display a label on the ruler needs, to be clear of the next.
+const label_room = 110
 
 pub view Preview(screen: Screen) {
   <div class="preview">
@@ -30,7 +34,7 @@ pub view Preview(screen: Screen) {
 
       if viewport.main_layout is some(root) {
         <div class="main-slot">
-          <Ruler first={first_overflow(screen.root)}/>
+          <Ruler screen={screen}/>
           <div class="resizable"><Frame id="main" name={screen.name} root={root}/><Handle/></div>
         </div>
       }
@@ -98,17 +102,42 @@ view Handle() {
   />
 }
 
-view Ruler(first: Overflow) {
+view Ruler(screen: Screen) {
+  // When a screen without breakpoints can't overflow, this marks where its own padding would.
+  live shaded: List<Range> = if viewport.overflows.is_empty() and not has_breakpoints(screen.root) {
+    [Range { top: scale.narrowest - 1 }]
+  } else {
+    viewport.overflows
+  }
+
   step = 100 * 50.ceil_div(viewport.zoom)
 
   <div class="ruler" aria-hidden="true" style.--step="{step}px">
-    match first {
-      :at_every_width => <span class="danger-zone" style.width="100%"></span>
-      :at_or_below(width) => <span class="danger-zone" style.--at="{width}px"><b>{width}</b></span>
+    for at, range in @shaded {
+      is_crowded = at > 0
+        and (@shaded[at - 1].blamed_width() - range.blamed_width()) * viewport.zoom
+          < label_room * 100
+      <DangerZone range={range} has_label={not is_crowded}/>
     }
 
     for tick in 0..40 {
       <span class="tick" style.--at="{tick * step}px">{tick * step}</span>
     }
   </div>
+}
+
+view DangerZone(range: Range, has_label: Bool) {
+  <span
+    class="danger-zone"
+    class.has-bottom={range.bottom > 0}
+    class.endless={range.top is none}
+    style.--from="{range.bottom}px"
+    style.--at="{range.top else 0}px"
+  >
+    if has_label and range.top is some(top) {
+      <b>{top}</b>
+    } else if has_label and range.bottom > 0 {
+      <b>"{range.bottom} and up"</b>
+    }
+  </span>
 }

@@ -1,5 +1,5 @@
 import test_tabs { BrowserTab, css, open_blank_tab }
-import ./helpers { nested_columns, open_with, paste_outline, set_width }
+import ./helpers { endless_range, nested_columns, open_with, paste_outline, set_width, two_ranges }
 
 with test_tabs
 
@@ -115,6 +115,75 @@ test "a part that's too small for its label overflows at every width, and is lis
     "No width is wide enough.",
     "Line 2 This button is fixed at 50 px, but what's in it needs 59.",
   ]
+}
+
+// Where each of the ruler's shaded zones begins and ends.
+fn shaded(tab: BrowserTab) -> List<Text> {
+  ruler = tab.bounding_box(css(".ruler"))
+  tab.bounding_boxes(css(".danger-zone")).map(box => {
+    end = box.x + box.width - ruler.x
+    "{box.x - ruler.x} to {if end == ruler.width { "the end" } else { "{end}" }}"
+  })
+}
+
+fn show_range(tab: BrowserTab, number: Int) {
+  tab.click(css(".range:nth-of-type({number}) button"))
+}
+
+test "the verdict and the ruler give every range, and each has a Show me" {
+  tab = open_with(two_ranges)
+  tab.click("Tablet")
+  expect shaded(tab) == ["700 to 831", "0 to 331"]
+  for width in [1100, 832, 699, 375, 332] {
+    set_width(tab, width)
+    expect verdict(tab) == [
+      "Fits at {width} px",
+      "It overflows from 700 to 831 px, on line 2.",
+      "It overflows at 331 px and below, on line 3.",
+    ]
+  }
+
+  show_range(tab, 1)
+  expect verdict(tab)[0] == "Overflows at 831 px"
+    and tab.attribute(css(".blamed"), "id") == "blamed-2"
+  show_range(tab, 2)
+  expect verdict(tab)[0] == "Overflows at 331 px"
+    and tab.attribute(css(".blamed"), "id") == "blamed-3"
+}
+
+test "a range with no top is shown from its bottom, and isn't taken for every width" {
+  tab = open_with(endless_range)
+  tab.click("Phone")
+  expect shaded(tab) == ["700 to the end", "0 to 331"]
+  expect verdict(tab) == [
+    "Fits at 375 px",
+    "It overflows at 700 px and up, on line 2.",
+    "It overflows at 331 px and below, on line 4.",
+  ]
+
+  show_range(tab, 1)
+  expect verdict(tab)[0] == "Overflows at 700 px"
+    and tab.attribute(css(".blamed"), "id") == "blamed-2"
+}
+
+test "breakpoints can make a screen overflow at every width, or at none" {
+  tab = open_with("{endless_range}\n  image width 800 under 700")
+  tab.click("Phone")
+  expect shaded(tab) == ["0 to the end"]
+  expect verdict(tab)[1..3] == ["No width is wide enough.", "It overflows at 32 px, on lines 5, 4."]
+  tab.click("Show me")
+  expect tab.value("Width") == "32"
+
+  paste_outline(tab, "screen A\n  field from 700")
+  expect tab.count(css(".danger-zone")) == 0
+  expect verdict(tab) == ["Fits at 32 px", "Nothing here can overflow."]
+  paste_outline(tab, "screen A\n  space")
+  expect shaded(tab) == ["0 to 31"]
+}
+
+test "of two labels on the ruler that would overlap, only the wider range's is drawn" {
+  tab = open_with("{two_ranges}\n  image width 650 from 600")
+  expect tab.count(css(".danger-zone")) == 3 and tab.texts(css(".danger-zone b")) == ["831", "331"]
 }
 
 test "on a screen that's cut short, what's drawn is still flagged and blamed" {

@@ -97,8 +97,8 @@ table face_of(kind: Kind) -> Face {
 }
 
 table flow_of(kind: Kind, stacks: Bool) -> Flow {
-  :row | true  => :across_if_it_fits
-  :row | false => :always_across
-  :grid | _ => :in_columns
-  _    | _     => :down
+  :row  | true  => :across_if_it_fits
+  :row  | false => :always_across
+  :grid | _     => :in_columns
+  _     | _     => :down
 }

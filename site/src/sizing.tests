@@ -1,6 +1,6 @@
 import ./design { read_design }
 import ./layout { place }
-import ./overflow { first_overflow }
+import ./ranges { Range, overflow_ranges }
 
 fn min_and_weight(kind: Kind, label: Str, settings: Settings) -> (Int, Int) {
   found = sizing_of(kind, label, settings)
@@ -45,5 +45,5 @@ test "a minimum only widens a part that doesn't stretch, and a width makes it sm
 
 test "a stretchy part's minimum can be less than its usual one" {
   (line, first) = each(("field min 40", 71), ("avatar grow min 20", 51))
-  expect first_overflow(read_design("screen A\n{line}").screens[0].root) == :at_or_below(first)
+  expect overflow_ranges(read_design("screen A\n{line}").screens[0].root) == [Range { top: first }]
 }

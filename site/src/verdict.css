@@ -15,6 +15,8 @@
   min-height: 28px;
   padding: 0 8px;
 }
+.range { display: flex; align-items: center; gap: 12px }
+.range button { flex: none }
 strong { display: flex; align-items: center; gap: 8px; font-variant-numeric: tabular-nums }
 .failing { color: var(--alarm) }
 p { margin: 0; color: var(--muted-foreground) }

@@ -1,12 +1,15 @@
-// Says where the current screen first overflows, and what's overflowing now.
+// Says where the current screen overflows, and what's overflowing now.
 import icons { Icon }
+import ./breakpoints { has_breakpoints }
 import ./design { Screen }
 import ./editor { LineNote }
 import ./layout { Placed }
 import ./mode
-import ./overflow { first_overflow, lines_blamed_at }
+import ./overflow { lines_blamed_at }
+import ./ranges { Range }
 import ./row_sums { sums_in }
 import ./scale
+import ./shares { Pixels }
 import ./viewport
 
 pub view Verdict(screen: Screen) {
@@ -27,7 +30,7 @@ pub view Verdict(screen: Screen) {
           "Cut short"
         }
       </strong>
-      <FirstOverflow screen={screen}/>
+      <Ranges screen={screen}/>
     </div>
     <ul>
       for spill in viewport.main_spills key spill.sketch.line {
@@ -52,17 +55,32 @@ view Sums(root: Placed) {
   </ul>
 }
 
-view FirstOverflow(screen: Screen) {
-  match first_overflow(screen.root) {
-    :at_every_width => <p>"No width is wide enough."</p>
-    :at_or_below(width) if width < scale.narrowest => <p>
-      "Nothing {if screen.is_cut_short { "that's drawn" } else { "here" }} can overflow."
-    </p>
-    :at_or_below(width) => {
-      lines = lines_blamed_at(screen.root, width).map(line => "{line}")
-      noun = if lines.size == 1 { "line" } else { "lines" }
-      <p>"The first overflow is at {width} px, on {noun} {lines.join(", ")}."</p>
-      <button class="small" on.click={viewport.set_width(width)}>"Show me"</button>
+view Ranges(screen: Screen) {
+  match viewport.overflows {
+    [] => <p>"Nothing {if screen.is_cut_short { "that's drawn" } else { "here" }} can overflow."</p>
+    [Range { bottom: 0, top: none }] => {
+      <p>"No width is wide enough."</p>
+      // Without breakpoints, the lines that always overflow are listed at whatever width is showing.
+      if has_breakpoints(screen.root) {
+        <Blame screen={screen} lead="It overflows at {scale.narrowest} px" width={scale.narrowest}/>
+      }
+    }
+    [Range { bottom: 0, top: some(top) }] =>
+      <Blame screen={screen} lead="The first overflow is at {top} px" width={top}/>
+    else => for range in viewport.overflows {
+      <div class="range">
+        <Blame screen={screen} lead="It overflows {range.text()}" width={range.blamed_width()}/>
+      </div>
     }
   }
+}
+
+view Blame(screen: Screen, lead: Str, width: Pixels) {
+  lines = lines_blamed_at(screen.root, width).map(line => "{line}")
+  noun = if lines.size == 1 { "line" } else { "lines" }
+
+  <p id="overflow-{width}">"{lead}, on {noun} {lines.join(", ")}."</p>
+  <button class="small" aria-describedby="overflow-{width}" on.click={viewport.set_width(width)}>
+    "Show me"
+  </button>
 }

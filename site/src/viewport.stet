@@ -1,7 +1,8 @@
 // How wide the preview is, and how the current screen is laid out at that width.
 import ./breakpoints { lay_out }
 import ./layout { Placed }
-import ./overflow { Spill, first_overflow, lines_to_blame, spills, worst_by_line }
+import ./overflow { Spill, lines_to_blame, spills, worst_by_line }
+import ./ranges { Range, reported_ranges }
 import ./scale { Width, Zoom, dragged_width, to_width, zoom_to_fit }
 import ./tour
 
@@ -40,6 +41,7 @@ pub live phone_layout: Placed? = if @device == :both {
   none
 }
 
+pub live overflows: List<Range> = tour.screen.map(screen => reported_ranges(screen.root)) else []
 pub live main_spills = spills_in(@main_layout)
 pub live phone_spills = spills_in(@phone_layout)
 pub live blamed_lines = lines_to_blame(@main_spills + @phone_spills)
@@ -64,8 +66,7 @@ pub fn set_width(pixels: Int) {
 pub fn grab() { @grabbed_at = @width }
 
 pub fn drag(distance: Int) {
-  first = tour.screen.map(screen => first_overflow(screen.root))
-  catch_at = if first is some(:at_or_below(pixels)) { some(pixels) } else { none }
+  catch_at = @overflows.filter_map(range => range.top).first().map(top => Int(top))
   resize(dragged_width(@grabbed_at, distance, @zoom, catch_at))
 }
 
