@@ -151,6 +151,28 @@ test "the verdict and the ruler give every range, and each has a Show me" {
     and tab.attribute(css(".blamed"), "id") == "blamed-3"
 }
 
+test "one slow drag catches at the top of each range" {
+  set_time_limit(120s)
+  tab = open_with(two_ranges)
+  tab.resize(1800, 900)
+  tab.click("Desktop")
+  grab_handle(tab)
+  for (pointer, width, red_line) in [(835, 835, 0), (825, 831, 2), (500, 500, 0), (325, 331, 3)] {
+    move_edge_to(tab, F64(pointer))
+    expect tab.value("Width") == "{width}"
+    expect tab.count(css(".blamed")) == Int(red_line > 0)
+    expect tab.count(css("#blamed-{red_line}")) == Int(red_line > 0)
+  }
+}
+
+test "the arrow keys stop at each top, however close they are" {
+  tab = open_with("screen A\n  image min 1067 from 1098\n  image min 1067 under 1097")
+  for width in ["1098", "1096"] {
+    tab.press_in(css(".handle"), "left")
+    expect verdict(tab)[0] == "Overflows at {width} px"
+  }
+}
+
 test "a range with no top is shown from its bottom, and isn't taken for every width" {
   tab = open_with(endless_range)
   tab.click("Phone")

@@ -10,8 +10,8 @@ pub type Zoom = Int where 10 <= it <= 100
 // How far an arrow key moves the preview's edge across the display.
 pub const key_step = 10
 
-// A drag pauses at the first overflow for this far across the display, or it would usually skip
-// that exact width.
+// A drag pauses at the top of an overflow for this far across the display, or it would usually
+// skip that exact width.
 const catch_distance = 12
 
 pub fn to_width(pixels: Int) -> Width { pixels.clamp(narrowest, widest) }
@@ -22,34 +22,77 @@ pub fn zoom_to_fit(content: Int, available: Int) -> Zoom {
   (available * 100 / content).clamp(10, 100)
 }
 
-// The width once the preview's edge has been dragged `distance` pixels across the display.
-pub fn dragged_width(from: Width, distance: Int, zoom: Zoom, catch_at: Int?) -> Width {
+// The edge stays at `top` until the pointer is narrower than `until`.
+data Catch { top: Int, until: Int }
+
+// Catches that would overlap take turns, so that each one lasts as long as it would alone.
+fn catches_below(from: Width, zoom: Zoom, tops: [Int]) -> List<Catch> {
+  reach = catch_distance * 100 / zoom
+  var catches = List<Catch>()
+  for top in tops {
+    if top >= from { continue }
+    start = if catches.last() is some(before) { min(top, before.until - 1) } else { top }
+    catches.push(Catch { top, until: start - reach })
+  }
+
+  catches
+}
+
+// The width once the preview's edge has been dragged `distance` pixels across the display. It
+// catches at each of `tops`, which go from the widest down.
+pub fn dragged_width(from: Width, distance: Int, zoom: Zoom, tops: [Int]) -> Width {
   claim if distance <= 0 { result <= from }
   claim if distance >= 0 { result >= from }
 
-  // The edge is within a pixel of the pointer, unless that has gone past a limit, or just past the
+  // The edge is within a pixel of the pointer, unless that has gone past a limit, or just past a
   // catch. This is how far it is to the pointer's right, in hundredths of the display's pixels.
   spec lead = (result - from) * zoom - distance * 100
   claim lead > -zoom or result == widest
-  claim lead < zoom or result == narrowest or (catch_at == Int(result) and lead < 20 * 100)
+  claim lead < zoom or result == narrowest or is_caught(result, lead, zoom, tops)
 
   wanted = from + distance * 100 / zoom
-  reach = catch_distance * 100 / zoom
-  if catch_at is some(first) and first < from and first - reach <= wanted <= first {
-    return to_width(first)
-  }
-
-  to_width(wanted)
+  caught = catches_below(from, zoom, tops).first_where(it => wanted >= it.until)
+  to_width(max(wanted, caught?.top else wanted))
 }
 
-// At any zoom, a move inward of up to a key's step can't take the edge past the first overflow.
-pub proof fn small_moves_are_caught(from: Width, before: Int, after: Int, zoom: Zoom, first: Int) {
-  require first < from and before - key_step <= after <= before
-  require dragged_width(from, before, zoom, first) > first
-  claim dragged_width(from, after, zoom, first) >= first
+// The edge is at a top, and the pointer is less than 20 px past it. Or else this top ends a run of
+// them, and the pointer is less than 20 px for each one past the first of that run.
+spec fn is_caught(width: Int, lead: Int, zoom: Int, tops: [Int]) -> Bool {
+  any last in 0..tops.size {
+    tops[last] == width and any first in 0..=last {
+      lead + (tops[first] - width) * zoom < 20 * 100 * (last - first + 1)
+    }
+  }
+}
+
+pub spec fn are_descending(tops: [Int]) -> Bool {
+  every later in 0..tops.size {
+    every earlier in 0..later { tops[earlier] > tops[later] }
+  }
+}
+
+// At any zoom, a move inward of up to a key's step can't take the edge past any top.
+pub proof fn small_moves_are_caught(
+  from: Width,
+  before: Int,
+  after: Int,
+  zoom: Zoom,
+  tops: [Int],
+  top: Int,
+) {
+  require are_descending(tops) and tops.has(top)
+  require top < from and before - key_step <= after <= before
+  require dragged_width(from, before, zoom, tops) > top
+  claim dragged_width(from, after, zoom, tops) >= top
 }
 
 expect zoom_to_fit(1200, 900) == 75 and zoom_to_fit(375, 900) == 100 and zoom_to_fit(375, -8) == 10
-expect dragged_width(1000, -100, 50, none) == 800 and dragged_width(100, -500, 100, none) == 32
-expect dragged_width(400, -110, 100, 300) == 300 and dragged_width(400, -113, 100, 300) == 287
-expect dragged_width(300, -1, 100, 300) == 299
+expect dragged_width(1000, -100, 50, []) == 800 and dragged_width(100, -500, 100, []) == 32
+expect dragged_width(400, -110, 100, [300]) == 300 and dragged_width(400, -113, 100, [300]) == 287
+expect dragged_width(300, -1, 100, [300]) == 299
+
+test "tops that are close together take turns, and then the edge goes back to the pointer" {
+  pointers = [301, 300, 288, 287, 275, 274, 201, 188, 187]
+  expect pointers.map(pointer => dragged_width(400, pointer - 400, 100, [500, 300, 298, 200]))
+    == [301, 300, 300, 298, 298, 274, 201, 200, 187]
+}

@@ -66,8 +66,8 @@ pub fn set_width(pixels: Int) {
 pub fn grab() { @grabbed_at = @width }
 
 pub fn drag(distance: Int) {
-  catch_at = @overflows.filter_map(range => range.top).first().map(top => Int(top))
-  resize(dragged_width(@grabbed_at, distance, @zoom, catch_at))
+  tops = @overflows.filter_map(range => range.top).map(top => Int(top))
+  resize(dragged_width(@grabbed_at, distance, @zoom, tops))
 }
 
 pub fn release() { @fitted_width = max(@device.width, @width) }
