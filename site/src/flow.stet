@@ -1,6 +1,8 @@
 // Which screens lead to which.
+import ./breakpoints { shown_at }
 import ./design { Screen }
 import ./parts { Part }
+import ./shares { Pixels }
 
 // The names that a part and everything in it link to, each once, in the order that they're drawn.
 pub fn targets_of(part: Part) -> List<Text> {
@@ -15,15 +17,19 @@ pub fn targets_of(part: Part) -> List<Text> {
   targets
 }
 
-// The screens that someone can get to by following links from the first one.
-pub fn reachable_names(screens: [Screen]) -> Set<Text> {
+// The screens that someone can get to by following links from the first one. Given a width,
+// only the links that show there count.
+pub fn reachable_names(screens: [Screen], at: Pixels? = none) -> Set<Text> {
   var reached = Set<Text>(), waiting = List<Text>()
   if screens.first() is some(first) { waiting.push(first.name) }
   while waiting.pop() is some(name) {
     screen = screens.first_where(other => other.name == name) else continue
     if reached.has(name) { continue }
     reached.add(name)
-    waiting.append(targets_of(screen.root))
+    waiting.append(match at {
+      some(width) => targets_of(shown_at(screen.root, width))
+      none => targets_of(screen.root)
+    })
   }
 
   reached

@@ -9,10 +9,14 @@ import ./ranges { Range, reported_ranges }
 import ./scale
 import ./sketch { Drawing }
 import ./tour
-import ./viewport { phone_width }
+import ./viewport { Device, phone_width }
+
+const checked_widths = [Device.phone.width, Device.tablet.width, Device.desktop.width]
 
 pub view Overview(on.close) {
   live reachable = reachable_names(document.current.screens)
+  live reachable_by_width =
+    checked_widths.map(width => (width, reachable_names(document.current.screens, at: width)))
   live cut_short = document.current.screens.filter(it => it.is_cut_short).map(it => "“{it.name}”")
 
   <dialog.Dialog class="overview" aria-label="Overview" on.close={on.close()}>
@@ -31,9 +35,11 @@ pub view Overview(on.close) {
 
     <ul>
       for screen in document.current.screens {
+        missed = @reachable_by_width.filter(((_, names)) => not names.has(screen.name))
         <Thumbnail
           screen={screen}
           is_reachable={@reachable.has(screen.name)}
+          unreachable_at={missed.map(((width, _)) => Int(width))}
           on.choose={
             tour.go_to(screen.name)
             on.close()
@@ -44,7 +50,7 @@ pub view Overview(on.close) {
   </dialog.Dialog>
 }
 
-view Thumbnail(screen: Screen, is_reachable: Bool, on.choose) {
+view Thumbnail(screen: Screen, is_reachable: Bool, unreachable_at: [Int], on.choose) {
   live on_phone = lay_out(screen.root, phone_width)
   live overflows = reported_ranges(screen.root)
 
@@ -65,6 +71,8 @@ view Thumbnail(screen: Screen, is_reachable: Bool, on.choose) {
     </p>
     if not is_reachable {
       <p class="failing">"Can't be reached from the first screen"</p>
+    } else if not unreachable_at.is_empty() {
+      <p class="failing">"Can't be reached at {any_of(unreachable_at)} px"</p>
     }
   </li>
 }
@@ -77,4 +85,10 @@ fn describe(overflows: [Range], is_cut_short: Bool) -> Text {
   }
 
   if is_cut_short { "What's drawn overflows at {first} px" } else { "Fits down to {first + 1} px" }
+}
+
+fn any_of(widths: [Int]) -> Text {
+  numbers = widths.map(width => "{width}")
+  last = numbers.size - 1
+  if last == 0 { numbers[0] } else { "{numbers[..last].join(", ")} or {numbers[last]}" }
 }

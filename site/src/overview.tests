@@ -67,3 +67,29 @@ test "the overview gives every range, in red if one is at a phone's width or abo
   expect tab.count(css(".overview li:nth-child(-n+2) > p.failing:nth-of-type(2)")) == 2
   expect tab.count(css(".overview li > p.failing:nth-of-type(2)")) == 2
 }
+
+test "hidden links still lead somewhere, but each width is reached only by those that show" {
+  tab = open_with("""
+    screen A
+      link from 700 -> B
+      column from 768 under 769
+        use Link -> E
+    screen B
+      link under 700 -> C
+    screen C
+      text
+    screen D
+    screen E
+    piece Link
+      icon
+    """)
+  tab.click("All screens")
+  expect tab.texts(css(".overview li > :is(button, p:not(:nth-of-type(2)))")).join("; ")
+    == [
+      "A; Leads to B, E",
+      "B; Leads to C; Can't be reached at 375 px",
+      "C; Leads nowhere; Can't be reached at 375, 768 or 1100 px",
+      "D; Leads nowhere; Can't be reached from the first screen",
+      "E; Leads nowhere; Can't be reached at 375 or 1100 px",
+    ].join("; ")
+}
