@@ -1,5 +1,5 @@
 import test_tabs { BrowserTab, css, open_blank_tab, open_tab, role }
-import ./helpers { nested_columns, open_with, paste_outline, words }
+import ./helpers { nested_columns, open_page, open_with, paste_outline, words }
 import ./share_link { to_fragment }
 
 with test_tabs
@@ -10,6 +10,17 @@ test "the sketches follow the outline" {
   expect tab.texts(css("#main .words")) == ["Hello", "Row", "Row"]
   tab.type("Outline", "")
   expect tab.is_visible("No screens yet")
+}
+
+test "the page opens with a grid, and with links on the desktop and a menu on the phone" {
+  tab = open_page()
+  expect tab.count(css("#main .kind-grid > .kind-card")) == 6
+  expect tab.texts(css("#main .kind-link")) == ["Walks", "My trips"]
+  expect tab.count(css("#phone .kind-link")) == 0
+  expect tab.count(css("#main .kind-icon")) == 1 and tab.count(css("#phone .kind-icon")) == 2
+
+  tab.click("All screens")
+  expect tab.count(css(".overview .failing")) == 0
 }
 
 test "problems are listed by line, until they're mended" {

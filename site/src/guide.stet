@@ -71,6 +71,25 @@ const topics = [
     explanation: "A grid puts its parts in equal columns, line after line, and a number repeats what's in it. It has as many columns as fit when each has the largest unstacked width among its parts, but no more than it has parts. With across 4 the limit is 4 instead, even if some columns are left empty. A stretchy part fills its column, and any other keeps its width.",
   },
   Topic {
+    title: "Breakpoints",
+    example: """
+      row nostack
+        heading "Shop"
+        link "Sale" from 700
+        icon "menu" under 700
+      text from 400 under 900
+      """,
+    explanation: "With from 700, a part only shows in a frame that's 700 px or wider, and with under 700, only in a narrower one. The rest is laid out as if a hidden part and its contents weren't there, but its problems are still reported, and it counts toward the limits. A use can't have either, so put them inside the piece. All screens says if a screen can't be reached at 375, 768 or 1100 px.",
+  },
+  Topic {
+    title: "Overflows",
+    example: """
+      image width 800 from 700
+      field min 300
+      """,
+    explanation: "With breakpoints, a screen can fit on the phone and the desktop, yet overflow between them. This one overflows from 700 to 831 px, and at 331 px and below. Each range is listed under the preview and shaded on the ruler, and a drag inward catches at the top of each.",
+  },
+  Topic {
     title: "Controls",
     example: """
       heading "Title"

@@ -2,6 +2,7 @@ import test_tabs
 import ./design { read_design }
 import ./helpers { open_page }
 import ./kinds { Kind }
+import ./ranges { reported_ranges }
 
 test "every example in the guide works" {
   for topic in topics {
@@ -11,6 +12,12 @@ test "every example in the guide works" {
 
 test "the guide shows every kind of part" (kind: Kind) {
   expect topics.any(topic => topic.example.words().list().has(kind.name))
+}
+
+test "the guide's example of overflows has the ranges that it's said to" {
+  topic = topics.first_where(it => it.title == "Overflows") else panic("it's in the guide")
+  ranges = reported_ranges(read_design("screen Test\n{topic.example}").screens[0].root)
+  expect topic.explanation.contains("overflows {ranges.map(it => it.text()).join(", and ")}.")
 }
 
 test "the guide opens and closes" with test_tabs {

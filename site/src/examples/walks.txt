@@ -7,10 +7,13 @@ screen Walks
     field "Hill, glen or village" grow 3
     select "Any length"
     button "Search" primary
-  row gap 16
+  grid across 3 gap 16
     use WalkCard "Ben Lomond" "12 km"
     use WalkCard "The Cobbler" "11 km"
     use WalkCard "Conic Hill" "4 km"
+    use WalkCard "Ben Ledi" "10 km"
+    use WalkCard "Dumgoyne" "5 km"
+    use WalkCard "Ben Venue" "14 km"
 
 screen Walk
   use TopBar
@@ -52,8 +55,10 @@ piece TopBar
   row nostack
     icon "map" -> Walks
     heading "Hillwalk" -> Walks
-    link "My trips" -> Booked
+    link "Walks" from 700 -> Walks
+    link "My trips" from 700 -> Booked
     avatar
+    icon "menu" under 700 -> Booked
   divider
 
 piece WalkCard {name} {length}
