@@ -1,9 +1,9 @@
 // Everything that follows from an outline's text: its screens, and what's wrong with it.
-import ./breakpoints { lay_out }
+import ./breakpoints { lay_out, shown_at }
 import ./expand { expand_screen, max_nesting, max_parts }
 import ./origins {
-  is_drawn_as_stated, is_sized_as_stated, keeps_every_min, placing_keeps_what_is_stated,
-  what_is_stated_has_every_min,
+  hiding_keeps_what_is_stated, is_drawn_as_stated, is_sized_as_stated, keeps_every_min,
+  placing_keeps_what_is_stated, what_is_stated_has_every_min,
 }
 import ./outline { Definition, find_named, read_outline }
 import ./parts { Part }
@@ -82,9 +82,11 @@ pub proof fn screens_are_drawn_as_stated(text: Str, screen: Screen, width: Pixel
   require read_design(text).screens.has(screen)
 
   spec definitions = read_outline(text).definitions
+  spec shown = shown_at(screen.root, width)
   spec drawn = lay_out(screen.root, width).children
   claim every i in 0..drawn.size { is_drawn_as_stated(definitions, drawn[i]) } by {
-    placing_keeps_what_is_stated(definitions, screen.root.children[i], drawn[i])
+    hiding_keeps_what_is_stated(definitions, screen.root, width, shown)
+    placing_keeps_what_is_stated(definitions, shown.children[i], drawn[i])
   }
 }
 
@@ -94,9 +96,11 @@ pub proof fn no_minimum_is_dropped(text: Str, screen: Screen, width: Pixels) {
   require read_design(text).screens.has(screen)
 
   spec definitions = read_outline(text).definitions
+  spec shown = shown_at(screen.root, width)
   spec drawn = lay_out(screen.root, width).children
   claim every i in 0..drawn.size { keeps_every_min(text.lines(), drawn[i]) } by {
-    placing_keeps_what_is_stated(definitions, screen.root.children[i], drawn[i])
+    hiding_keeps_what_is_stated(definitions, screen.root, width, shown)
+    placing_keeps_what_is_stated(definitions, shown.children[i], drawn[i])
     what_is_stated_has_every_min(text.lines(), definitions, drawn[i])
   }
 }

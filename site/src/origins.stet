@@ -1,5 +1,6 @@
 // What must never happen to a line on its way to the sketch, even on a screen that's cut short.
 // It's worded without plan.stet, so that the two can't share a mistake. None of this is ever run.
+import ./breakpoints { is_without_hidden, shown_children }
 import ./layout { Placed, mirrors }
 import ./outline { Definition, Line, find_named, invents_no_line }
 import ./parts { Part, Sizing, Sketch }
@@ -32,8 +33,10 @@ spec fn has_stated_width(line: Line, placed: Placed) -> Bool {
 // itself, unless its piece is missing or really does contain itself, and then it says which.
 pub spec fn is_from(definitions: [Definition], line: Line, sketch: Sketch) -> Bool {
   sketch.line == line.number and match line.item.subject {
-    :part(kind) if kind == sketch.kind =>
-      not sketch.is_stand_in and (line.item.link is none or sketch.link == line.item.link)
+    :part(kind) if kind == sketch.kind => not sketch.is_stand_in
+      and (line.item.link is none or sketch.link == line.item.link)
+      and sketch.from == line.item.settings.from
+      and sketch.under == line.item.settings.under
     :part(kind) => not sketch.is_stand_in and kind == :list and sketch.kind == :text
     :piece(name) => sketch.is_stand_in and match find_named(definitions, :piece, name) {
       none => sketch.label == "No piece “{name}”"
@@ -60,6 +63,24 @@ spec fn has_stated_sizing(line: Line, sizing: Sizing) -> Bool {
     and if stated.width is some(width) {
       sizing.weight == 0 and sizing.min == max(width, stated.min else 0)
     }
+}
+
+pub proof fn hiding_keeps_what_is_stated(
+  definitions: [Definition],
+  part: Part,
+  width: Int,
+  shown: Part,
+) {
+  require is_without_hidden(part, width, shown)
+  require every child in part.children { is_sized_as_stated(definitions, child) }
+  claim every child in shown.children { is_sized_as_stated(definitions, child) }
+
+  spec kept = shown_children(part, width)
+  prove every i in 0..shown.children.size {
+    is_sized_as_stated(definitions, shown.children[i])
+  } by {
+    hiding_keeps_what_is_stated(definitions, kept[i], width, shown.children[i])
+  }
 }
 
 pub proof fn placing_keeps_what_is_stated(definitions: [Definition], part: Part, placed: Placed) {

@@ -102,7 +102,11 @@ pub fn Part.new(take sketch: Sketch, sizing: Sizing, take children: List<Part>) 
 
 pub fn widest_unstacked(parts: [Part]) -> Pixels {
   claim every part in parts { result >= part.unstacked }
-  claim if parts.is_empty() { result == 0 } else { any part in parts { result == part.unstacked } }
+  claim if parts.is_empty() {
+    result == 0
+  } else {
+    any part in parts { result == part.unstacked }
+  }
 
   parts.max_by(part => part.unstacked)?.unstacked else 0
 }

@@ -27,15 +27,38 @@ data Catch { top: Int, until: Int }
 
 // Catches that would overlap take turns, so that each one lasts as long as it would alone.
 fn catches_below(from: Width, zoom: Zoom, tops: [Int]) -> List<Catch> {
+  claim are_catches(result, from, zoom, tops)
+
   reach = catch_distance * 100 / zoom
   var catches = List<Catch>()
-  for top in tops {
+  for at, top in tops {
+    invariant are_catches(catches, from, zoom, tops[..at])
+
     if top >= from { continue }
     start = if catches.last() is some(before) { min(top, before.until - 1) } else { top }
     catches.push(Catch { top, until: start - reach })
   }
 
   catches
+}
+
+// Each top below `from` has a catch, in order. None is cut short, or lasts longer than its turn.
+spec fn are_catches(catches: [Catch], from: Int, zoom: Zoom, tops: [Int]) -> Bool {
+  reach = catch_distance * 100 / zoom
+  (every top in tops {
+    top >= from or any it in catches { it.top == top }
+  })
+    and (every it in catches {
+      it.top < from
+        and it.until <= it.top - reach
+        and is_caught(it.top, (it.top - it.until + 1) * zoom, zoom, tops)
+    })
+    and every later in 0..catches.size {
+      every earlier in 0..later {
+        catches[later].until < catches[earlier].until - reach
+          and if are_descending(tops) { catches[later].top < catches[earlier].top }
+      }
+    }
 }
 
 // The width once the preview's edge has been dragged `distance` pixels across the display. It
@@ -84,6 +107,13 @@ pub proof fn small_moves_are_caught(
   require top < from and before - key_step <= after <= before
   require dragged_width(from, before, zoom, tops) > top
   claim dragged_width(from, after, zoom, tops) >= top
+
+  // The move is no longer than a catch, so it can't get past the end of this top's.
+  spec reach = catch_distance * 100 / zoom
+  prove before * 100 / zoom - after * 100 / zoom <= reach
+  prove top < narrowest or any it in catches_below(from, zoom, tops) {
+    it.top == top and from + after * 100 / zoom >= it.until
+  }
 }
 
 expect zoom_to_fit(1200, 900) == 75 and zoom_to_fit(375, 900) == 100 and zoom_to_fit(375, -8) == 10

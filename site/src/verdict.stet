@@ -60,13 +60,17 @@ view Ranges(screen: Screen) {
     [] => <p>"Nothing {if screen.is_cut_short { "that's drawn" } else { "here" }} can overflow."</p>
     [Range { bottom: 0, top: none }] => {
       <p>"No width is wide enough."</p>
-      // Without breakpoints, the lines that always overflow are listed at whatever width is showing.
+      // Without breakpoints, the lines that always overflow are listed at whatever width is
+      // showing.
       if has_breakpoints(screen.root) {
         <Blame screen={screen} lead="It overflows at {scale.narrowest} px" width={scale.narrowest}/>
       }
     }
-    [Range { bottom: 0, top: some(top) }] =>
-      <Blame screen={screen} lead="The first overflow is at {top} px" width={top}/>
+    [Range { bottom: 0, top: some(top) }] => <Blame
+      screen={screen}
+      lead="The first overflow is at {top} px"
+      width={top}
+    />
     else => for range in viewport.overflows {
       <div class="range">
         <Blame screen={screen} lead="It overflows {range.text()}" width={range.blamed_width()}/>

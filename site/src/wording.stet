@@ -43,6 +43,8 @@ pub spec fn has_sizes_up_to(words: [Text], end: Int, settings: Settings) -> Bool
   settings.min == largest_min(words, end)
     and settings.width == last_given(words, end, "width")
     and settings.grow == last_given(words, end, "grow")
+    and settings.from == last_usable(words, end, "from")
+    and settings.under == last_usable(words, end, "under")
 }
 
 // The largest usable number that follows a `min` before `end`.
@@ -63,6 +65,16 @@ spec fn last_given(words: [Text], end: Int, option: Str) -> u16? {
   }
 
   if option == "grow" { 1 } else { none }
+}
+
+// The last number from 1 to 4000 that follows the option before `end`.
+spec fn last_usable(words: [Text], end: Int, option: Str) -> u16? {
+  if end <= 0 or end > words.size { return none }
+  if words[end - 1].lower_ascii() == option and words.get(end) is some(word) and has_digit(word) {
+    if number_in(word, 1) is some(number) { return number }
+  }
+
+  last_usable(words, end - 1, option)
 }
 
 // Whether a part has every `min` and `width` just as it's written. After `use` or an arrow, those
