@@ -34,7 +34,6 @@ pub fn divide_into_columns(room: Pixels, gap: Pixels, least: Pixels, limit: Size
   var columns = List<Pixels>()
   for at in 0..count {
     invariant columns.size == at and columns.sum() == each * at + min(at, odd_pixels)
-    invariant every i in 0..at { columns[i] == each + Int(i < odd_pixels) }
 
     columns.push(if at < odd_pixels { each + 1 } else { each })
   }

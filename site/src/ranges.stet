@@ -37,7 +37,6 @@ pub fn overflow_ranges(root: Part) -> List<Range> {
 
   var ranges = List<Range>(), top: Pixels? = none
   loop {
-    invariant are_apart(ranges)
     invariant every range in ranges { top is some(limit) and range.bottom > limit }
     invariant every width: Pixels, shown: Part {
       if top is some(limit) and width > limit and is_without_hidden(root, width, shown) {

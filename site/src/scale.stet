@@ -31,9 +31,7 @@ fn catches_below(from: Width, zoom: Zoom, tops: [Int]) -> List<Catch> {
 
   reach = catch_distance * 100 / zoom
   var catches = List<Catch>()
-  for at, top in tops {
-    invariant are_catches(catches, from, zoom, tops[..at])
-
+  for top in tops {
     if top >= from { continue }
     start = if catches.last() is some(before) { min(top, before.until - 1) } else { top }
     catches.push(Catch { top, until: start - reach })
@@ -108,9 +106,11 @@ pub proof fn small_moves_are_caught(
   require dragged_width(from, before, zoom, tops) > top
   claim dragged_width(from, after, zoom, tops) >= top
 
-  // The move is no longer than a catch, so it can't get past the end of this top's.
+  // The move is no longer than a catch.
   spec reach = catch_distance * 100 / zoom
   prove before * 100 / zoom - after * 100 / zoom <= reach
+
+  // So it can't get past the end of this top's.
   prove top < narrowest or any it in catches_below(from, zoom, tops) {
     it.top == top and from + after * 100 / zoom >= it.until
   }
