@@ -66,7 +66,7 @@ The browser keeps one outline, and **File** opens or downloads others. If it can
 ## Overflows
 
 - With breakpoints, a screen can fit at 375 and 1100 px, yet overflow between them. Something is flagged at a width exactly when that width is in a reported range. Ranges that touch are one, and a range may have no top. The *first overflow* is the top of the range with the widest widths.
-- The verdict gives every range, widest first, with the lines that are blamed at its top, or at its bottom if it has no top. **Show me** goes to that width. The ruler shades the ranges, and All screens gives them too.
+- The verdict gives every range, widest first, with the lines that are blamed at its top, or at its bottom if it has no top. **Show me** goes to that width. The ruler shades the ranges, and labels those that it has room for. All screens gives them too, in red if one has 375 px or any wider width.
 - A screen whose only range runs all the way down is told by its top, as in "The first overflow is at 331 px" and "Fits down to 332 px".
 - The preview is never narrower than 32 px, so a range that's wholly below that isn't reported, and one that covers every width is blamed at 32 px. A screen with no breakpoints differs in two ways. If nothing in it can overflow, its ruler marks 31 px, and if it always overflows, it only says "No width is wide enough".
 - A drag inward catches at each top. Where tops are close together they take turns, and each holds the edge for as long as it would alone.
@@ -90,6 +90,7 @@ The browser keeps one outline, and **File** opens or downloads others. If it can
 
 - A screen is cut short past 1,500 parts or 40 levels, where each `use` counts as one, even of an empty piece.
 - A whole outline has no limit. 200 ordinary screens take 0.1 s a keystroke, but a chain of 2,000 pieces takes 5 s, and a label of 10 KB in `list 1499` takes 8 s. So a hostile shared link can freeze its tab.
+- A screen takes longer for each different breakpoint that it has. With 3,000 of them a keystroke takes 0.5 s, and with 750 ranges, or 1,499 grids of 4,000 columns, it takes 1 s.
 - Other scripts have only rough widths, since the numbers must be the same on every machine. A Thai sentence counts as one word, and is flagged where it would wrap. Some Arabic and Armenian letters are wider than their estimate, and could stick out with no flag.
 - Undo and Redo are the browser's own. A reload loses them, and typing in the Width box counts as a step.
 
@@ -100,23 +101,30 @@ The proofs begin with each line's words, labels and arrows, and end with the lay
 **From a line to its part,** for every outline:
 
 - Reading loses, invents and reorders no line. Each one that isn't blank or a comment begins a screen or a piece, belongs to the nearest one above it, or is reported as outside any. None ends up inside a control or a `use`. (outline.stet, outline_rules.stet)
-- A line is read with the kind or the piece that it names, and its link. A part's line is read with its largest `min`, and its last `width` and `grow`, where a `min` or a `width` above 4,000 counts as 4,000. If a `min` or a `width` isn't kept just as it's written, the line is reported. A line whose kind is unknown is read as a column, and of its sizes only the `min` is sure to be met. After `screen`, `piece`, `use` or an arrow, those words are part of a name. (items.stet, wording.stet, outline_rules.stet)
+- A line is read with the kind or the piece that it names, and its link. A part's line is read with its largest `min`, its last `width` and `grow`, and its last usable `from` and `under`. A `min` or a `width` above 4,000 counts as 4,000. If a `min` or a `width` isn't kept just as it's written, the line is reported. A line whose kind is unknown is read as a column, and of its sizes only the `min` is sure to be met. After `screen`, `piece`, `use` or an arrow, those words are part of a name. (items.stet, wording.stet, outline_rules.stet)
 - Every screen is a stretchy column, with no minimum of its own. (design.stet, plan.stet)
-- Unless it's both marked for the views and reported as cut short, a screen has just the parts that its lines, lists and pieces ask for, in order. A line's own part has that line's number, kind, `min`, `width`, `grow` and link. The link on a `use` goes to the piece's outermost parts, unless they have their own or stand in for a piece that can't be drawn. (design.stet, expand.stet, plan.stet, sizing.stet)
-- At any width, and even on a screen that's cut short, the part that's laid out for a line has that line's link, and is at least as wide as its `min`. With a `width`, it's exactly that wide, or is wider and flagged. With both, the larger counts as its `width`. (design.stet, origins.stet)
+- Unless it's both marked for the views and reported as cut short, a screen has just the parts that its lines, lists, grids and pieces ask for, in order, counting hidden ones. A line's own part has that line's number, kind, `min`, `width`, `grow`, `from`, `under` and link. The link on a `use` goes to the piece's outermost parts, unless they have their own or stand in for a piece that can't be drawn. (design.stet, expand.stet, plan.stet, sizing.stet)
+- At any width, and even on a screen that's cut short, the part that's laid out for a line has that line's link, `from` and `under`, and is at least as wide as its `min`. With a `width`, it's exactly that wide, or is wider and flagged. With both, the larger counts as its `width`. (design.stet, origins.stet)
 - That part is never narrower than any `min` that's typed on its line, where one above 4,000 counts as 4,000. A list's `min` is for the list and not its labels, and a `use` can't have one. (design.stet, origins.stet, wording.stet)
 - A part that doesn't stretch is sized as it would be without its `min`, unless that's wider. (sizing.stet)
 
-**The layout,** for every tree of parts, at every width and depth:
+**Breakpoints,** for every tree of parts, at every width and depth:
+
+- No part is laid out in a frame that's narrower than its `from`, or as wide as its `under`, and nor is anything inside it. Every other part is. (breakpoints.stet)
+- A screen is laid out exactly as a tree with only its shown parts would be. (breakpoints.stet)
+- Something is flagged at a width of 32 px or more exactly when that width is in a reported range. The ranges go from the widest down, none is empty, and no two touch. (ranges.stet)
+
+**The layout,** for every tree of shown parts, at every width and depth:
 
 - Each placed part has the sizing, line and link of the matching part of the tree, in order. (layout.stet)
+- A grid's columns, gaps and padding add up to its width in whole pixels. No two columns differ by more than one, and the wider ones are on the left. (layout.stet, columns.stet)
+- A grid has the most columns that fit its largest unstacked width, up to its limit, and at least one. Its parts take them in turn. Unless it's flagged, a stretchy part fills its column, and any other keeps its width and fits in it. A grid's least and unstacked widths follow the same rule as a column's. (layout.stet, columns.stet, parts.stet)
 - When a row with a stretchy child is side by side, its children, gaps and padding add up to its width in whole pixels. No row's come to more. (layout.stet, shares.stet)
 - A row that may stack does so exactly when its children's needs don't fit, and a `nostack` row never does. (layout.stet, parts.stet)
 - On a screen that's at least as wide as its unstacked width, no row stacks, unless it's fixed or inside a fixed part. On any narrower one, a row outside the fixed parts stacks, or something overflows. (layout.stet, parts.stet)
 - When a row is side by side, and has room for all its children's unstacked widths, each gets at least that. With less room, each is only held at the least that it needs. (layout.stet)
 - Shares follow `grow`. A child that has more than it's held at isn't ahead of any other, for its `grow`, by more than a pixel's rounding in each. (layout.stet, shares.stet)
 - No part is narrower than its minimum. A part is flagged exactly when it sticks out of its parent or outgrows its fixed width, and by then it's as narrow as it can be. Only a fixed part or a `nostack` row is flagged for what's in it. (layout.stet, parts.stet)
-- The first overflow is exact. Something is flagged at that width and at every narrower one, and nothing is at any wider one. (overflow.stet)
 - The lines that are blamed are just those of the flagged parts. Each is listed once for a frame, with its worst overflow, and the worst comes first. (overflow.stet)
 
 **The reports,** for every outline:
@@ -128,21 +136,23 @@ The proofs begin with each line's words, labels and arrows, and end with the lay
 
 **The preview's edge,** at any zoom:
 
-- The width that's worked out for a drag follows the pointer, unless that's past a limit, or less than 20 px past the first overflow. In a drag that began wider than the first overflow, no move of up to 10 px on the display, which is an arrow key's step, can skip it. A faster move can. (scale.stet)
+- The width that's worked out for a drag follows the pointer, unless that's past a limit, or less than 20 px past the top of a range. Where a run of tops take turns, the pointer is past the first by less than 20 px for each. In a drag that began wider than a top, no move of up to 10 px on the display, which is an arrow key's step, can skip it. A faster move can. (scale.stet)
 
 ## What's only tested
 
 - That the lines are those that the field shows.
 - Splitting a line into words, labels and arrows, and which line its indent puts it inside.
-- Reading labels, a list's number, and the options other than `min`, `width` and `grow`.
+- Reading labels, a list's or a grid's number, the options other than `min`, `width`, `grow`, `from` and `under`, and the breakpoints of a line whose kind is unknown.
 - Filling in blanks, measuring labels, a part's `height`, each kind's defaults, and the screen's own padding.
 - That a screen is only marked as cut short past its limits, which parts it then keeps, and that each view says so.
-- Which child gets an odd pixel.
-- All the other reports, and the wording of every one.
-- That the page draws each part with the width, flag and link that were worked out, that labels fit, and where a blamed line's highlight is drawn.
+- Which child of a row gets an odd pixel.
+- All the other reports, including those of a faulty `from`, `under` or `across`, and the wording of every one.
+- That each frame and thumbnail is laid out for its own width, that the verdict, the ruler and All screens give the ranges that were found, and at which width a range is blamed.
+- Which screens can be reached, and at which widths.
+- That the page draws each part with the width, column, flag and link that were worked out, that Measure adds them up, that labels fit, and where a blamed line's highlight is drawn.
 - That every kind of link shows blue and keeps its size, which test/blue_links.py checks in pictures.
 - That the top bar and the toolbar, with all of the Width box's number, fit in windows from 320 px up.
-- That a drag is given the right distance, zoom and first overflow.
+- That a drag is given the right distance, zoom and tops.
 - Clicking through, Undo and Redo, the overview, saving, files and shared links.
 
 ## Stet's parts

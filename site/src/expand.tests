@@ -116,7 +116,7 @@ test "however its parts add up, a screen is cut short just past 1,500" (
   expect expanded("list {1499 + excess - count}\n{lines}{pieces}").is_cut_short == (excess > 0)
 }
 
-type Level = row | card | list | piece
+type Level = row | grid | card | list | piece
 
 test "however its levels add up, a screen is cut short just past 40" (
   levels: [Level; 40],

@@ -81,6 +81,7 @@ table Holder | line: Str      | padding: Int {
   row        | "row"          | 0
   column     | "column pad 8" | 16
   card       | "card"         | 32
+  grid       | "grid 2"       | 0
   list       | "list 2"       | 0
 }
 
