@@ -29,15 +29,37 @@ The browser keeps one outline, and **File** opens or downloads others. If it can
     stet prove             # proves the claims
     stet release           # writes the site to site/dist
 
+## Questions for the owner
+
+The ticket for `max` doesn't settle these. Each says what the page does today.
+
+1. **What should a row do once all its stretchy parts are at their `max`?** The brief says that a stretchy row's children and gaps add up to its width, but none of these stretches any more. So the row leaves the rest empty, as one with only fixed parts does, and Measure says how much is to spare. The row could narrow to fit them instead, unless it has a `width` or a `min`.
+2. **What should a `max` do that's less than the part's minimum?** The minimum wins, since nothing may be squeezed. `field min 300 max 200` is 300 wide and reported, and `field max 100` is 120 wide and flagged. A `max` could lower a usual minimum instead, as a `width` does.
+
 ## How it lays things out
 
 - Stretchy parts share what the fixed ones leave, in proportion to their `grow`. One that would fall below its minimum is held there. A row with no `width` is a stretchy part, but its children only fill it if one of them stretches too. A row with only fixed parts leaves the rest empty, and its gaps never widen.
 - A row stacks when its children can't all have the least that they need, unless it says `nostack`.
-- A stretchy part's *unstacked width* is the least at which it fits with no row stacked, whether itself or one at any depth inside it, through columns, grids, cards, lists and pieces. A fixed part counts at its own width, and rows inside it may still stack.
+- A stretchy part's *unstacked width* is the least at which it fits with no row stacked, whether itself or one at any depth inside it, through columns, grids, cards, lists and pieces. A fixed part counts at its own width, and one with a `max` at no more than that, so rows inside either may still stack.
 - When a row has room for its gaps, its padding and every child's unstacked width, no child gets less. One whose share by `grow` would be too small is held at its unstacked width, and the others share the rest. That goes for `nostack` rows and fixed ones too. With less room, the children are only held at the least that they need, so a row inside a row may stack first.
 - Nothing is ever squeezed. A part that has too little room keeps its minimum, sticks out and is flagged. A fixed part that's too small for its contents grows to hold them, and is flagged at every width.
 - Labels are measured from a table of Arial's widths, so the numbers are the same on every machine. Characters outside ASCII are estimated, on the wide side for everyday Latin, Greek and Cyrillic letters and punctuation. Heights and line breaks are left to the browser.
 - On a stretchy part, `min` replaces the usual minimum, up or down. On one that neither stretches nor has a `width`, it only ever widens it, and `width` is the way to make it smaller.
+
+## A greatest width
+
+    row
+      space
+      card grow 9 max 400
+        field "Email"
+      space
+
+- `max 400` stops a stretchy part stretching at 400 px, padding included. With less room, it stretches as any other does.
+- In a row, the width that it doesn't take goes to the other stretchy parts, in proportion to their `grow`, so the card above is in the middle. Once they're all at their `max`, the row leaves the rest empty.
+- In a screen, a column, a card, a list, a stacked row or a grid's column, it sits at the left.
+- What's inside it is laid out for the width that it gets, so its rows may stack and its grids may have fewer columns. Whatever is too wide for that sticks out, and is flagged at every width.
+- A `max` never squeezes its own part. If the line's `min` is larger, the line is reported, and the `min` counts as its `max`. A part whose usual minimum, label, padding or `nostack` needs more than its `max` is just as wide as it has to be, and is flagged at every width. Its unstacked width is then that width.
+- On a part that doesn't stretch, such as one with a `width` or a button with no `grow`, `max` is reported and ignored.
 
 ## Grids
 
@@ -48,7 +70,7 @@ The browser keeps one outline, and **File** opens or downloads others. If it can
 - Its parts fill columns from left to right, line after line, with `gap` both ways. A short last line keeps to the same columns.
 - It has the most columns that fit inside its padding, with their gaps, when each is as wide as the largest unstacked width among its parts. It has at least one, and no more than it has parts. With `across 4` the limit is 4 instead, even if that leaves columns empty.
 - Columns share the width equally, and odd pixels go one each to the leftmost. So the columns, gaps and padding always add up to the grid's width, and no two columns differ by more than a pixel.
-- A stretchy part fills its column, whatever its `grow`. Any other keeps its width, at the column's left.
+- A stretchy part fills its column, up to its `max`, whatever its `grow`. Any other keeps its width, at the column's left.
 - Wrapping isn't stacking. A grid's least and unstacked widths are those of a column with the same contents.
 - Measure adds up a grid's columns, including the empty ones, unless it has just one column with at most one part.
 
@@ -73,8 +95,8 @@ The browser keeps one outline, and **File** opens or downloads others. If it can
 
 ## How it reads a line
 
-- No part is ever narrower than any `min` on its line. Of several, the largest counts, and one without a usable number cancels none of the others. For any other option, the last counts. A repeat is reported either way. A line whose kind is misspelled keeps its `min`, `from` and `under` too, but a `use` has no options.
-- `from`, `under` and `across` take whole numbers from 1 to 4,000. Otherwise they're reported and ignored, so an earlier one on the line still counts. A line whose `from` isn't less than its `under` is reported, and never shows. Only a grid takes `across`.
+- No part is ever narrower than any `min` on its line. Of several, the largest counts, and one without a usable number cancels none of the others. For any other option, the last counts. A repeat is reported either way. A line whose kind is misspelled keeps its `min`, `max`, `from` and `under` too, but a `use` has no options.
+- `max`, `from`, `under` and `across` take whole numbers from 1 to 4,000. Otherwise they're reported and ignored, so an earlier one on the line still counts. A line whose `from` isn't less than its `under` is reported, and never shows. Only a grid takes `across`.
 - A number can be at most 4,000, and a larger one is reported. After `min` or `width`, a larger whole number counts as 4,000, however long it is.
 - Outside quotes, `//` always begins a comment, so a name that has `//` needs quotes.
 - Names are case-sensitive, and options aren't picked out of them. `screen Home min 400` names a screen "Home min 400".
