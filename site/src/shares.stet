@@ -5,18 +5,23 @@ pub type Pixels = Int where it >= 0
 pub type Weight = Int where it >= 0
 
 // What one child asks of its row. With a weight of 0 it's fixed, and gets exactly `least`.
-pub data Demand { least: Pixels, weight: Weight }
+pub data Demand { least: Pixels, weight: Weight, most: Pixels? = none }
 
 pub spec fn is_met(demand: Demand, width: Int) -> Bool {
   if demand.weight == 0 { width == demand.least } else { width >= demand.least }
 }
 
-// No child that gets more than its minimum is ahead of another, weight for weight, by more than
-// a pixel's rounding in each. So only its minimum can hold a child above its share.
+pub spec fn is_within_most(demand: Demand, width: Int) -> Bool {
+  if demand.most is some(most) { width <= most }
+}
+
+// No child that gets more than its minimum is ahead of another that could take more, weight for
+// weight, by more than a pixel's rounding in each. So only its minimum can hold a child above its
+// share, and only its maximum below.
 pub spec fn follows_weights(demands: [Demand], widths: [Pixels]) -> Bool {
   widths.size == demands.size and every i in 0..demands.size {
     every j in 0..demands.size {
-      if widths[i] > demands[i].least {
+      if widths[i] > demands[i].least and demands[j].most != widths[j] {
         is_not_ahead(widths[i], demands[i].weight, widths[j], demands[j].weight)
       }
     }
@@ -29,14 +34,51 @@ pub spec fn is_not_ahead(width: Int, weight: Int, other_width: Int, other_weight
 }
 
 // Stretchy children divide what the fixed ones leave, by weight. One whose share would be under
-// its minimum is held at that minimum, and the others divide the rest.
+// its minimum or over its maximum is held there, and the others divide the rest.
 pub fn share_out(room: Pixels, demands: [Demand]) -> List<Pixels> {
   proved require demands.sum(demand => demand.least) <= room
+  proved require every demand in demands { is_within_most(demand, demand.least) }
   claim result.size == demands.size
-  claim if demands.any(demand => demand.weight > 0) { result.sum() == room }
+  claim if any i, demand in demands { demand.weight > 0 and demand.most != result[i] } {
+    result.sum() == room
+  }
+
   claim result.sum() <= room
   claim every i in 0..demands.size { is_met(demands[i], result[i]) }
+  claim every i in 0..demands.size { is_within_most(demands[i], result[i]) }
   claim follows_weights(demands, result)
+
+  // Capping a child leaves more for the others, so it stays capped, but a starved one may recover.
+  var capped: List<Demand> = demands
+  loop {
+    held = hold_starved(room, capped)
+    (free, whole) = pool(room, held)
+    if not capped.any(demand => is_overfed(demand, free, whole)) {
+      widths = divide(room, held)
+      proof one_rate_is_fair(demands, widths, free, whole)
+      return widths
+    }
+
+    capped = capped.map(demand => cap_if_overfed(demand, free, whole))
+  }
+}
+
+// Whether its share is over its maximum, when `free` pixels go to weights that add up to `whole`.
+fn is_overfed(demand: Demand, free: Int, whole: Int) -> Bool {
+  demand.most is some(most) and free * demand.weight > most * whole
+}
+
+fn cap_if_overfed(demand: Demand, free: Int, whole: Int) -> Demand {
+  if demand.most is some(most) and is_overfed(demand, free, whole) {
+    Demand { least: most, weight: 0, most }
+  } else {
+    demand
+  }
+}
+
+// Fixes each child whose share would be under its minimum.
+fn hold_starved(room: Pixels, demands: [Demand]) -> List<Demand> {
+  proved require demands.sum(demand => demand.least) <= room
 
   var held: List<Demand> = demands
   while find_starved(room, held) is some(starved) {
@@ -76,9 +118,7 @@ pub fn share_out(room: Pixels, demands: [Demand]) -> List<Pixels> {
     }
   }
 
-  widths = divide(room, held)
-  proof one_rate_is_fair(demands, widths, room - fixed_width(held), total_weight(held))
-  widths
+  held
 }
 
 // Whether its share is under its minimum, when `free` pixels go to weights that add up to `whole`.

@@ -11,11 +11,13 @@ proof fn stays_starved(demand: Demand, held: Demand, free: Int, whole: Int) {
   prove (free - held.least) * whole * demand.weight <= free * (whole - held.weight) * demand.weight
 }
 
-// If each child has its share of the same pool, or is held above that, no two are out of step.
+// If each child has its share of the same pool, or is held above or below that, no two are out of
+// step.
 proof fn one_rate_is_fair(demands: [Demand], widths: [Pixels], free: Int, whole: Int) {
   require widths.size == demands.size and whole >= 0
   require every i, demand in demands {
     (widths[i] == demand.least and (demand.weight == 0 or is_starved(demand, free, whole)))
+      or (demand.most == widths[i] and free * demand.weight >= widths[i] * whole)
       or (demand.weight > 0 and is_share(widths[i], demand.weight, free, whole))
   }
 
