@@ -75,6 +75,8 @@ const details: List<Text> = [
   `"`,
   "min 0",
   "min 4000",
+  "max 1",
+  "max 300",
   "width 1",
   "width 300",
   "grow 4000",

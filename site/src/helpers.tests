@@ -57,8 +57,9 @@ pub fn set_width(tab: BrowserTab, width: Int) {
 }
 
 const jumbled_parts: List<Text> = [
-  "row", "row nostack", "card", "column width 130", "grid 2", "grid across 3", "field", "icon",
-  "image min 167", "image min 168", "image min 267", "image width 300",
+  "row", "row nostack", "card", "column width 130", "grid 2", "grid across 3", "row max 200",
+  "field", "icon", "image min 167", "image min 168", "image min 267", "image width 300",
+  "image max 150",
 ]
 
 // With so few, the ends of the ranges often meet.
@@ -73,7 +74,7 @@ pub fn text_of(jumble: Jumble, as_shown_at: Int? = none) -> Text {
   for line in jumble {
     part = jumbled_parts[line.part % jumbled_parts.size]
     depth = max(0, deepest - line.indent % 3)
-    deepest = depth + Int(line.part % jumbled_parts.size < 6)
+    deepest = depth + Int(line.part % jumbled_parts.size < 7)
     from = jumbled_breakpoints.get(line.from % 9)
     under = jumbled_breakpoints.get(line.under % 9)
 

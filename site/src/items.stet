@@ -13,6 +13,7 @@ const max_number = 4000
 pub data Settings {
   width: u16? = none,
   min: u16? = none,
+  max: u16? = none,
   grow: u16? = none,
   height: u16? = none,
   gap: u16? = none,
@@ -58,11 +59,11 @@ pub fn read_item(tokens: [Token], edit faults: List<Fault>) -> Item {
   kind = Kind.from_name(keyword) else {
     faults.push(:unknown_kind(tokens[0].text()))
 
-    // The options can't be judged without a kind, but no part may be narrower than its `min`, or
-    // show where it's meant to be hidden.
+    // The options can't be judged without a kind, but no part may be narrower than its `min`,
+    // stretch past its `max`, or show where it's meant to be hidden.
     var unreported = List<Fault>()
     stated = read_settings(:column, words, edit unreported)
-    settings = Settings { min: stated.min, from: stated.from, under: stated.under }
+    settings = Settings { min: stated.min, max: stated.max, from: stated.from, under: stated.under }
     return Item { subject: :part(:column), settings, link }
   }
 
@@ -105,11 +106,23 @@ fn takes_label(kind: Kind) -> Bool {
   kind is not (:row | :column | :grid | :card | :avatar | :divider | :space)
 }
 
-type Option = width | min | grow | height | gap | pad | across | from | under | nostack | primary
+type Option =
+  | width
+  | min
+  | max
+  | grow
+  | height
+  | gap
+  | pad
+  | across
+  | from
+  | under
+  | nostack
+  | primary
 
 fn suits(option: Option, kind: Kind) -> Bool {
   match option {
-    :width | :min | :grow | :height | :from | :under => true
+    :width | :min | :max | :grow | :height | :from | :under => true
     :gap | :pad => kind.holds
     :across => kind == :grid
     :nostack => kind == :row
@@ -160,6 +173,14 @@ fn read_settings(kind: Kind, words: [Text], edit faults: List<Fault>) -> Setting
     faults.push(:fixed_and_stretchy)
   }
 
+  if settings.max is some(most) {
+    if settings.width is not none or (not kind.stretches and settings.grow is none) {
+      faults.push(:max_without_stretch)
+    } else if (settings.min else 0) > most {
+      faults.push(:min_over_max)
+    }
+  }
+
   if settings.from is some(from) and settings.under is some(under) and from >= under {
     faults.push(:never_shown)
   }
@@ -174,6 +195,7 @@ fn Settings.set(edit self, option: Option, edit unread: List<Text>, edit faults:
     :min => if read_size("min", 0, edit unread, edit faults) is some(stated) {
       @min = max(stated, @min else 0)
     }
+    :max => update_number(edit @max, "max", edit unread, edit faults)
     :grow if is_number_next(unread) => @grow = read_number("grow", 1, edit unread, edit faults)
     :grow => @grow = 1
     :height => @height = read_number("height", 1, edit unread, edit faults)

@@ -63,6 +63,29 @@ test "a line that can never show is reported, and a use has no breakpoints" {
   expect parsed(`use Card "a" from 700`).1 == [:unknown_option("from"), :unknown_option("700")]
 }
 
+test "max is ignored without a number from 1 to 4000, and the last usable one counts" {
+  faulty = "max {each("", "0", "4001", "-7", "1.5")}"
+  expect messages("text {faulty}") == ["“max” needs a whole number from 1 to 4000."]
+  expect parsed("text {faulty}").0 == parsed("text").0
+  expect parsed("text max 9 {faulty}").0.settings == Settings { max: 9 }
+  expect parsed("text max 4000px MAX 1").0.settings == Settings { max: 1 }
+  expect messages("text max 4000px MAX 1") == ["“text” can't have a second “max”."]
+}
+
+test "max is reported on just the parts that don't stretch" (kind: Kind) {
+  ignored: List<Text> = ["This doesn't stretch, so its “max” is ignored."]
+  expect messages("{kind.name} max 200") == if kind.stretches { [] } else { ignored }
+  expect messages("{kind.name} max 200 width 100") == ignored
+  expect messages("{kind.name} max 200 grow") == []
+}
+
+test "a min that's more than the max is reported, and a use has no max" {
+  expect messages("field max 200 min 201")
+    == ["This has a “min” that's more than its “max”, so the “min” counts."]
+  expect messages("field max 200 min 200") == []
+  expect parsed(`use Card "a" max 400`).1 == [:unknown_option("max"), :unknown_option("400")]
+}
+
 type Number = u16 where 1 <= it <= 4000
 
 test "a row's options are read in any order" (numbers: [Number; 5], seed: Int) {

@@ -14,12 +14,12 @@ pub type Placed {
   pub readonly children: List<Placed>,
   pub readonly has_overflow: Bool,
 }
-  // The children and gaps of a stretchy row add up to its width, and no row's come to more.
+  // While a child can stretch, a row's children and gaps add up to its width. None come to more.
   claim if @is_across {
     total = @children.sum(child => child.width)
       + @sizing.gap * max(0, @children.size - 1)
       + 2 * @sizing.pad
-    if @children.any(child => child.sizing.weight > 0) { total == @width } else { total <= @width }
+    if any child in @children { child.can_stretch() } { total == @width } else { total <= @width }
   }
   // A grid's columns, gaps and padding add up to its width, and no two differ by more than one.
   claim @columns.is_empty() == (@sizing.flow != :in_columns)
@@ -29,6 +29,8 @@ pub type Placed {
   }
   // Nothing shrinks below its minimum, or squeezes its label.
   claim @width >= @sizing.min and @width >= @sizing.label_width
+  // No part stretches past its `max`. One that can't be that narrow is flagged.
+  claim if @sizing.max is some(most) { @width <= most or @width > @room }
   // Whatever sticks out of its parent is flagged, and so is a fixed part that has had to grow.
   claim every child in @children {
     child.width <= @width - 2 * @sizing.pad or child.is_flagged()
@@ -37,8 +39,7 @@ pub type Placed {
   // Nothing else is flagged.
   claim every child in @children {
     if child.is_flagged() {
-      child.width > @width - 2 * @sizing.pad
-        or (child.sizing.weight == 0 and child.width > child.sizing.min)
+      child.width > @width - 2 * @sizing.pad or child.has_outgrown_its_size()
     }
   }
   // Only a fixed part, or a row that may not stack, takes the blame for what's in it.
@@ -53,11 +54,21 @@ pub fn Placed.is_stacked(self) -> Bool {
   @sizing.flow.is_row() and not @is_across and @children.size > 1
 }
 
+// Whether it's stretchy, and hasn't reached its `max`.
+spec fn Placed.can_stretch(self) -> Bool {
+  @sizing.weight > 0 and if @sizing.max is some(most) { @width < most }
+}
+
+spec fn Placed.has_outgrown_its_size(self) -> Bool {
+  (@sizing.weight == 0 and @width > @sizing.min) or (@sizing.max is some(most) and @width > most)
+}
+
 pub spec fn overflows_in(part: Part, room: Int) -> Bool { part.never_fits or room < part.need }
 
-// Whether it's stacked, or a row at any depth inside it is. Fixed parts aren't looked into.
+// Whether it's stacked, or a row at any depth inside it is. Parts that are fixed or at their `max`
+// aren't looked into.
 pub spec fn has_stacked_row(placed: Placed) -> Bool {
-  placed.sizing.weight > 0
+  placed.can_stretch()
     and (placed.is_stacked() or any child in placed.children { has_stacked_row(child) })
 }
 
@@ -93,14 +104,16 @@ spec fn follows_rules(part: Part, placed: Placed) -> Bool {
 }
 
 // Each child has the width that it's held at, unless it's stretchy and has more. Then it isn't
-// ahead of any other child, for its `grow`.
+// ahead of any other child that can stretch, for its `grow`.
 spec fn shares_by_grow(row: Part, width: Int, placed: [Placed]) -> Bool {
   opaque
   placed.size == row.children.size and every i, child in row.children {
     held = held_at(row, width, child)
     placed[i].width == held
       or (placed[i].width > held and child.sizing.weight > 0 and every j, other in row.children {
-        is_not_ahead(placed[i].width, child.sizing.weight, placed[j].width, other.sizing.weight)
+        if placed[j].can_stretch() {
+          is_not_ahead(placed[i].width, child.sizing.weight, placed[j].width, other.sizing.weight)
+        }
       })
   }
 }
@@ -123,11 +136,13 @@ spec fn follows_grid_rules(grid: Part, placed: Placed) -> Bool {
     }
 }
 
-// A stretchy part fills its column, and any other keeps its width. Only a flagged one is wider.
+// A stretchy part fills its column, up to its `max`, and any other keeps its width. Only a flagged
+// one is wider.
 spec fn sits_in_column(placed: Placed, column: Int) -> Bool {
-  if placed.is_flagged() { return placed.width > column or placed.sizing.weight == 0 }
+  filled = if placed.sizing.max is some(most) and most < column { Int(most) } else { column }
+  if placed.is_flagged() { return placed.width > filled or placed.sizing.weight == 0 }
   placed.width <= column
-    and placed.width == if placed.sizing.weight > 0 { column } else { placed.sizing.min }
+    and placed.width == if placed.sizing.weight > 0 { filled } else { placed.sizing.min }
 }
 
 pub fn place(part: Part, offered: Pixels) -> Placed {
@@ -162,9 +177,11 @@ pub fn place(part: Part, offered: Pixels) -> Placed {
 
 fn room_for(part: Part, offered: Pixels) -> Pixels {
   claim result <= offered
-  claim if part.sizing.weight > 0 { result == offered }
+  claim if part.sizing.weight > 0 { result == min(offered, part.sizing.max else offered) }
 
-  if part.sizing.weight == 0 { min(offered, part.sizing.min) } else { offered }
+  part.sizing.up_to_max(
+    if part.sizing.weight == 0 { min(offered, part.sizing.min) } else { offered }
+  )
 }
 
 spec fn is_placing(part: Part, offered: Pixels, placed: Placed) -> Bool {
@@ -222,13 +239,13 @@ fn place_across(part: Part, width: Pixels) -> List<Placed> {
   claim result.size == part.children.size
   claim every i in 0..result.size { mirrors(part.children[i], result[i]) }
   claim result.sum(child => child.width) <= inside
-  claim if result.any(child => child.sizing.weight > 0) {
+  claim if any child in result { child.can_stretch() } {
     result.sum(child => child.width) == inside
   }
 
   claim every i in 0..result.size { result[i].has_overflow == part.children[i].never_fits }
   claim every child in result {
-    if child.is_flagged() { child.sizing.weight == 0 and child.width > child.sizing.min }
+    if child.is_flagged() { child.has_outgrown_its_size() }
   }
 
   claim if inside >= unstacked {
@@ -245,6 +262,7 @@ fn place_across(part: Part, width: Pixels) -> List<Placed> {
   demands = part.children.map(child => Demand {
     least: if fits_unstacked { child.unstacked } else { child.need },
     weight: child.sizing.weight,
+    most: child.sizing.max.map(most => max(most, child.least)),
   })
 
   widths = share_out(room, demands)

@@ -201,3 +201,66 @@ test "a row holds a grid as it would a column with the same contents" {
   expect rows_at(root, 1100)[..2] == ["612 444", "200 200"]
   expect rows_at(root, 535)[..2] == ["259 232", "200 / 200"]
 }
+
+fn screen_of(body: Str) -> Part { root_of("screen A\n{body}") }
+
+test "a part stops stretching at its max, padding included, and overflows no sooner for it" {
+  root = screen_of("card max 400\n  field\n  field")
+  for (frame, width) in [(1100, 400), (432, 400), (431, 399), (375, 343)] {
+    card = place(root, frame).children[0]
+    expect card.width == width and widths(card) == [width - 32, width - 32]
+  }
+
+  expect overflow_ranges(root) == [Range { top: 183 }] and lines_blamed_at(root, 183) == [3, 4]
+}
+
+test "in a row, what a max leaves goes to the other stretchy parts, by their grow" {
+  root = screen_of("row\n  field max 240\n  field\n  field grow 2")
+  expect rows_at(root, 1100) == ["240 268 536"]
+  expect rows_at(root, 768) == ["178 178 356"]
+  expect rows_at(root, 375) == ["240 / 343 / 343"]
+}
+
+test "one max can bring another part up to its own, or lift it off its minimum" {
+  expect rows_at(screen_of("row\n field max 150\n field max 400\n field"), 1100) == ["150 400 494"]
+  expect rows_at(screen_of("row\n image max 100\n image min 400\n image"), 1100) == ["100 472 472"]
+}
+
+test "spaces put a card with a max in the middle" {
+  root = screen_of("row\n  space\n  card grow 9 max 400\n    field\n  space")
+  expect rows_at(root, 1100) == ["322 400 322"] and rows_at(root, 375) == ["29 261 29"]
+}
+
+test "a row whose stretchy parts are all at their max keeps its width, and leaves the rest empty" {
+  size = each("", "width 1068", "min 1068")
+  root = screen_of("row {size}\n  field max 200\n  button\n  field max 300")
+  expect rows_at(root, 1100) == ["200 89 300"] and widths(place(root, 1100)) == [1068]
+  expect not place(root, 1100).has_overflow
+}
+
+test "a max doesn't narrow the column that it's in, but a grid's own gives it fewer" {
+  images = grid_at("grid 2\n  image max 300", 1100)
+  expect images.columns == [528, 528] and widths(images) == [300, 300]
+  expect grid_at("grid 6 max 800\n  card min 240", 1100).columns == [259, 259, 258]
+}
+
+test "an unstacked width counts as no more than the max, in a grid and in a row" {
+  grid = grid_at("grid 4\n  row max 200\n    field\n    field", 1028)
+  expect grid.columns == [240, 240, 240, 240] and widths(grid) == [200, 200, 200, 200]
+  expect grid.children.all(it => it.is_stacked())
+  expect grid_at("grid 4\n  row\n    field\n    field", 1028).columns == [324, 324, 324]
+
+  root = screen_of("row\n column max 200\n  row\n   field\n   field\n field")
+  expect rows_at(root, 1100) == ["200 856", "200 / 200"]
+}
+
+test "a row holds a part at its max, if that's less than its unstacked width" {
+  expect rows_at(image_and_fields(holder: "card max 300"), 1100) == ["756 300", "268 / 268"]
+  expect rows_at(image_and_fields(holder: "card max 500"), 1100) == ["612 444", "200 200"]
+}
+
+test "a list's max is for the list, and a piece's parts have their own" {
+  root = screen_of("list \"a\" max 300\n  use P\nuse P\npiece P\n  image max 500")
+  expect widths(place(root, 1100)) == [300, 500]
+  expect widths(place(root, 1100).children[0]) == [300, 300]
+}

@@ -112,6 +112,8 @@ pub fn Spill.message(self) -> Text {
     "This {kind} is fixed at {@room} px, but what's in it needs {@width}.{source}"
   } else if @sizing.flow == :always_across {
     "This row can't stack. It needs {@width} px, and has {@room}.{source}"
+  } else if @sizing.max == @room {
+    "This {kind} needs {@width} px, but its max is {@room}.{source}"
   } else {
     "This {kind} needs {@width} px, and has {@room}.{source}"
   }

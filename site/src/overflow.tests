@@ -76,6 +76,58 @@ test "a part whose kind is misspelled keeps its minimum" {
   expect reports("colum primary min 300").size == 1
 }
 
+test "a faulty max is reported, and the part is drawn without it" {
+  (line, width, report_count) = each(
+    ("text max", 1068, 1),
+    ("text max 0", 1068, 1),
+    ("text max 5000", 1068, 1),
+    ("text max 300 max 500", 500, 1),
+    ("image width 100 max 300", 100, 1),
+    ("image width 300 max 100", 300, 1),
+    ("button max 200", 89, 1),
+    ("button max 20", 89, 1),
+    ("button grow max 200", 200, 0),
+  )
+
+  expect first_part(line, 1100) == (width, false) and reports(line).size == report_count
+}
+
+test "a part whose kind is misspelled keeps its max" {
+  expect first_part("crad max 400", 1100) == (400, false) and reports("crad max 400").size == 1
+}
+
+test "a min outranks a smaller max, and the part stretches no further" {
+  line = each("field min 300 max 200", "field max 200 min 300")
+  expect first_part(line, 1100) == (300, false) and first_part(line, 300) == (300, true)
+  expect_first_overflow_on_line_2(line, 331)
+}
+
+test "a max that's too small squeezes nothing, and something is flagged at every width" {
+  (body, width, blame) = each(
+    ("field max 100", 120, "2: This field needs 120 px, but its max is 100."),
+    ("button grow max 50", 89, "2: This button needs 89 px, but its max is 50."),
+    ("card max 10", 32, "2: This card needs 32 px, but its max is 10."),
+    ("card max 100\n field", 100, "3: This field needs 120 px, and has 68."),
+    (
+      "row nostack max 200\n field\n field",
+      252,
+      "2: This row can't stack. It needs 252 px, and has 200.",
+    ),
+  )
+
+  expect first_part(body, 1100).0 == width and blamed(body, 1100) == [blame]
+  expect overflow_ranges(root_of(body)) == [Range { bottom: 0, top: none }]
+
+  in_row = place(root_of("row\n  {body.replace("\n", "\n  ")}\n  space"), 1100).children[0]
+  expect in_row.children.map(it => it.width) == [width, 1056 - width]
+}
+
+test "a max that's just large enough isn't flagged" {
+  expect_first_overflow_on_line_2("field max 120", 151)
+  expect_first_overflow_on_line_2("field min 80 max 80", 111)
+  expect overflow_ranges(root_of("card max 152\n field")) == [Range { top: 183 }]
+}
+
 // How much of the width each takes from what's in it.
 table Holder | line: Str      | padding: Int {
   row        | "row"          | 0
@@ -118,7 +170,8 @@ const sample_parts: List<Text> = [
 test "generated outlines overflow at the widths that are said" (choices: [(u8, u8, u8); 8]) {
   lines = choices.map(((indent, kind, size)) => {
     option = ["", "", "min {size}", "grow {size % 3 + 1}", "width {Int(size) + 150}"][size % 5]
-    "{" ".repeat(indent % 4)}{sample_parts[kind % sample_parts.size]} {option}"
+    most = if kind >= 192 { "max {Int(indent) + 100}" } else { "" }
+    "{" ".repeat(indent % 4)}{sample_parts[kind % sample_parts.size]} {option} {most}"
   })
 
   root = root_of(lines.join("\n"))

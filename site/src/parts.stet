@@ -24,6 +24,7 @@ pub fn Flow.is_row(self) -> Bool { self is :across_if_it_fits | :always_across }
 // With a weight of 0 a part is fixed, and `min` is the width that it's meant to have.
 pub data Sizing {
   min: Pixels = 0,
+  max: Pixels? = none,  // It stretches no further than this.
   weight: Weight = 1,
   label_width: Pixels = 0,
   flow: Flow = :down,
@@ -35,6 +36,9 @@ pub data Sizing {
 // The width of the gaps in a row of `count` children.
 pub fn Sizing.gaps(self, count: Size) -> Pixels { @gap * max(0, count - 1) }
 
+// How much of this width it can stretch to.
+pub fn Sizing.up_to_max(self, width: Pixels) -> Pixels { min(width, @max else width) }
+
 pub type Part {
   pub readonly sketch: Sketch,
   pub readonly sizing: Sizing,
@@ -45,9 +49,10 @@ pub type Part {
   pub readonly least: Pixels,
   // With less room than this, it or something in it overflows.
   pub readonly need: Pixels,
-  // The least width at which it fits with no row stacked, apart from those in fixed parts.
+  // The least width at which it fits with no row stacked, apart from those in fixed parts. It
+  // doesn't ask for more than its `max`, and nor does `need`, unless `least` is more.
   pub readonly unstacked: Pixels,
-  // Whether it, or something in it, is fixed at a width that's too small for its contents.
+  // Whether it, or something in it, has a fixed width or a `max` that's too small for its contents.
   pub readonly never_fits: Bool,
 }
   claim @abreast
@@ -60,21 +65,32 @@ pub type Part {
     or @least == @sizing.label_width + 2 * @sizing.pad
     or (@sizing.flow == :always_across and @least == @abreast)
     or (@sizing.weight == 0 and any child in @children { @least == child.need + 2 * @sizing.pad })
-  claim @need >= @least and every child in @children { @need >= child.need + 2 * @sizing.pad }
-  claim @need == @least or any child in @children { @need == child.need + 2 * @sizing.pad }
+  claim @need >= @least and every child in @children { @need >= @sizing.to_hold(child.need) }
+  claim @need == @least or any child in @children { @need == @sizing.to_hold(child.need) }
   claim @unstacked >= @need
   claim if @sizing.weight == 0 {
     @unstacked == @need
   } else if @sizing.flow is :down | :in_columns {
-    (every child in @children { @unstacked >= child.unstacked + 2 * @sizing.pad })
+    (every child in @children { @unstacked >= @sizing.to_hold(child.unstacked) })
       and (@unstacked == @need
-        or any child in @children { @unstacked == child.unstacked + 2 * @sizing.pad })
+        or any child in @children { @unstacked == @sizing.to_hold(child.unstacked) })
   } else {
     inside = @children.sum(child => child.unstacked) + @sizing.gaps(@children.size)
-    @unstacked == max(@need, inside + 2 * @sizing.pad)
+    @unstacked == max(@need, @sizing.to_hold(inside))
   }
+  // Its unstacked width is no more than its `max`, unless it can't be drawn that narrow.
+  claim if @sizing.max is some(most) { @unstacked <= most or @unstacked == @least }
   claim @never_fits
-    == ((@sizing.weight == 0 and @need > @sizing.min) or @children.any(child => child.never_fits))
+    == ((@sizing.weight == 0 and @need > @sizing.min)
+      or (@sizing.max is some(most)
+        and (@least > most or any child in @children { child.need + 2 * @sizing.pad > most }))
+      or @children.any(child => child.never_fits))
+
+// The width that it asks for, to hold contents that are this wide.
+spec fn Sizing.to_hold(self, inside: Int) -> Int {
+  padded = inside + 2 * @pad
+  if @weight > 0 and @max is some(most) and most < padded { most } else { padded }
+}
 
 pub fn Part.new(take sketch: Sketch, sizing: Sizing, take children: List<Part>) -> Part {
   claim result.sketch == sketch and result.sizing == sizing and result.children == children
@@ -84,11 +100,14 @@ pub fn Part.new(take sketch: Sketch, sizing: Sizing, take children: List<Part>) 
   own = max(sizing.min, sizing.label_width + padding)
   rigid = if sizing.flow == :always_across { max(own, abreast) } else { own }
   widest_child = children.max_by(child => child.need)?.need else 0
-  need = max(rigid, widest_child + padding)
+  whole = max(rigid, widest_child + padding)
 
   // A fixed part grows to hold its contents, so that they don't run over its neighbors.
-  least = if sizing.weight == 0 { need } else { rigid }
-  never_fits = (sizing.weight == 0 and need > sizing.min) or children.any(child => child.never_fits)
+  least = if sizing.weight == 0 { whole } else { rigid }
+  need = max(least, sizing.up_to_max(whole))
+  never_fits = (sizing.weight == 0 and whole > sizing.min)
+    or whole > sizing.up_to_max(whole)
+    or children.any(child => child.never_fits)
 
   unstacked_inside = if sizing.flow.is_row() {
     children.sum(child => child.unstacked) + sizing.gaps(children.size)
@@ -96,7 +115,8 @@ pub fn Part.new(take sketch: Sketch, sizing: Sizing, take children: List<Part>) 
     widest_unstacked(children)
   }
 
-  unstacked = if sizing.weight == 0 { need } else { max(need, unstacked_inside + padding) }
+  wanted = sizing.up_to_max(unstacked_inside + padding)
+  unstacked = if sizing.weight == 0 { need } else { max(need, wanted) }
   Part { sketch, sizing, children, abreast, least, need, unstacked, never_fits }
 }
 

@@ -26,9 +26,9 @@ pub spec data Context {
   link: Text? = none,
 }
 
-// A screen is a stretchy column, with no minimum of its own.
+// A screen is a stretchy column, with no minimum or maximum of its own.
 pub spec fn fills_its_frame(root: Part) -> Bool {
-  root.sizing is Sizing { min: 0, weight: 1, label_width: 0, flow: :down, .. }
+  root.sizing is Sizing { min: 0, max: none, weight: 1, label_width: 0, flow: :down, .. }
 }
 
 pub spec fn is_built_from(definitions: [Definition], screen: Definition, root: Part) -> Bool {

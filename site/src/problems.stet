@@ -9,6 +9,8 @@ pub type Fault =
   | capped_number(option: Text, high: Int)
   | misplaced(what: Text, kind: Text)
   | fixed_and_stretchy
+  | max_without_stretch
+  | min_over_max
   | never_shown
   | unclosed_quote
   | nameless(after: Text)
@@ -35,6 +37,8 @@ pub fn Fault.message(self) -> Text {
       "This number is too large for “{option}”, so it counts as {high}."
     :misplaced(what, kind) => "“{kind}” can't have {what}."
     :fixed_and_stretchy => "“width” makes this fixed, so it can't have “min” or “grow” too."
+    :max_without_stretch => "This doesn't stretch, so its “max” is ignored."
+    :min_over_max => "This has a “min” that's more than its “max”, so the “min” counts."
     :never_shown => "This never shows, since its “from” isn't less than its “under”."
     :unclosed_quote => "This label needs a closing quote."
     :nameless(after) => "“{after}” needs a name after it."

@@ -3,6 +3,7 @@ import ./items { Settings }
 import ./kinds { Kind }
 import ./lettering { Face }
 import ./parts { Flow, Sizing }
+import ./shares { Pixels }
 
 // Unless it's told otherwise, text isn't squeezed narrower than this, where it's hard to read.
 const readable_width = 96
@@ -21,7 +22,14 @@ pub spec fn is_sized_by(kind: Kind, settings: Settings, sizing: Sizing) -> Bool 
       }
   }
 
+  has_max = if sizing.weight > 0 and settings.max is some(stated) {
+    sizing.max is some(most) and most == max(stated, settings.min else 0)
+  } else {
+    sizing.max is none
+  }
+
   has_size
+    and has_max
     and (sizing.flow == :down) == (kind != :row and kind != :grid)
     and (sizing.flow == :in_columns) == (kind == :grid)
     and sizing.max_columns == settings.across
@@ -47,8 +55,16 @@ pub fn sizing_of(kind: Kind, label: Str, settings: Settings) -> Sizing {
     max(max(label_width, usual_min(kind, label)), settings.min else 0)
   }
 
+  // No part may be narrower than its `min`, so that outranks its `max`.
+  most: Pixels? = if weight > 0 and settings.max is some(stated) {
+    max(stated, settings.min else 0)
+  } else {
+    none
+  }
+
   Sizing {
     min: least,
+    max: most,
     weight,
     label_width,
     flow: flow_of(kind, settings.stacks),

@@ -41,6 +41,7 @@ pub spec fn has_sizes(words: [Text], settings: Settings) -> Bool {
 
 pub spec fn has_sizes_up_to(words: [Text], end: Int, settings: Settings) -> Bool {
   settings.min == largest_min(words, end)
+    and settings.max == last_usable(words, end, "max")
     and settings.width == last_given(words, end, "width")
     and settings.grow == last_given(words, end, "grow")
     and settings.from == last_usable(words, end, "from")
