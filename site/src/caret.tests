@@ -30,6 +30,25 @@ test "measuring shows each child's width, and each row's sum" {
   expect tab.count(css(".gauge, #sums")) == 0
 }
 
+test "measuring says what's to spare once every stretchy part is at its max" {
+  tab = open_with("""
+    screen A
+      row
+        field max 240
+        field
+        field grow 2
+      row
+        field max 240
+        field max 300
+    """)
+  tab.click("Desktop")
+  tab.click("Measure")
+  expect tab.texts(css("#sums li")) == [
+    "Line 2 240 + 12 + 268 + 12 + 536 = 1068 px",
+    "Line 6 240 + 12 + 300 = 552 px, with 516 to spare",
+  ]
+}
+
 test "measuring adds up a grid's columns, even those that are empty or not filled" {
   tab = open_with("""
     screen A

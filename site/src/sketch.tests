@@ -133,6 +133,29 @@ test "a fixed part is drawn at its column's left, and empty columns keep their r
   expect drawn_cells(tab, 1100) == "16+258 286+258"
 }
 
+// The left edge and the width of each part that's drawn for a line.
+fn drawn_for(tab: BrowserTab, line: Int) -> Text {
+  left = tab.bounding_box(css("#main")).x
+  boxes = tab.bounding_boxes(css("#main [data-line='{line}']"))
+  boxes.map(box => "{box.x - left}+{box.width}").join(" ")
+}
+
+test "a part with a max is drawn at the left of whatever holds it, unless spaces move it" {
+  tab = open_unzoomed("screen A")
+  for (body, line, expected) in [
+    ("card max 400\n field\n field", 2, "16+400"),
+    ("column\n image max 300", 3, "16+300"),
+    ("card\n image max 300", 3, "32+300"),
+    ("list\n image max 300", 3, "16+300"),
+    ("row\n image max 300\n image min 1060", 3, "16+300"),
+    ("grid 2\n image max 300", 3, "16+300 556+300"),
+    ("row\n space\n card grow 9 max 400\n  field\n space", 4, "350+400"),
+  ] {
+    paste_outline(tab, "screen A\n{body}")
+    expect drawn_for(tab, line) == expected
+  }
+}
+
 test "a navigation bar's links are drawn on one line, on the desktop and on the phone" {
   tab = open_with(navigation_bar)
   for frame in ["main", "phone"] {
