@@ -23,6 +23,14 @@ test "the page opens with a grid, and with links on the desktop and a menu on th
   expect tab.count(css(".overview .failing")) == 0
 }
 
+test "the page opens with a select that stops at its max, on the desktop and the phone" {
+  tab = open_page()
+  tab.resize(2400, 900)
+  for frame in ["main", "phone"] {
+    expect tab.bounding_box(css("#{frame} .kind-select")).width == 200.0
+  }
+}
+
 test "problems are listed by line, until they're mended" {
   tab = open_tab("/")
   expect tab.is_visible("No problems in the outline")

@@ -48,6 +48,18 @@ const topics = [
     explanation: "On a stretchy part, min replaces the usual minimum, up or down. On any other it only widens the part, so use width to make that smaller. Of several mins on a line the largest counts, and for other options the last does. A min or a width above 4000 counts as 4000.",
   },
   Topic {
+    title: "A greatest width",
+    example: """
+      text max 600
+      row
+        space
+        card grow 9 max 400
+          field "Email"
+        space
+      """,
+    explanation: "With max 400, a stretchy part stops stretching at 400 px, padding included, and what's in it is laid out for the width that it gets. In a row, the other stretchy parts share what it leaves, so the spaces here put the card in the middle. If none can take it, the rest of the row is empty. Anywhere else, the part sits at the left. A max squeezes nothing: a larger min wins, and whatever needs more room is flagged. On a part that doesn't stretch, max is reported and ignored.",
+  },
+  Topic {
     title: "Rows inside rows",
     example: """
       row
@@ -56,7 +68,7 @@ const topics = [
           link "Children"
         field "Search" grow 9
       """,
-    explanation: "A stretchy part's unstacked width is the least at which it fits with no row stacked, whether itself or one anywhere inside it. When a row has room for all its parts' unstacked widths, none gets less, and the rest is shared by grow. That goes for nostack rows too. With less room, the rows inside may stack. A fixed part counts at its own width, so rows in it may still stack.",
+    explanation: "A stretchy part's unstacked width is the least at which it fits with no row stacked, whether itself or one anywhere inside it. When a row has room for all its parts' unstacked widths, none gets less, and the rest is shared by grow. That goes for nostack rows too. With less room, the rows inside may stack. A fixed part counts at its own width, and one with a max at no more than that, so rows in either may still stack.",
   },
   Topic {
     title: "Grids",
@@ -68,7 +80,7 @@ const topics = [
         image
         image
       """,
-    explanation: "A grid puts its parts in equal columns, line after line, and a number repeats what's in it. It has as many columns as fit when each has the largest unstacked width among its parts, but no more than it has parts. With across 4 the limit is 4 instead, even if some columns are left empty. A stretchy part fills its column, and any other keeps its width.",
+    explanation: "A grid puts its parts in equal columns, line after line, and a number repeats what's in it. It has as many columns as fit when each has the largest unstacked width among its parts, but no more than it has parts. With across 4 the limit is 4 instead, even if some columns are left empty. A stretchy part fills its column, up to its max, and any other keeps its width.",
   },
   Topic {
     title: "Breakpoints",

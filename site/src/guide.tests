@@ -24,6 +24,7 @@ test "the guide opens and closes" with test_tabs {
   tab = open_page()
   tab.click("Guide")
   expect tab.is_visible("Pieces") and tab.is_visible("Rows inside rows")
+  expect tab.is_visible("A greatest width")
   tab.press("escape")
   expect not tab.is_visible("Pieces")
 }

@@ -5,7 +5,7 @@ screen Walks
   heading "Where will you walk?"
   row
     field "Hill, glen or village" grow 3
-    select "Any length"
+    select "Any length" max 200
     button "Search" primary
   grid across 3 gap 16
     use WalkCard "Ben Lomond" "12 km"
@@ -43,7 +43,7 @@ screen Book
 
 screen Booked
   use TopBar
-  card primary
+  card primary max 400
     icon "check"
     heading "See you on Saturday"
     text "We'll meet at the pier at nine."
