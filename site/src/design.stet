@@ -77,7 +77,7 @@ spec fn is_as_written(definitions: [Definition], screen: Screen, problems: [Prob
     }
 }
 
-// For any text and at any width, every part that's drawn keeps its line's `min`, `width` and link.
+// For any text and at any width, every part that's drawn keeps its line's sizes and link.
 pub proof fn screens_are_drawn_as_stated(text: Str, screen: Screen, width: Pixels) {
   require read_design(text).screens.has(screen)
 

@@ -9,7 +9,8 @@ import ./tokens { Token, split_line }
 import ./wording { meets_every_min, options_in }
 
 // Each part that's drawn, at any depth, has the number of a line of the outline, and does what that
-// line says. It's never narrower than its `min` or `width`, nor wider than its `width` unflagged.
+// line says. It's never narrower than its `min` or `width`, nor wider than its `width` or its
+// `max` unflagged.
 pub spec fn is_drawn_as_stated(definitions: [Definition], placed: Placed) -> Bool {
   (any definition in definitions {
     any line in definition.body {
@@ -22,11 +23,20 @@ pub spec fn is_drawn_as_stated(definitions: [Definition], placed: Placed) -> Boo
 spec fn has_stated_width(line: Line, placed: Placed) -> Bool {
   stated = line.item.settings
   placed.width >= (stated.min else 0)
+    and (if stated_max(line) is some(most) { placed.width <= most or placed.is_flagged() })
     and if stated.width is some(width) {
       // A line with both is reported, and is fixed at the larger.
       fixed = max(width, stated.min else 0)
       placed.width == fixed or (placed.width > fixed and placed.is_flagged())
     }
+}
+
+// A `max` only counts on a line that stretches, and a larger `min` takes its place.
+spec fn stated_max(line: Line) -> Int? {
+  stated = line.item.settings
+  :part(kind) = line.item.subject else return none
+  if stated.width is not none or (stated.grow else u16(kind.stretches)) == 0 { return none }
+  Int(max(try stated.max, stated.min else 0))
 }
 
 // A line draws its own part, with its link, and a list draws its labels too. A `use` draws nothing
@@ -60,6 +70,7 @@ pub spec fn is_sized_as_stated(definitions: [Definition], part: Part) -> Bool {
 spec fn has_stated_sizing(line: Line, sizing: Sizing) -> Bool {
   stated = line.item.settings
   sizing.min >= (stated.min else 0)
+    and (if stated_max(line) is some(most) { sizing.max == most })
     and if stated.width is some(width) {
       sizing.weight == 0 and sizing.min == max(width, stated.min else 0)
     }

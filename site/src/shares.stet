@@ -50,17 +50,33 @@ pub fn share_out(room: Pixels, demands: [Demand]) -> List<Pixels> {
 
   // Capping a child leaves more for the others, so it stays capped, but a starved one may recover.
   var capped: List<Demand> = demands
+  var held = hold_starved(room, capped)
   loop {
-    held = hold_starved(room, capped)
-    (free, whole) = pool(room, held)
-    if not capped.any(demand => is_overfed(demand, free, whole)) {
-      widths = divide(room, held)
-      proof one_rate_is_fair(demands, widths, free, whole)
-      return widths
+    invariant capped.size == demands.size and are_held(room, capped, held)
+    invariant every i in 0..demands.size {
+      capped[i] == demands[i]
+        or is_capped(demands[i], capped[i], room - fixed_width(held), total_weight(held))
     }
 
+    (free, whole) = pool(room, held)
+    if not capped.any(demand => is_overfed(demand, free, whole)) { break }
+
+    spec before = held
     capped = capped.map(demand => cap_if_overfed(demand, free, whole))
+    proof leaves_room(room, before, capped)
+    held = hold_starved(room, capped)
+    proof rate_rises(room, before, held)
+    prove every i in 0..demands.size {
+      capped[i] == demands[i]
+        or is_capped(demands[i], capped[i], room - fixed_width(held), total_weight(held))
+    } by {
+      stays_capped(demands[i], capped[i], free, whole, room - fixed_width(held), total_weight(held))
+    }
   }
+
+  widths = divide(room, held)
+  proof one_rate_is_fair(demands, widths, room - fixed_width(held), total_weight(held))
+  widths
 }
 
 // Whether its share is over its maximum, when `free` pixels go to weights that add up to `whole`.
@@ -79,6 +95,7 @@ fn cap_if_overfed(demand: Demand, free: Int, whole: Int) -> Demand {
 // Fixes each child whose share would be under its minimum.
 fn hold_starved(room: Pixels, demands: [Demand]) -> List<Demand> {
   proved require demands.sum(demand => demand.least) <= room
+  claim are_held(room, demands, result)
 
   var held: List<Demand> = demands
   while find_starved(room, held) is some(starved) {
