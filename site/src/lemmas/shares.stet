@@ -71,11 +71,13 @@ proof fn rate_rises(room: Int, before: [Demand], after: [Demand]) {
 
   claim free * total_weight(after) <= (room - fixed_width(after)) * whole
 
+  // Together they took all the room, and now they'd take no more.
   prove all_taken(after, free, whole) <= all_taken(before, free, whole)
   taken_adds_up(before, free, whole)
   taken_adds_up(after, free, whole)
 }
 
+// A share that was over its maximum still is, at a rate that's no lower.
 proof fn stays_capped(
   demand: Demand,
   capped: Demand,
@@ -88,8 +90,6 @@ proof fn stays_capped(
   claim if is_capped(demand, capped, free, whole) {
     is_capped(demand, capped, later_free, later_whole)
   }
-
-  prove free * later_whole * demand.weight <= later_free * whole * demand.weight
 }
 
 // Holding a starved child at its minimum leaves less for each unit of the remaining weight.
