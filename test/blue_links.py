@@ -22,6 +22,9 @@ EVERYDAY = [
 LABELS = ['"Go"', '"1"', '""', '" "', '"."', '"😀"', '"1️⃣"']
 CONTENTS = ["", "\n text", "\n image height 20", '\n tag "New" primary grow']
 
+# The link sticks out of a part with a max, and the image is drawn over it.
+COVERED = ["row gap 0\n column max 1\n  row nostack\n   avatar\n   link @\n image height 40"]
+
 MARGIN = 6  # How far outside a part its blue may be. The parts are 16 px apart.
 ENOUGH = 20  # Fewer blue pixels than this would be missed.
 
@@ -125,7 +128,7 @@ def faults_in(cases):
 
 
 # A picture can be at most 8000 px tall, so it takes two.
-all_cases = EVERYDAY + list(every_kind())
+all_cases = EVERYDAY + COVERED + list(every_kind())
 half = len(all_cases) // 2
 faults = [*faults_in(all_cases[:half]), *faults_in(all_cases[half:])]
 sys.exit("\n".join(faults) or 0)

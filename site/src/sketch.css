@@ -165,9 +165,12 @@
 }
 :is(.kind-row, .kind-column, .kind-grid, .kind-list):has(> .hotspot) { color: var(--link) }
 
-/* These two are raised, so that nothing in the part or beside it can cover them. */
+/* This and the ring are raised, so that nothing in the part or beside it can cover them. */
 .kind-card:has(> .hotspot)::before { z-index: 1; border-color: var(--link) }
-.ringed:not(.broken)::before {
+
+/* What sticks out of a part with a max may be under its neighbor, so its links are ringed too. */
+.ringed:not(.broken)::before,
+:is(.across, .kind-grid) .has-max .flagged .hotspot:not(.broken)::before {
   content: "";
   position: absolute;
   z-index: 1;

@@ -27,6 +27,7 @@ view DrawnPart(placed: Placed, has_gauge: Bool = false) {
     class.across={placed.is_across}
     class.stressed={sketch.is_primary}
     class.stand-in={sketch.is_stand_in}
+    class.has-max={placed.sizing.max is not none}
     class.flagged={placed.is_flagged()}
     class.at-caret={caret.line == sketch.line}
     role="presentation"
