@@ -38,7 +38,7 @@ The ticket for `max` doesn't settle these. Each says what the page does today.
 
 ## How it lays things out
 
-- Stretchy parts share what the fixed ones leave, in proportion to their `grow`. One that would fall below its minimum is held there. A row with no `width` is a stretchy part, but its children only fill it if one of them stretches too. A row with only fixed parts leaves the rest empty, and its gaps never widen.
+- Stretchy parts share what the fixed ones leave, in proportion to their `grow`. One that would fall below its minimum is held there, and so is one that would pass its `max`. A row with no `width` is a stretchy part, but its children only fill it if one of them stretches too. A row with only fixed parts leaves the rest empty, and its gaps never widen.
 - A row stacks when its children can't all have the least that they need, unless it says `nostack`.
 - A stretchy part's *unstacked width* is the least at which it fits with no row stacked, whether itself or one at any depth inside it, through columns, grids, cards, lists and pieces. A fixed part counts at its own width, and one with a `max` at no more than that, so rows inside either may still stack.
 - When a row has room for its gaps, its padding and every child's unstacked width, no child gets less. One whose share by `grow` would be too small is held at its unstacked width, and the others share the rest. That goes for `nostack` rows and fixed ones too. With less room, the children are only held at the least that they need, so a row inside a row may stack first.
@@ -104,7 +104,7 @@ The ticket for `max` doesn't settle these. Each says what the page does today.
 
 ## What it shows
 
-- Every link that can be clicked through to a screen shows blue, without the pointer or the focus. A part's own border, picture or letters turn blue. One that has none gets a blue ring, as every linked row, column, grid and list does. No part changes its size for that. A link to a missing screen has a dashed red line in place of the ring, and Measure turns links off.
+- Every link that can be clicked through to a screen shows blue, without the pointer or the focus. A part's own border, picture or letters turn blue. One that has none gets a blue ring, as every linked row, column, grid and list does. So does one that sticks out of a part with a `max` in a row or a grid, where a neighbor may cover it. No part changes its size for that. A link to a missing screen has a dashed red line in place of the ring, and Measure turns links off.
 - A screen that's cut short says so, without scrolling, in the preview, in Present, in a shared link and in All screens. Nothing says that it fits. Overflows among the parts that are drawn are still flagged and blamed.
 - Undo and Redo carry on through Present, and through any change in the window's width.
 
@@ -123,10 +123,10 @@ The proofs begin with each line's words, labels and arrows, and end with the lay
 **From a line to its part,** for every outline:
 
 - Reading loses, invents and reorders no line. Each one that isn't blank or a comment begins a screen or a piece, belongs to the nearest one above it, or is reported as outside any. None ends up inside a control or a `use`. (outline.stet, outline_rules.stet)
-- A line is read with the kind or the piece that it names, and its link. A part's line is read with its largest `min`, its last `width` and `grow`, and its last usable `from` and `under`. A `min` or a `width` above 4,000 counts as 4,000. If a `min` or a `width` isn't kept just as it's written, the line is reported. A line whose kind is unknown is read as a column, and of its sizes only the `min` is sure to be met. After `screen`, `piece`, `use` or an arrow, those words are part of a name. (items.stet, wording.stet, outline_rules.stet)
-- Every screen is a stretchy column, with no minimum of its own. (design.stet, plan.stet)
-- Unless it's both marked for the views and reported as cut short, a screen has just the parts that its lines, lists, grids and pieces ask for, in order, counting hidden ones. A line's own part has that line's number, kind, `min`, `width`, `grow`, `from`, `under` and link. The link on a `use` goes to the piece's outermost parts, unless they have their own or stand in for a piece that can't be drawn. (design.stet, expand.stet, plan.stet, sizing.stet)
-- At any width, and even on a screen that's cut short, the part that's laid out for a line has that line's link, `from` and `under`, and is at least as wide as its `min`. With a `width`, it's exactly that wide, or is wider and flagged. With both, the larger counts as its `width`. (design.stet, origins.stet)
+- A line is read with the kind or the piece that it names, and its link. A part's line is read with its largest `min`, its last `width` and `grow`, and its last usable `max`, `from` and `under`. A `min` or a `width` above 4,000 counts as 4,000. If a `min` or a `width` isn't kept just as it's written, the line is reported. A line whose kind is unknown is read as a column, and of its sizes only the `min` is sure to be met. After `screen`, `piece`, `use` or an arrow, those words are part of a name. (items.stet, wording.stet, outline_rules.stet)
+- Every screen is a stretchy column, with no minimum or `max` of its own. (design.stet, plan.stet)
+- Unless it's both marked for the views and reported as cut short, a screen has just the parts that its lines, lists, grids and pieces ask for, in order, counting hidden ones. A line's own part has that line's number, kind, `min`, `width`, `grow`, `from`, `under` and link. It has a `max` just when it stretches and its line has one, which a larger `min` raises. The link on a `use` goes to the piece's outermost parts, unless they have their own or stand in for a piece that can't be drawn. (design.stet, expand.stet, plan.stet, sizing.stet)
+- At any width, and even on a screen that's cut short, the part that's laid out for a line has that line's link, `from` and `under`, and is at least as wide as its `min`. With a `width`, it's exactly that wide, or is wider and flagged. With both, the larger counts as its `width`. If it stretches, it's no wider than its `max`, or its `min` if that's larger, unless it's flagged. (design.stet, origins.stet)
 - That part is never narrower than any `min` that's typed on its line, where one above 4,000 counts as 4,000. A list's `min` is for the list and not its labels, and a `use` can't have one. (design.stet, origins.stet, wording.stet)
 - A part that doesn't stretch is sized as it would be without its `min`, unless that's wider. (sizing.stet)
 
@@ -140,13 +140,14 @@ The proofs begin with each line's words, labels and arrows, and end with the lay
 
 - Each placed part has the sizing, line and link of the matching part of the tree, in order. (layout.stet)
 - A grid's columns, gaps and padding add up to its width in whole pixels. No two columns differ by more than one, and the wider ones are on the left. (layout.stet, columns.stet)
-- A grid has the most columns that fit its largest unstacked width, up to its limit, and at least one. Its parts take them in turn. Unless it's flagged, a stretchy part fills its column, and any other keeps its width and fits in it. A grid's least and unstacked widths follow the same rule as a column's. (layout.stet, columns.stet, parts.stet)
-- When a row with a stretchy child is side by side, its children, gaps and padding add up to its width in whole pixels. No row's come to more. (layout.stet, shares.stet)
+- A grid has the most columns that fit its largest unstacked width, up to its limit, and at least one. Its parts take them in turn. Unless it's flagged, a stretchy part fills its column up to its `max`, and any other keeps its width and fits in it. A grid's least and unstacked widths follow the same rule as a column's. (layout.stet, columns.stet, parts.stet)
+- No part stretches past its `max`. One that's wider is flagged, and is as narrow as it can be. Its unstacked width is no more than its `max`, unless it can't be that narrow. (layout.stet, parts.stet)
+- When a row is side by side, and has a stretchy child that hasn't reached a `max`, its children, gaps and padding add up to its width in whole pixels. No row's come to more. (layout.stet, shares.stet)
 - A row that may stack does so exactly when its children's needs don't fit, and a `nostack` row never does. (layout.stet, parts.stet)
-- On a screen that's at least as wide as its unstacked width, no row stacks, unless it's fixed or inside a fixed part. On any narrower one, a row outside the fixed parts stacks, or something overflows. (layout.stet, parts.stet)
+- On a screen that's at least as wide as its unstacked width, no row stacks, unless it's fixed or at its `max`, or is inside a part that is. On any narrower one, some other row stacks, or something overflows. (layout.stet, parts.stet)
 - When a row is side by side, and has room for all its children's unstacked widths, each gets at least that. With less room, each is only held at the least that it needs. (layout.stet)
-- Shares follow `grow`. A child that has more than it's held at isn't ahead of any other, for its `grow`, by more than a pixel's rounding in each. (layout.stet, shares.stet)
-- No part is narrower than its minimum. A part is flagged exactly when it sticks out of its parent or outgrows its fixed width, and by then it's as narrow as it can be. Only a fixed part or a `nostack` row is flagged for what's in it. (layout.stet, parts.stet)
+- Shares follow `grow`. A child that has more than it's held at isn't ahead of any other that can still stretch, for its `grow`, by more than a pixel's rounding in each. (layout.stet, shares.stet)
+- No part is narrower than its minimum. A part is flagged exactly when it sticks out of its parent or outgrows its fixed width or its `max`, and by then it's as narrow as it can be. Only a fixed part or a `nostack` row is flagged for what's in it. (layout.stet, parts.stet)
 - The lines that are blamed are just those of the flagged parts. Each is listed once for a frame, with its worst overflow, and the worst comes first. (overflow.stet)
 
 **The reports,** for every outline:
@@ -164,14 +165,14 @@ The proofs begin with each line's words, labels and arrows, and end with the lay
 
 - That the lines are those that the field shows.
 - Splitting a line into words, labels and arrows, and which line its indent puts it inside.
-- Reading labels, a list's or a grid's number, the options other than `min`, `width`, `grow`, `from` and `under`, and the breakpoints of a line whose kind is unknown.
+- Reading labels, a list's or a grid's number, the options other than `min`, `max`, `width`, `grow`, `from` and `under`, and the `max` and the breakpoints of a line whose kind is unknown.
 - Filling in blanks, measuring labels, a part's `height`, each kind's defaults, and the screen's own padding.
 - That a screen is only marked as cut short past its limits, which parts it then keeps, and that each view says so.
 - Which child of a row gets an odd pixel.
-- All the other reports, including those of a faulty `from`, `under` or `across`, and the wording of every one.
+- All the other reports, including those of a faulty or ignored `max`, a faulty `from`, `under` or `across`, and the wording of every one.
 - That each frame and thumbnail is laid out for its own width, that the verdict, the ruler and All screens give the ranges that were found, and at which width a range is blamed.
 - Which screens can be reached, and at which widths.
-- That the page draws each part with the width, column, flag and link that were worked out, that Measure adds them up, that labels fit, and where a blamed line's highlight is drawn.
+- That the page draws each part with the width, column, flag and link that were worked out, that one with a `max` sits at the left, that Measure adds them up, that labels fit, and where a blamed line's highlight is drawn.
 - That every kind of link shows blue and keeps its size, which test/blue_links.py checks in pictures.
 - That the top bar and the toolbar, with all of the Width box's number, fit in windows from 320 px up.
 - That a drag is given the right distance, zoom and tops.
