@@ -118,16 +118,22 @@ The ticket for `max` doesn't settle these. Each says what the page does today.
 
 ## What's proved
 
-The proofs begin with each line's words, labels and arrows, and end with the layout and the reports that are handed to the views. They don't say that the code can't panic, and they only cover calls that return. None of these rules is only checked at run time.
+The proofs begin once a line has been split into words, labels and arrows. They end with the widths, flags, links and reports that are worked out for the page to draw. So these gaps go for every rule below:
+
+- A label's width is an estimate. A label that's drawn wider than that can stick out with no flag, on a screen that's said to fit.
+- What the page draws, and where a click goes, are only tested.
+- Nothing proves that the code can't panic or hang.
+
+REVIEWS.md has cases of the first two.
 
 **From a line to its part,** for every outline:
 
 - Reading loses, invents and reorders no line. Each one that isn't blank or a comment begins a screen or a piece, belongs to the nearest one above it, or is reported as outside any. None ends up inside a control or a `use`. (outline.stet, outline_rules.stet)
-- A line is read with the kind or the piece that it names, and its link. A part's line is read with its largest `min`, its last `width` and `grow`, and its last usable `max`, `from` and `under`. A `min` or a `width` above 4,000 counts as 4,000. If a `min` or a `width` isn't kept just as it's written, the line is reported. A line whose kind is unknown is read as a column, and of its sizes only the `min` is sure to be met. After `screen`, `piece`, `use` or an arrow, those words are part of a name. (items.stet, wording.stet, outline_rules.stet)
+- A line is read with the kind or the piece that it names, and its link. A part's line is read with its largest `min`, its last `width` and `grow`, and its last usable `max`, `from` and `under`. A `min` or a `width` above 4,000 counts as 4,000. If a `min` or a `width` isn't kept just as it's written, the line is reported. A line whose kind is unknown is read as a column, and only its `min` is proved to be kept. After `screen`, `piece`, `use` or an arrow, a word such as `min` is part of a name. (items.stet, wording.stet, outline_rules.stet)
 - Every screen is a stretchy column, with no minimum or `max` of its own. (design.stet, plan.stet)
-- Unless it's both marked for the views and reported as cut short, a screen has just the parts that its lines, lists, grids and pieces ask for, in order, counting hidden ones. A line's own part has that line's number, kind, `min`, `width`, `grow`, `from`, `under` and link. It has a `max` just when it stretches and its line has one, which a larger `min` raises. The link on a `use` goes to the piece's outermost parts, unless they have their own or stand in for a piece that can't be drawn. (design.stet, expand.stet, plan.stet, sizing.stet)
+- Unless it's marked and reported as cut short, a screen has just the parts that its lines, lists, grids and pieces ask for, in order, counting hidden ones. Each has its line's number, kind, `min`, `width`, `grow`, `from`, `under` and link. A stretchy part has its line's `max` too, which a larger `min` raises, and no other part has one. The link on a `use` goes to those of the piece's outermost parts that have none, but not to the notice that replaces a missing or looping piece. (design.stet, expand.stet, plan.stet, sizing.stet)
 - At any width, and even on a screen that's cut short, the part that's laid out for a line has that line's link, `from` and `under`, and is at least as wide as its `min`. With a `width`, it's exactly that wide, or is wider and flagged. With both, the larger counts as its `width`. If it stretches, it's no wider than its `max`, or its `min` if that's larger, unless it's flagged. (design.stet, origins.stet)
-- That part is never narrower than any `min` that's typed on its line, where one above 4,000 counts as 4,000. A list's `min` is for the list and not its labels, and a `use` can't have one. (design.stet, origins.stet, wording.stet)
+- That part is never narrower than any `min` on its line that's a plain whole number, where one above 4,000 counts as 4,000. Any other, such as `min 1,000`, is only reported. A list's `min` is for the list and not its labels, and a `use` can't have one. (design.stet, origins.stet, wording.stet)
 - A part that doesn't stretch is sized as it would be without its `min`, unless that's wider. (sizing.stet)
 
 **Breakpoints,** for every tree of parts, at every width and depth:
@@ -138,28 +144,30 @@ The proofs begin with each line's words, labels and arrows, and end with the lay
 
 **The layout,** for every tree of shown parts, at every width and depth:
 
-- Each placed part has the sizing, line and link of the matching part of the tree, in order. (layout.stet)
+- Laying out adds, drops and moves no part, and each keeps its options, its line and its link. (layout.stet)
 - A grid's columns, gaps and padding add up to its width in whole pixels. No two columns differ by more than one, and the wider ones are on the left. (layout.stet, columns.stet)
 - A grid has the most columns that fit its largest unstacked width, up to its limit, and at least one. Its parts take them in turn. Unless it's flagged, a stretchy part fills its column up to its `max`, and any other keeps its width and fits in it. A grid's least and unstacked widths follow the same rule as a column's. (layout.stet, columns.stet, parts.stet)
-- No part stretches past its `max`. One that's wider is flagged, and is as narrow as it can be. Its unstacked width is no more than its `max`, unless it can't be that narrow. (layout.stet, parts.stet)
-- When a row is side by side, and has a stretchy child that hasn't reached a `max`, its children, gaps and padding add up to its width in whole pixels. No row's come to more. (layout.stet, shares.stet)
+- No part stretches past its `max`, but its minimum, label, padding or `nostack` can hold it wider, and then it's flagged. A usual minimum counts, so `field max 100` is 120 wide. (layout.stet, parts.stet)
+- Otherwise, a part never asks for more than its `max`, even as its unstacked width. Whatever is too wide for it sticks out and is flagged, and may overlap a neighbor. (layout.stet, parts.stet)
+- When a row is side by side, and has a stretchy child that hasn't reached a `max`, its children, gaps and padding add up to its width in whole pixels. In any other row that's side by side, they come to no more than its width. (layout.stet, shares.stet)
 - A row that may stack does so exactly when its children's needs don't fit, and a `nostack` row never does. (layout.stet, parts.stet)
-- On a screen that's at least as wide as its unstacked width, no row stacks, unless it's fixed or at its `max`, or is inside a part that is. On any narrower one, some other row stacks, or something overflows. (layout.stet, parts.stet)
+- On a screen that's at least as wide as its unstacked width, no row stacks, unless it's fixed or at its `max`, or is inside a part that is. On any narrower screen, a row outside those parts stacks, or something overflows. (layout.stet, parts.stet)
 - When a row is side by side, and has room for all its children's unstacked widths, each gets at least that. With less room, each is only held at the least that it needs. (layout.stet)
-- Shares follow `grow`. A child that has more than it's held at isn't ahead of any other that can still stretch, for its `grow`, by more than a pixel's rounding in each. (layout.stet, shares.stet)
-- No part is narrower than its minimum. A part is flagged exactly when it sticks out of its parent or outgrows its fixed width or its `max`, and by then it's as narrow as it can be. Only a fixed part or a `nostack` row is flagged for what's in it. (layout.stet, parts.stet)
+- A row's stretchy children share in proportion to their `grow`, to within a pixel each. A child only gets more than its share when it's held at its least or its unstacked width, and only gets less when it's at its `max`. (layout.stet, shares.stet)
+- No part is narrower than its minimum. A part is flagged exactly when it sticks out of its parent or outgrows its fixed width or its `max`, and by then it's down to its least width. Only a fixed part or a `nostack` row is flagged for what's in it. (layout.stet, parts.stet)
 - The lines that are blamed are just those of the flagged parts. Each is listed once for a frame, with its worst overflow, and the worst comes first. (overflow.stet)
 
 **The reports,** for every outline:
 
 - Every link from inside a screen or a piece to a missing screen is reported with its line, and no other link is reported as missing. (references.stet, design.stet)
-- Wherever an arrow is typed, even on a screen's or a piece's own line, it makes a link to a screen that exists, or else its line is reported. (design.stet, outline_rules.stet)
+- Every arrow outside quotes and comments names a screen that exists, or else its line is reported. That doesn't mean that there's something to click: the link on a `use` is dropped, with no report, if the piece's outermost parts all have their own. (design.stet, outline_rules.stet)
 - Every piece that contains itself is reported, however many other pieces lie between. (loops.stet, references.stet, design.stet)
 - No other piece is said to contain itself, in the problems or in a sketch, and the loop that a report names is a real one. (references.stet, design.stet, origins.stet)
 
 **The preview's edge,** at any zoom:
 
-- The width that's worked out for a drag follows the pointer, unless that's past a limit, or less than 20 px past the top of a range. Where a run of tops take turns, the pointer is past the first by less than 20 px for each. In a drag that began wider than a top, no move of up to 10 px on the display, which is an arrow key's step, can skip it. A faster move can. (scale.stet)
+- The edge follows the pointer from 32 to 9,999 px, except while it's caught at the top of a range. It lets go before the pointer is 20 px past, or 20 px for each top where several are close together. (scale.stet)
+- A drag inward can't skip the top of a range if it moves at most 10 px on the display at a time, as an arrow key does. A faster one can. (scale.stet)
 
 ## What's only tested
 
@@ -168,6 +176,7 @@ The proofs begin with each line's words, labels and arrows, and end with the lay
 - Reading labels, a list's or a grid's number, the options other than `min`, `max`, `width`, `grow`, `from` and `under`, and the `max` and the breakpoints of a line whose kind is unknown.
 - Filling in blanks, measuring labels, a part's `height`, each kind's defaults, and the screen's own padding.
 - That a screen is only marked as cut short past its limits, which parts it then keeps, and that each view says so.
+- That a stretchy part fills a screen, a column, a card, a list or a stacked row, up to its `max`. There it's only proved to fit or be flagged, and to keep to its minimum and its `max`.
 - Which child of a row gets an odd pixel.
 - All the other reports, including those of a faulty or ignored `max`, a faulty `from`, `under` or `across`, and the wording of every one.
 - That each frame and thumbnail is laid out for its own width, that the verdict, the ruler and All screens give the ranges that were found, and at which width a range is blamed.
