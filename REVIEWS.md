@@ -1,5 +1,48 @@
 # Reviews
 
+## 2027-01-08, of b1945e6
+
+A second review of the same code, which looks where the one below didn't. I drove the built page in Chromium, and found two more bugs. The three below haven't been fixed.
+
+### Bugs, worst first
+
+**1. Ctrl+Z while the Guide is open throws away a step of Undo, so deleted work can't be got back.**
+
+- Input: select all of the outline, and press Backspace. Open the Guide, and press Ctrl+Z. Close the Guide, click in the outline, and press Ctrl+Z again.
+- Right answer: one of the two presses brings the outline back, as the second does if the first is left out. It's the browser's only copy, and README.md names only a reload as losing Undo.
+- What it did: the outline stayed empty, through more Undos and Redos, and after a reload.
+- The steps before the lost one still run, and make text that nobody wrote. Type `screen Mine` in an empty outline, and press Ctrl+Z once with the Guide open. Three Undos then give `screen Mie`, `screen Me` and `screene`, which is saved.
+- Share, All screens and "Replace your outline?" lose a step too. Present doesn't. Unlike the first bug below, this needs no outline to be replaced.
+
+**2. A drag that goes out past an overflow doesn't catch on its way back in.**
+
+- Input: `image width 400` under `screen A`, on Phone, where the first overflow is at 431 px. Drag the edge out to 455, and without letting go, drag it back in, 5 px at a time.
+- Right answer: it catches at 431, as a drag that begins at 455 does. README.md says that a drag inward catches at each top. It even lists as proved that one can't skip a top in moves of at most 10 px, though that claim is only about tops below the width where the drag began.
+- What it did: it went 440, 435, 430, 425, with no catch, and never showed 431. The verdict still gave the right number.
+- A drag that begins at the top itself, after Show me, doesn't catch there either. So it happens whenever someone widens an overflowing preview until it fits, and eases back to find the place.
+
+### For the owner to decide
+
+I saw each of these, and README.md names none of them.
+
+- **Should a label be able to hold quotes?** `text "Tap “Save” to go on"` is drawn as "Tap", with two reports that don't say why. A curly quote ends a label that began with a straight one, and `\"` does too.
+- **Should a line break at a hyphen or a dash?** `text "https://example.com/a-very-long-address-that-would-wrap-at-hyphens"` counts as one word of 498 px, so it's flagged on the phone. So are words joined by "—".
+- **Should a misspelled blank be reported?** In `piece Q {title}`, `text "{titel}"` is drawn just so, with "No problems in the outline". `piece Q {a} {a}` drops its first label, also with no report.
+- **Should the current screen's tab be scrolled into view?** With twelve screens in a 1440 px window, a link to the last leaves its tab out of sight, and nothing else shows its name.
+- **Should the preview's edge cover a link that sticks out?** On Phone, in a `row nostack` of `field min 348` and `icon "menu" -> B`, the blue icon lies under the edge's handle, and a click on it does nothing. The row is flagged.
+- **Should All screens have a limit?** It took 2.5 s to open with 200 screens of 50 parts, and 35 s or more with 200 of 1,200.
+
+### Tried, and found sound
+
+- 300 random outlines with labels, heights and links, each put in over the last. Each was drawn just as it is from scratch. No label left its part, and nothing stuck out above or below. The middle of each innermost link took its click, except for one under the handle.
+- Emulated touch screens, the size of a phone and a tablet, with taps and a drag. Dark mode, larger fonts, and the keyboard on links and on the edge.
+- The highlight 1,200 lines down, at display scales of 67%, 94% and 138%. A very long line, and a list of 600 problems.
+- Tab, Shift+Tab and their Undo, typing through an input method, and renaming a screen that's been visited.
+- Saving: a tab that comes back by Back or from being frozen after another has edited, fast typing beside a slow second tab, a crashed tab, and storage turned off. A download is the outline, byte for byte.
+- Shared links with escaped slashes or a trailing full stop, and Back while Edit a copy is asking.
+
+I tried no other browser, and no real touch screen.
+
 ## 2027-01-08, of d50cf17
 
 I drove the built page in Chromium, and found three bugs. None is in the layout's arithmetic.
