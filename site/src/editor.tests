@@ -1,5 +1,6 @@
 import test_tabs { BrowserTab, css, role }
-import ./helpers { open_with, set_width, words }
+import ./helpers { open_page, open_with, set_width, words }
+import ./samples { Sample }
 import ./share_link { to_fragment }
 
 with test_tabs
@@ -103,4 +104,32 @@ test "Undo and Redo carry on through anything but an edit or a reload" {
   expect_undo(tab)
   wander(tab, steps)
   expect_redo(tab)
+}
+
+test "Undo with the Guide open doesn't lose an outline that was deleted" {
+  tab = open_page()
+  tab.press_in("Outline", "ctrl+a")
+  tab.press("backspace")
+  tab.click("Guide")
+  tab.press("ctrl+z")
+  tab.press("escape")
+  expect tab.value("Outline") == ""
+  tab.click("Outline")
+  tab.press("ctrl+z")
+  expect tab.value("Outline") == Sample.walks.outline
+}
+
+test "Undo doesn't add the example to a new outline" {
+  tab = open_page()
+  tab.press_in("Outline", "ctrl+a")
+  tab.paste("Outline", "screen Mine")
+  expect tab.value("Outline") == "screen Mine"
+  tab.click("File")
+  tab.click("New outline")
+  tab.click("Replace it")
+  tab.click("Outline")
+  tab.press("ctrl+z")
+  expect tab.value("Outline") == Sample.blank.outline
+  tab.reload()
+  expect tab.value("Outline") == Sample.blank.outline
 }
