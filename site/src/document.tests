@@ -1,6 +1,5 @@
 import test_tabs { BrowserTab, css, wait }
-import ./helpers { open_page, open_with, paste_outline, words }
-import ./share_link { to_fragment }
+import ./helpers { Change, change_outline, open_page, open_with, paste_outline, words }
 
 with test_tabs
 
@@ -68,24 +67,6 @@ test "the browser asks before a reload loses an outline that couldn't be saved" 
   paste_outline(tab, mine)
   tab.reload()
   expect tab.browser_messages() == ["Leave site?"]
-}
-
-type Change = typing | opening_a_file | copying_a_shared_link
-
-fn change_outline(tab: BrowserTab, how: Change, outline: Str) {
-  match how {
-    :typing => paste_outline(tab, outline)
-    :opening_a_file => {
-      tab.add_file("new.txt", "text/plain", outline.bytes)
-      tab.type("File to open", "new.txt")
-    }
-    :copying_a_shared_link => {
-      tab.visit("/#{to_fragment(outline)}")
-      tab.click("Edit a copy")
-    }
-  }
-
-  if tab.is_visible("Replace it") { tab.click("Replace it") }
 }
 
 test "there's a warning, and a question on leaving, just when work would be lost" {

@@ -1,5 +1,5 @@
-import test_tabs { BrowserTab, css, role }
-import ./helpers { open_page, open_with, set_width, words }
+import test_tabs { BrowserTab, css, role, wait }
+import ./helpers { Change, change_outline, open_page, open_with, set_width, words }
 import ./samples { Sample }
 import ./share_link { to_fragment }
 
@@ -132,4 +132,67 @@ test "Undo doesn't add the example to a new outline" {
   expect tab.value("Outline") == Sample.blank.outline
   tab.reload()
   expect tab.value("Outline") == Sample.blank.outline
+}
+
+// Each is a step after the one before. Between them they add, delete and paste over text.
+const drafts: List<Text> = [Sample.walks.outline, "", whole, shortened, "screen Mine"]
+
+// This leaves `shortened` in the field, with steps both to undo and to redo.
+fn write_drafts() -> BrowserTab {
+  tab = open_page()
+  tab.press_in("Outline", "ctrl+a")
+  tab.press("backspace")
+  tab.paste("Outline", whole)
+  tab.press("shift+home")
+  tab.press("backspace")
+  tab.press("ctrl+a")
+  tab.paste("Outline", "screen Mine")
+  tab.press("ctrl+z")
+  expect tab.value("Outline") == shortened
+  tab
+}
+
+// The outlines that more Undos than there are steps, and then as many Redos, go through.
+fn undo_and_redo_all(tab: BrowserTab) -> List<Text> {
+  tab.click("Outline")
+  var seen = [tab.value("Outline")].list()
+  for keys in ["ctrl+z", "ctrl+shift+z"] {
+    for _ in drafts {
+      tab.press(keys)
+      outline = tab.value("Outline")
+      if seen.last() != outline { seen.push(outline) }
+    }
+  }
+
+  seen
+}
+
+test "whichever dialog is open, Undo and Redo leave the outline and all its steps alone" {
+  set_time_limit(120s)
+  tab = write_drafts()
+  tab.click(each("Guide", "Share", "All screens", "File"))
+  if tab.is_visible("New outline") { tab.click("New outline") }
+
+  expect tab.count(css("dialog:modal")) == 1
+  tab.press(each("ctrl+z", "ctrl+shift+z"))
+  expect words(tab) == ["Go"]
+  tab.press("escape")
+  expect undo_and_redo_all(tab) == drafts[..4].reversed() + drafts[1..]
+}
+
+test "however the outline is replaced, Undo and Redo only go through the edits made since" {
+  set_time_limit(120s)
+  tab = write_drafts()
+  new = Sample.blank.outline
+  how = each(Change.all)
+
+  // Typing only replaces the outline if it's done in another tab.
+  change_outline(if how == :typing or each(false, true) { open_page() } else { tab }, how, new)
+  wait(1s)
+  expect undo_and_redo_all(tab) == [new]
+  tab.press("ctrl+a")
+  tab.paste("Outline", whole)
+  expect undo_and_redo_all(tab) == [whole, new, whole]
+  tab.reload()
+  expect tab.value("Outline") == whole
 }

@@ -1,4 +1,5 @@
 import test_tabs { BrowserTab, css, open_blank_tab }
+import ./share_link { to_fragment }
 
 // The links need 308 px to be side by side, which is more than their row's share of a desktop.
 pub const navigation_bar = """
@@ -43,6 +44,24 @@ pub fn open_with(outline: Str) -> BrowserTab {
 pub fn paste_outline(tab: BrowserTab, outline: Str) {
   tab.type("Outline", "")
   tab.paste("Outline", outline)
+}
+
+pub type Change = typing | opening_a_file | copying_a_shared_link
+
+pub fn change_outline(tab: BrowserTab, how: Change, outline: Str) {
+  match how {
+    :typing => paste_outline(tab, outline)
+    :opening_a_file => {
+      tab.add_file("new.txt", "text/plain", outline.bytes)
+      tab.type("File to open", "new.txt")
+    }
+    :copying_a_shared_link => {
+      tab.visit("/#{to_fragment(outline)}")
+      tab.click("Edit a copy")
+    }
+  }
+
+  if tab.is_visible("Replace it") { tab.click("Replace it") }
 }
 
 // The labels that are drawn in the main preview.
