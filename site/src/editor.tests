@@ -134,6 +134,12 @@ test "Undo doesn't add the example to a new outline" {
   expect tab.value("Outline") == Sample.blank.outline
 }
 
+test "Redo brings back all that was written in an emptied field" {
+  tab = open_with(whole)
+  for keys in ["ctrl+z", "ctrl+z", "ctrl+shift+z", "ctrl+shift+z"] { tab.press(keys) }
+  expect tab.value("Outline") == whole
+}
+
 // Each is a step after the one before. Between them they add, delete and paste over text.
 const drafts: List<Text> = [Sample.walks.outline, "", whole, shortened, "screen Mine"]
 
