@@ -106,7 +106,13 @@ The ticket for `max` doesn't settle these. Each says what the page does today.
 
 - Every link that can be clicked through to a screen shows blue, without the pointer or the focus. A part's own border, picture or letters turn blue. One that has none gets a blue ring, as every linked row, column, grid and list does. So does one that sticks out of a part with a `max` in a row or a grid, where a neighbor may cover it. No part changes its size for that. A link to a missing screen has a dashed red line in place of the ring, and Measure turns links off.
 - A screen that's cut short says so, without scrolling, in the preview, in Present, in a shared link and in All screens. Nothing says that it fits. Overflows among the parts that are drawn are still flagged and blamed.
-- Undo and Redo carry on through Present, and through any change in the window's width.
+
+## Undo and Redo
+
+- They never lose a step, and only give whole outlines that you've had. The page keeps the steps itself, since the browser's own can mix two outlines.
+- A run of typing is one step, until a new line, a Tab or a move of the caret. So is a run of Backspaces, or of Deletes. Undo and Redo put the caret where the outline changed.
+- In Present, in a shared link and while a dialog is open, they leave the outline and its steps alone. They carry on afterward, and through any change in the window's width.
+- Replacing the outline, from the File menu or by Edit a copy, is a step, so Undo brings back the one before. When another tab changes the outline, this tab's steps are forgotten, so that Undo can't erase that work.
 
 ## Limits
 
@@ -114,7 +120,7 @@ The ticket for `max` doesn't settle these. Each says what the page does today.
 - A whole outline has no limit. 200 ordinary screens take 0.1 s a keystroke, but a chain of 2,000 pieces takes 5 s, and a label of 10 KB in `list 1499` takes 8 s. So a hostile shared link can freeze its tab.
 - A screen takes longer for each different breakpoint that it has. With 3,000 of them a keystroke takes 0.5 s, and with 750 ranges, or 1,499 grids of 4,000 columns, it takes 1 s.
 - Other scripts have only rough widths, since the numbers must be the same on every machine. A Thai sentence counts as one word, and is flagged where it would wrap. Some Arabic and Armenian letters are wider than their estimate, and could stick out with no flag.
-- Undo and Redo are the browser's own. A reload loses them, and typing in the Width box counts as a step.
+- A reload loses Undo and Redo. Until then, each step keeps a copy of the outline. The browser's menus don't know of the steps, so Redo is gray there, and needs Ctrl+Shift+Z, ⇧⌘Z or Ctrl+Y.
 
 ## What's proved
 
@@ -189,8 +195,8 @@ REVIEWS.md has cases of the first two.
 
 ## Stet's parts
 
-The page uses the look, code_view, panes and its divider, icons, dialog, menus, tabs and toasts. It leaves out these:
+The page uses the look, code_view, panes and its divider, undo, icons, dialog, menus, tabs and toasts, and shortcuts to read a key. It leaves out these:
 
 - extra/zoomable pans and magnifies a picture. Here a drag has to change the layout's width, and the zoom only makes the frames fit.
 - uploads is for sending files, with progress. An outline is read on the spot, and is chosen from a menu item, which its `FileButton` isn't.
-- widgets/shortcuts and tooltips, since there are few commands, and the main ones are labeled wherever there's room.
+- The listener and palette of widgets/shortcuts, and tooltips, since there are few commands, and the main ones are labeled wherever there's room. The listener also leaves Ctrl+Z in a field to the browser.

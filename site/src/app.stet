@@ -5,7 +5,7 @@ import widgets/tabs
 import widgets/toasts
 import ./document
 import ./tour
-import ./editor { Editor }
+import ./editor { Editor, hear_undo_keys }
 import ./mode
 import ./overview { Overview }
 import ./preview { Preview }
@@ -32,7 +32,7 @@ task watch_window {
 }
 
 view Page() {
-  <div class="app">
+  <div class="app" on.keydown={hear_undo_keys(event)}>
     <TopBar/>
     if document.shared == :damaged {
       <p class="alert warning" role="alert">
@@ -55,7 +55,7 @@ view Page() {
   </div>
 }
 
-// The browser keeps Undo and Redo with the outline's field, so this is hidden but never replaced.
+// This is only hidden in Present, so that the panes and the outline's field stay as they were.
 view Workspace() {
   var sizes: List<Int> = []
 

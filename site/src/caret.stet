@@ -11,20 +11,22 @@ pub fn follow() {
 
   // The browser counts in UTF-16, so it has to do the slicing.
   before = String.slice(field.value, 0, field.selection_start)
-  arrive_at(before.bytes.count(byte => byte == '\n') + 1)
+  arrive_after(before)
 }
 
 pub fn leave() { @line = none }
 
-pub fn go_to(number: Int) {
-  lines = document.text.lines()
+pub fn go_to(number: Int) { put_after(document.text.lines()[..number].join("\n")) }
+
+pub fn put_after(before: Str) {
   Window.focus("outline")
-  Window.place_caret("outline", lines[..number].join("\n"))
-  arrive_at(number)
+  Window.place_caret("outline", before)
+  arrive_after(before)
   Window.scroll_into_view("caret-line")
 }
 
-fn arrive_at(number: Int) {
+fn arrive_after(before: Str) {
+  number = before.bytes.count(byte => byte == '\n') + 1
   @line = number
   tour.follow_line(number)
 }

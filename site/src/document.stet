@@ -4,6 +4,7 @@ import storage
 import extra/code_view
 import widgets/dialog
 import ./design { read_design }
+import ./drafts { Direction, Draft, Drafts }
 import ./samples { Sample }
 import ./share_link { from_fragment }
 
@@ -16,6 +17,7 @@ live saved = storage.slot<Text>(
 )
 
 pub var text: Text = @saved.value
+var drafts = Drafts(@text)
 
 // A shared outline is shown in place of the person's own, and is never saved over it.
 pub live shared = from_fragment(router.fragment())
@@ -26,7 +28,12 @@ pub live current = if @shared is :outline(outline) {
   read_design(@text)
 }
 
-fn take_saved() { @text = @saved.value }
+// The steps are forgotten, or Undo would erase the other tab's work.
+fn take_saved() {
+  if @text == @saved.value { return }
+  @text = @saved.value
+  @drafts = Drafts(@text)
+}
 
 task save {
   restart on @text
@@ -51,6 +58,7 @@ pub fn replace_with(given: Text) -> Bool {
     not @text.is_blank() and @text != outline and Sample.all.all(it => it.outline != @text)
   if loses_work and not await confirm_replacing() { return false }
   @text = outline
+  @drafts.keep(Draft { text: outline, caret: outline.size })
   true
 }
 
@@ -62,6 +70,22 @@ fn confirm_replacing() -> Bool {
     decline: "Keep mine",
     is_destructive: true,
   )
+}
+
+pub fn begin_edit(event: TextEvent) { @drafts.begin_edit(event.selection) }
+
+pub fn finish_edit(event: TextEvent) {
+  caret = event.selection?.1 else panic("a textarea has a selection")
+  @drafts.keep(Draft { text: @text, caret }, input_type: event.input_type)
+}
+
+pub fn end_step() { @drafts.end_step() }
+
+// Returns where the caret belongs, if there was a step to take.
+pub fn step(direction: Direction) -> Int? {
+  draft = try @drafts.step(direction)
+  @text = draft.text
+  draft.caret
 }
 
 // The field is here because only this file can change `text`. JSON's colors suit an outline, since

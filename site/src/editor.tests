@@ -129,9 +129,9 @@ test "Undo doesn't add the example to a new outline" {
   tab.click("Replace it")
   tab.click("Outline")
   tab.press("ctrl+z")
-  expect tab.value("Outline") == Sample.blank.outline
+  expect tab.value("Outline") == "screen Mine"
   tab.reload()
-  expect tab.value("Outline") == Sample.blank.outline
+  expect tab.value("Outline") == "screen Mine"
 }
 
 test "Redo brings back all that was written in an emptied field" {
@@ -141,7 +141,7 @@ test "Redo brings back all that was written in an emptied field" {
 }
 
 // Each is a step after the one before. Between them they add, delete and paste over text.
-const drafts: List<Text> = [Sample.walks.outline, "", whole, shortened, "screen Mine"]
+const written: List<Text> = [Sample.walks.outline, "", whole, shortened, "screen Mine"]
 
 // This leaves `shortened` in the field, with steps both to undo and to redo.
 fn write_drafts() -> BrowserTab {
@@ -163,7 +163,7 @@ fn undo_and_redo_all(tab: BrowserTab) -> List<Text> {
   tab.click("Outline")
   var seen = [tab.value("Outline")].list()
   for keys in ["ctrl+z", "ctrl+shift+z"] {
-    for _ in drafts {
+    for _ in written {
       tab.press(keys)
       outline = tab.value("Outline")
       if seen.last() != outline { seen.push(outline) }
@@ -183,22 +183,66 @@ test "whichever dialog is open, Undo and Redo leave the outline and all its step
   tab.press(each("ctrl+z", "ctrl+shift+z"))
   expect words(tab) == ["Go"]
   tab.press("escape")
-  expect undo_and_redo_all(tab) == drafts[..4].reversed() + drafts[1..]
+  expect undo_and_redo_all(tab) == written[..4].reversed() + written[1..]
 }
 
-test "however the outline is replaced, Undo and Redo only go through the edits made since" {
-  set_time_limit(120s)
-  tab = write_drafts()
+// After this, Undo goes from the new outline through `earlier`.
+fn expect_steps_after_replacing(tab: BrowserTab, earlier: [Text]) {
   new = Sample.blank.outline
-  how = each(Change.all)
-
-  // Typing only replaces the outline if it's done in another tab.
-  change_outline(if how == :typing or each(false, true) { open_page() } else { tab }, how, new)
-  wait(1s)
-  expect undo_and_redo_all(tab) == [new]
+  expect undo_and_redo_all(tab) == [new] + earlier + ([new] + earlier).reversed()[1..]
   tab.press("ctrl+a")
   tab.paste("Outline", whole)
-  expect undo_and_redo_all(tab) == [whole, new, whole]
+  tab.press("ctrl+z")
+  expect tab.value("Outline") == new
   tab.reload()
-  expect tab.value("Outline") == whole
+  expect tab.value("Outline") == new
+}
+
+test "however the outline is replaced, Undo brings back the one before, whole" {
+  set_time_limit(120s)
+  tab = write_drafts()
+  change_outline(tab, each(Change.opening_a_file, :copying_a_shared_link), Sample.blank.outline)
+  expect_steps_after_replacing(tab, written[..4].reversed())
+}
+
+test "once another tab has changed the outline, Undo only goes through later edits" {
+  set_time_limit(120s)
+  tab = write_drafts()
+  other = open_page()
+  other.click("Outline")  // A page asks no question until it has been used.
+  change_outline(other, each(Change.all), Sample.blank.outline)
+  wait(1s)
+  expect_steps_after_replacing(tab, [])
+}
+
+test "a run of the same keys is one step, and a new line, Tab or a move begins another" {
+  tab = open_with("screen A")
+  for key in "enter t a g x y backspace backspace home tab end left o".words() { tab.press(key) }
+  for left in ["\n  tag", "\ntag", "\ntagxy", ""] {
+    tab.press("ctrl+z")
+    expect tab.value("Outline") == "screen A{left}"
+  }
+}
+
+test "Undo and Redo work with the focus elsewhere, and put the caret where the change is" {
+  tab = open_with("screen Ä\nscreen B")
+  for key in ["up", "x", "down"] { tab.press(key) }
+  for (keys, name) in [("ctrl+z", "Ä"), ("ctrl+y", "Äx")] {
+    tab.click(role(:tab, "B"))
+    tab.press(keys)
+    expect tab.is_focused("Outline") and tab.texts(css("[aria-selected=true]")) == [name]
+  }
+
+  tab.press("y")
+  expect tab.value("Outline") == "screen Äxy\nscreen B"
+}
+
+test "the Width box undoes its own typing, and costs the outline no step" {
+  tab = write_drafts()
+  tab.press_in("Width", "end")
+  tab.press("backspace")
+  expect tab.value("Width") == "110"
+  tab.press("ctrl+z")
+  expect tab.value("Width") == "1100"
+  expect undo_and_redo_all(tab) == written[..4].reversed() + written[1..]
 }
