@@ -1,3 +1,4 @@
+import ./breakpoints { lay_out }
 import ./design { read_design }
 import ./helpers { navigation_bar }
 import ./overflow { lines_blamed_at }
@@ -263,4 +264,55 @@ test "a list's max is for the list, and a piece's parts have their own" {
   root = screen_of("list \"a\" max 300\n  use P\nuse P\npiece P\n  image max 500")
   expect widths(place(root, 1100)) == [300, 500]
   expect widths(place(root, 1100).children[0]) == [300, 300]
+}
+
+fn row_width(body: Str, frame: Pixels) -> Int { lay_out(screen_of(body), frame).children[0].width }
+
+const two_fields = "\n field max 200\n field max 200"
+
+test "a stretchy row stops where its children do, and overflows no sooner for it" {
+  root = screen_of("row{two_fields}")
+  expect [1100, 444, 443, 375].map(frame => row_width("row{two_fields}", frame))
+    == [412, 412, 411, 343]
+  expect rows_at(root, 1100) == ["200 200"] and rows_at(root, 375) == ["165 166"]
+  expect overflow_ranges(root) == [Range { top: 151 }]
+}
+
+test "such a row keeps to a smaller max, a larger min or a width, with no report" {
+  (options, width, fields) = each(
+    ("min 300", 412, "200 200"),
+    ("max 300", 300, "144 144"),
+    ("max 600", 412, "200 200"),
+    ("min 600", 600, "200 200"),
+    ("min 600 max 800", 600, "200 200"),
+    ("width 600", 600, "200 200"),
+    ("nostack pad 5 gap 20", 430, "200 200"),
+  )
+
+  body = "row {options}{two_fields}"
+  expect row_width(body, 1100) == width and rows_at(screen_of(body), 1100) == [fields]
+  expect read_design("screen A\n{body}").problems == []
+}
+
+test "the width that such a row stops at is its max for the row or the grid around it" {
+  inner = "row\n  field max 200\n  field max 200"
+  root = screen_of("row\n {inner}\n field")
+  expect rows_at(root, 1100) == ["412 644", "200 200"]
+  expect rows_at(root, 768) == ["362 362", "175 175"]
+
+  expect rows_at(screen_of("row\n {inner}\n field max 150"), 1100) == ["412 150", "200 200"]
+  expect row_width("row\n {inner}\n field max 150", 1100) == 574
+  expect widths(grid_at("grid 2\n {inner}", 1100)) == [412, 412]
+}
+
+test "only shown children stop a row, each at its widest, and only if one of them is stretchy" {
+  sometimes = "row\n field max 200\n field from 700"
+  expect row_width(sometimes, 1100) == 1068 and row_width(sometimes, 699) == 200
+  expect rows_at(screen_of(sometimes), 1100) == ["200 856"]
+  expect row_width("row\n field max 200\n button", 1100) == 301
+  expect row_width("row\n button\n button", 1100) == 1068
+
+  cramped = "row\n field max 100\n field max 200"
+  expect row_width(cramped, 1100) == 332 and rows_at(screen_of(cramped), 1100) == ["120 200"]
+  expect lines_blamed_at(screen_of(cramped), 1100) == [3]
 }
