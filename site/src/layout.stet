@@ -14,12 +14,17 @@ pub type Placed {
   pub readonly children: List<Placed>,
   pub readonly has_overflow: Bool,
 }
-  // While a child can stretch, a row's children and gaps add up to its width. None come to more.
+  // A stretchy row's children, gaps and padding add up to its width, unless none of its children is
+  // stretchy or its `min` holds it wider. A label would too, but no line gives a row one.
+  claim if @is_across and @sizing.weight > 0 {
+    @width_across() == @width
+      or (every child in @children { child.sizing.weight == 0 })
+      or @width == max(@sizing.min, @sizing.label_width + 2 * @sizing.pad)
+  }
+  // In any row, they add up while a child can stretch, and never come to more.
   claim if @is_across {
-    total = @children.sum(child => child.width)
-      + @sizing.gap * max(0, @children.size - 1)
-      + 2 * @sizing.pad
-    if any child in @children { child.can_stretch() } { total == @width } else { total <= @width }
+    @width_across() <= @width
+      and if any child in @children { child.can_stretch() } { @width_across() == @width }
   }
   // A grid's columns, gaps and padding add up to its width, and no two differ by more than one.
   claim @columns.is_empty() == (@sizing.flow != :in_columns)
@@ -52,6 +57,10 @@ pub fn Placed.is_flagged(self) -> Bool { @width > @room }
 
 pub fn Placed.is_stacked(self) -> Bool {
   @sizing.flow.is_row() and not @is_across and @children.size > 1
+}
+
+spec fn Placed.width_across(self) -> Int {
+  @children.sum(child => child.width) + @sizing.gap * max(0, @children.size - 1) + 2 * @sizing.pad
 }
 
 // Whether it's stretchy, and hasn't reached its `max`.
