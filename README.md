@@ -29,13 +29,6 @@ The browser keeps one outline, and **File** opens or downloads others. If it can
     stet prove             # proves the claims
     stet release           # writes the site to site/dist
 
-## Questions for the owner
-
-The ticket for `max` doesn't settle these. Each says what the page does today.
-
-1. **What should a row do once all its stretchy parts are at their `max`?** The brief says that a stretchy row's children and gaps add up to its width, but none of these stretches any more. So the row leaves the rest empty, as one with only fixed parts does, and Measure says how much is to spare. The row could narrow to fit them instead, unless it has a `width` or a `min`.
-2. **What should a `max` do that's less than the part's minimum?** The minimum wins, since nothing may be squeezed. `field min 300 max 200` is 300 wide and reported, and `field max 100` is 120 wide and flagged. A `max` could lower a usual minimum instead, as a `width` does.
-
 ## How it lays things out
 
 - Stretchy parts share what the fixed ones leave, in proportion to their `grow`. One that would fall below its minimum is held there, and so is one that would pass its `max`. A row with no `width` is a stretchy part, but its children only fill it if one of them stretches too. A row with only fixed parts leaves the rest empty, and its gaps never widen.
@@ -55,10 +48,12 @@ The ticket for `max` doesn't settle these. Each says what the page does today.
       space
 
 - `max 400` stops a stretchy part stretching at 400 px, padding included. With less room, it stretches as any other does.
-- In a row, the width that it doesn't take goes to the other stretchy parts, in proportion to their `grow`, so the card above is in the middle. Once they're all at their `max`, the row leaves the rest empty.
+- In a row, the width that it doesn't take goes to the other stretchy parts, in proportion to their `grow`, so the card above is in the middle.
+- A stretchy row that has stretchy children, all with a `max`, stretches no further than its children at their widest, its gaps and its padding. That width acts as its `max`, for the row or the grid around it too, unless its own is less. Only shown children count. So a `row` of two `field max 200` stops at 412 px. That's never flagged or reported.
+- If such a row's `min` is larger than that, it's just its `min` wide, and leaves the rest empty, as a row with a `width` does.
 - In a screen, a column, a card, a list, a stacked row or a grid's column, it sits at the left.
 - What's inside it is laid out for the width that it gets, so its rows may stack and its grids may have fewer columns. Whatever is too wide for that sticks out, and is flagged at every width.
-- A `max` never squeezes its own part. If the line's `min` is larger, the line is reported, and the `min` counts as its `max`. A part whose usual minimum, label, padding or `nostack` needs more than its `max` is just as wide as it has to be, and is flagged at every width. Its unstacked width is then that width.
+- A `max` never squeezes its own part. If the line's `min` is larger, the line is reported, and the `min` counts as its `max`. A part whose usual minimum, label, padding or `nostack` needs more than its `max` is just as wide as it has to be, and is flagged at every width. Its unstacked width is then that width. So `field max 80` is 120 wide, and `field min 60 max 80` is the way to a narrow field.
 - On a part that doesn't stretch, such as one with a `width` or a button with no `grow`, `max` is reported and ignored.
 
 ## Grids
@@ -155,7 +150,8 @@ REVIEWS.md has cases of the first two.
 - A grid has the most columns that fit its largest unstacked width, up to its limit, and at least one. Its parts take them in turn. Unless it's flagged, a stretchy part fills its column up to its `max`, and any other keeps its width and fits in it. A grid's least and unstacked widths follow the same rule as a column's. (layout.stet, columns.stet, parts.stet)
 - No part stretches past its `max`, but its minimum, label, padding or `nostack` can hold it wider, and then it's flagged. A usual minimum counts, so `field max 100` is 120 wide. (layout.stet, parts.stet)
 - Otherwise, a part never asks for more than its `max`, even as its unstacked width. Whatever is too wide for it sticks out and is flagged, and may overlap a neighbor. (layout.stet, parts.stet)
-- When a row is side by side, and has a stretchy child that hasn't reached a `max`, its children, gaps and padding add up to its width in whole pixels. In any other row that's side by side, they come to no more than its width. (layout.stet, shares.stet)
+- Side by side, a stretchy row's children, gaps and padding add up to its width in whole pixels, unless none of its children is stretchy or its `min` holds it wider. In any row they add up while a child can still stretch, and they never come to more. (layout.stet, shares.stet)
+- A stretchy row whose children all stop stretching, and aren't all fixed, goes no wider than they do with its gaps and padding, unless its `min` is larger. That width acts as its `max` in the row or the grid around it. Nothing else but a `max` stops a part stretching there. (layout.stet, parts.stet)
 - A row that may stack does so exactly when its children's needs don't fit, and a `nostack` row never does. (layout.stet, parts.stet)
 - On a screen that's at least as wide as its unstacked width, no row stacks, unless it's fixed or at its `max`, or is inside a part that is. On any narrower screen, a row outside those parts stacks, or something overflows. (layout.stet, parts.stet)
 - When a row is side by side, and has room for all its children's unstacked widths, each gets at least that. With less room, each is only held at the least that it needs. (layout.stet)
@@ -180,7 +176,7 @@ REVIEWS.md has cases of the first two.
 - That the lines are those that the field shows.
 - Splitting a line into words, labels and arrows, and which line its indent puts it inside.
 - Reading labels, a list's or a grid's number, the options other than `min`, `max`, `width`, `grow`, `from` and `under`, and the `max` and the breakpoints of a line whose kind is unknown.
-- Filling in blanks, measuring labels, a part's `height`, each kind's defaults, and the screen's own padding.
+- Filling in blanks, measuring labels, a part's `height`, each kind's defaults, that a row has no label to hold it wider, and the screen's own padding.
 - That a screen is only marked as cut short past its limits, which parts it then keeps, and that each view says so.
 - That a stretchy part fills a screen, a column, a card, a list or a stacked row, up to its `max`. There it's only proved to fit or be flagged, and to keep to its minimum and its `max`.
 - Which child of a row gets an odd pixel.

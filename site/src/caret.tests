@@ -30,7 +30,7 @@ test "measuring shows each child's width, and each row's sum" {
   expect tab.count(css(".gauge, #sums")) == 0
 }
 
-test "measuring says what's to spare once every stretchy part is at its max" {
+test "measuring a row whose parts are all at their max only finds width to spare with a min" {
   tab = open_with("""
     screen A
       row
@@ -40,12 +40,16 @@ test "measuring says what's to spare once every stretchy part is at its max" {
       row
         field max 240
         field max 300
+      row min 600
+        field max 200
+        field max 200
     """)
   tab.click("Desktop")
   tab.click("Measure")
   expect tab.texts(css("#sums li")) == [
     "Line 2 240 + 12 + 268 + 12 + 536 = 1068 px",
-    "Line 6 240 + 12 + 300 = 552 px, with 516 to spare",
+    "Line 6 240 + 12 + 300 = 552 px",
+    "Line 9 200 + 12 + 200 = 412 px, with 188 to spare",
   ]
 }
 

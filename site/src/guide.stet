@@ -57,7 +57,18 @@ const topics = [
           field "Email"
         space
       """,
-    explanation: "With max 400, a stretchy part stops stretching at 400 px, padding included, and what's in it is laid out for the width that it gets. In a row, the other stretchy parts share what it leaves, so the spaces here put the card in the middle. If none can take it, the rest of the row is empty. Anywhere else, the part sits at the left. A max squeezes nothing: a larger min wins, and whatever needs more room is flagged. On a part that doesn't stretch, max is reported and ignored.",
+    explanation: "With max 400, a stretchy part stops stretching at 400 px, padding included, and what's in it is laid out for the width that it gets. In a row, the other stretchy parts share what it leaves, so the spaces here put the card in the middle. Anywhere else, the part sits at the left. A max squeezes nothing: a minimum wins, even a usual one, and whatever needs more room is flagged. So for a narrow field, write field min 60 max 80. On a part that doesn't stretch, max is reported and ignored.",
+  },
+  Topic {
+    title: "Rows that stop stretching",
+    example: """
+      row
+        row
+          field max 200
+          field max 200
+        field
+      """,
+    explanation: "If a row has stretchy parts showing, and they all have a max, the row stops where they do. The inner row here stops at 412 px, which acts as its max, so the last field takes the rest. A width, or a larger min, holds such a row wider, and the rest of it is empty.",
   },
   Topic {
     title: "Rows inside rows",

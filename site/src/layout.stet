@@ -9,6 +9,7 @@ pub type Placed {
   pub readonly sizing: Sizing,
   pub readonly room: Pixels,  // The width that it may take. It's flagged if it takes more.
   pub readonly width: Pixels,
+  pub readonly widest: Pixels?,  // Where it would stop stretching.
   pub readonly is_across: Bool,
   pub readonly columns: List<Pixels>,  // Only a grid has these.
   pub readonly children: List<Placed>,
@@ -64,8 +65,13 @@ spec fn Placed.width_across(self) -> Int {
 }
 
 // Whether it's stretchy, and hasn't reached its `max`.
-spec fn Placed.can_stretch(self) -> Bool {
+spec fn Placed.is_below_max(self) -> Bool {
   @sizing.weight > 0 and if @sizing.max is some(most) { @width < most }
+}
+
+// Nor has it reached the width that acts as its `max`, if it's a row whose children all stop.
+spec fn Placed.can_stretch(self) -> Bool {
+  @is_below_max() and if @widest is some(widest) { @width < widest }
 }
 
 spec fn Placed.has_outgrown_its_size(self) -> Bool {
@@ -77,7 +83,7 @@ pub spec fn overflows_in(part: Part, room: Int) -> Bool { part.never_fits or roo
 // Whether it's stacked, or a row at any depth inside it is. Parts that are fixed or at their `max`
 // aren't looked into.
 pub spec fn has_stacked_row(placed: Placed) -> Bool {
-  placed.can_stretch()
+  placed.is_below_max()
     and (placed.is_stacked() or any child in placed.children { has_stacked_row(child) })
 }
 
@@ -91,6 +97,7 @@ pub spec fn stacks_just_when_short(part: Part, offered: Int, placed: Placed) -> 
 pub spec fn mirrors(part: Part, placed: Placed) -> Bool {
   placed.sizing == part.sizing
     and placed.sketch == part.sketch
+    and placed.widest == part.widest
     and placed.children.size == part.children.size
     and every i, child in part.children { mirrors(child, placed.children[i]) }
 }
@@ -145,13 +152,18 @@ spec fn follows_grid_rules(grid: Part, placed: Placed) -> Bool {
     }
 }
 
-// A stretchy part fills its column, up to its `max`, and any other keeps its width. Only a flagged
-// one is wider.
+// A stretchy part fills its column, up to its `max` or its widest, and any other keeps its width.
+// Only a flagged one is wider.
 spec fn sits_in_column(placed: Placed, column: Int) -> Bool {
   filled = if placed.sizing.max is some(most) and most < column { Int(most) } else { column }
   if placed.is_flagged() { return placed.width > filled or placed.sizing.weight == 0 }
   placed.width <= column
-    and placed.width == if placed.sizing.weight > 0 { filled } else { placed.sizing.min }
+    and placed.width
+      == if placed.sizing.weight > 0 {
+        min(filled, placed.widest else filled)
+      } else {
+        placed.sizing.min
+      }
 }
 
 pub fn place(part: Part, offered: Pixels) -> Placed {
@@ -177,6 +189,7 @@ pub fn place(part: Part, offered: Pixels) -> Placed {
     sizing: part.sizing,
     room,
     width,
+    widest: part.widest,
     is_across,
     columns,
     children,
@@ -186,11 +199,12 @@ pub fn place(part: Part, offered: Pixels) -> Placed {
 
 fn room_for(part: Part, offered: Pixels) -> Pixels {
   claim result <= offered
-  claim if part.sizing.weight > 0 { result == min(offered, part.sizing.max else offered) }
+  claim if part.sizing.weight > 0 {
+    result == min(min(offered, part.sizing.max else offered), part.widest else offered)
+  }
 
-  part.sizing.up_to_max(
-    if part.sizing.weight == 0 { min(offered, part.sizing.min) } else { offered }
-  )
+  wanted = if part.sizing.weight == 0 { part.sizing.min } else { part.widest else offered }
+  part.sizing.up_to_max(min(offered, wanted))
 }
 
 spec fn is_placing(part: Part, offered: Pixels, placed: Placed) -> Bool {
@@ -252,6 +266,11 @@ fn place_across(part: Part, width: Pixels) -> List<Placed> {
     result.sum(child => child.width) == inside
   }
 
+  claim if every child in result { not child.can_stretch() } {
+    (every child in part.children { child.widest is not none })
+      and result.sum(child => child.width) == part.children.sum(child => child.widest else 0)
+  }
+
   claim every i in 0..result.size { result[i].has_overflow == part.children[i].never_fits }
   claim every child in result {
     if child.is_flagged() { child.has_outgrown_its_size() }
@@ -271,7 +290,7 @@ fn place_across(part: Part, width: Pixels) -> List<Placed> {
   demands = part.children.map(child => Demand {
     least: if fits_unstacked { child.unstacked } else { child.need },
     weight: child.sizing.weight,
-    most: child.sizing.max.map(most => max(most, child.least)),
+    most: child.widest,
   })
 
   widths = share_out(room, demands)

@@ -232,8 +232,8 @@ test "spaces put a card with a max in the middle" {
   expect rows_at(root, 1100) == ["322 400 322"] and rows_at(root, 375) == ["29 261 29"]
 }
 
-test "a row whose stretchy parts are all at their max keeps its width, and leaves the rest empty" {
-  size = each("", "width 1068", "min 1068")
+test "a width or a min holds a row wider than its parts at their max, and the rest is empty" {
+  size = each("width 1068", "min 1068")
   root = screen_of("row {size}\n  field max 200\n  button\n  field max 300")
   expect rows_at(root, 1100) == ["200 89 300"] and widths(place(root, 1100)) == [1068]
   expect not place(root, 1100).has_overflow

@@ -52,6 +52,8 @@ pub type Part {
   // The least width at which it fits with no row stacked, apart from those in fixed parts. It
   // doesn't ask for more than its `max`, and nor does `need`, unless `least` is more.
   pub readonly unstacked: Pixels,
+  // It's never drawn wider than this. It's none if nothing stops it stretching.
+  pub readonly widest: Pixels?,
   // Whether it, or something in it, has a fixed width or a `max` that's too small for its contents.
   pub readonly never_fits: Bool,
 }
@@ -80,11 +82,28 @@ pub type Part {
   }
   // Its unstacked width is no more than its `max`, unless it can't be drawn that narrow.
   claim if @sizing.max is some(most) { @unstacked <= most or @unstacked == @least }
+  // It stops at its `max`. A row stops where its children do, if that's sooner, unless none of them
+  // is stretchy. Neither can make it narrower than its least width.
+  claim if @sizing.weight == 0 {
+    @widest == @least
+  } else if @sizing.flow.is_row() and do_all_stop(@children) {
+    full = @children.sum(child => child.widest else 0) + @sizing.gaps(@children.size)
+    @widest is some(widest) and widest == max(@least, @sizing.to_hold(full))
+  } else if @sizing.max is some(most) {
+    @widest == max(@least, most)
+  } else {
+    @widest is none
+  }
+  claim if @widest is some(widest) { widest >= @unstacked }
   claim @never_fits
     == ((@sizing.weight == 0 and @need > @sizing.min)
       or (@sizing.max is some(most)
         and (@least > most or any child in @children { child.need + 2 * @sizing.pad > most }))
       or @children.any(child => child.never_fits))
+
+spec fn do_all_stop(parts: [Part]) -> Bool {
+  (any part in parts { part.sizing.weight > 0 }) and every part in parts { part.widest is not none }
+}
 
 // The width that it asks for, to hold contents that are this wide.
 spec fn Sizing.to_hold(self, inside: Int) -> Int {
@@ -117,7 +136,20 @@ pub fn Part.new(take sketch: Sketch, sizing: Sizing, take children: List<Part>) 
 
   wanted = sizing.up_to_max(unstacked_inside + padding)
   unstacked = if sizing.weight == 0 { need } else { max(need, wanted) }
-  Part { sketch, sizing, children, abreast, least, need, unstacked, never_fits }
+  widest = stretch_limit(sizing, children).map(limit => max(limit, least))
+  Part { sketch, sizing, children, abreast, least, need, unstacked, widest, never_fits }
+}
+
+fn stretch_limit(sizing: Sizing, children: [Part]) -> Pixels? {
+  if sizing.weight == 0 { return sizing.min }
+
+  stops_with_children = sizing.flow.is_row()
+    and children.any(child => child.sizing.weight > 0)
+    and children.all(child => child.widest is not none)
+  if not stops_with_children { return sizing.max }
+
+  inside = children.sum(child => child.widest else 0) + sizing.gaps(children.size)
+  sizing.up_to_max(inside + 2 * sizing.pad)
 }
 
 pub fn widest_unstacked(parts: [Part]) -> Pixels {

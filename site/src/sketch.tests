@@ -148,6 +148,7 @@ test "a part with a max is drawn at the left of whatever holds it, unless spaces
     ("card\n image max 300", 3, "32+300"),
     ("list\n image max 300", 3, "16+300"),
     ("row\n image max 300\n image min 1060", 3, "16+300"),
+    ("row\n field max 200\n field max 200", 2, "16+412"),
     ("grid 2\n image max 300", 3, "16+300 556+300"),
     ("row\n space\n card grow 9 max 400\n  field\n space", 4, "350+400"),
   ] {
