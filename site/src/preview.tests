@@ -285,3 +285,46 @@ test "no control is cut off, whatever the window and the width" {
     }
   }
 }
+
+// The widths that the edge goes through, as the pointer goes through these.
+fn drag_through(tab: BrowserTab, pointers: [Int]) -> List<Int> {
+  pointers.map(pointer => {
+    move_edge_to(tab, F64(pointer))
+    tab.value("Width").to_int() else panic("the box has a number")
+  })
+}
+
+// The first overflow is at 431.
+fn grab_wide_image(from: Int) -> BrowserTab {
+  tab = open_with("screen A\n  image width 400")
+  tab.click("Phone")
+  set_width(tab, from)
+  grab_handle(tab)
+  tab
+}
+
+test "a drag catches each time that it comes back in, wherever it began" {
+  set_time_limit(120s)
+  tab = grab_wide_image(each(375, 425, 431, 455))
+  for _ in 0..2 {
+    expect drag_through(tab, [455, 440, 435, 430, 425, 420, 415])
+      == [455, 440, 435, 431, 431, 431, 415]
+  }
+}
+
+test "a drag that hasn't been above a top doesn't catch there, going in or out" {
+  tab = grab_wide_image(431)
+  expect drag_through(tab, [426, 421, 426, 431, 426]) == [426, 421, 426, 431, 426]
+  tab.pointer_up()
+  set_width(tab, 431)
+  tab.press_in(css(".handle"), "left")
+  expect tab.value("Width") == "421"
+}
+
+test "Escape undoes a drag that began just inside an overflow, and has been outside it" {
+  tab = grab_wide_image(425)
+  expect drag_through(tab, each([455, 440], [455, 425]))[0] == 455
+  tab.press("escape")
+  tab.pointer_up()
+  expect tab.value("Width") == "425"
+}
