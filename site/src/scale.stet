@@ -102,7 +102,7 @@ pub proof fn small_moves_are_caught(
   top: Int,
 ) {
   require are_descending(tops) and tops.has(top)
-  require top < from and before - key_step <= after <= before
+  require before - key_step <= after <= before
   require dragged_width(from, before, zoom, tops) > top
   claim dragged_width(from, after, zoom, tops) >= top
 
