@@ -86,7 +86,7 @@ The browser keeps one outline, and **File** opens or downloads others. If it can
 - The verdict gives every range, widest first, with the lines that are blamed at its top, or at its bottom if it has no top. **Show me** goes to that width. The ruler shades the ranges, and labels those that it has room for. All screens gives them too, in red if one has 375 px or any wider width.
 - A screen whose only range runs all the way down is told by its top, as in "The first overflow is at 331 px" and "Fits down to 332 px".
 - The preview is never narrower than 32 px, so a range that's wholly below that isn't reported, and one that covers every width is blamed at 32 px. A screen with no breakpoints differs in two ways. If nothing in it can overflow, its ruler marks 31 px, and if it always overflows, it only says "No width is wide enough".
-- A drag inward catches at each top. Where tops are close together they take turns, and each holds the edge for as long as it would alone.
+- Moving inward, the edge catches at each top that it comes to from above, every time, wherever the drag began. A new drag or arrow key that goes straight in from a top moves on, and Escape goes back to where the drag began. Where tops are close together they take turns, and each holds the edge for as long as it would alone.
 
 ## How it reads a line
 
@@ -169,7 +169,8 @@ REVIEWS.md has cases of the first two.
 **The preview's edge,** at any zoom:
 
 - The edge follows the pointer from 32 to 9,999 px, except while it's caught at the top of a range. It lets go before the pointer is 20 px past, or 20 px for each top where several are close together. (scale.stet)
-- A drag inward can't skip the top of a range if it moves at most 10 px on the display at a time, as an arrow key does. A faster one can. (scale.stet)
+- A drag inward can't skip the top of a range if it moves at most 10 px on the display at a time, as an arrow key does. That holds wherever it began, and however often it has turned round. A faster one can skip a top. (scale.stet)
+- A drag that goes straight in from a top moves on. (scale.stet)
 
 ## What's only tested
 
@@ -186,7 +187,7 @@ REVIEWS.md has cases of the first two.
 - That the page draws each part with the width, column, flag and link that were worked out, that one with a `max` sits at the left, that Measure adds them up, that labels fit, and where a blamed line's highlight is drawn.
 - That every kind of link shows blue and keeps its size, which test/blue_links.py checks in pictures.
 - That the top bar and the toolbar, with all of the Width box's number, fit in windows from 320 px up.
-- That a drag is given the right distance, zoom and tops.
+- That a drag is given the right distance, zoom and tops, and that Escape undoes it.
 - Clicking through, Undo and Redo, the overview, saving, files and shared links.
 
 ## Stet's parts

@@ -110,7 +110,7 @@ const topics = [
       image width 800 from 700
       field min 300
       """,
-    explanation: "With breakpoints, a screen can fit on the phone and the desktop, yet overflow between them. This one overflows from 700 to 831 px, and at 331 px and below. Each range is listed under the preview and shaded on the ruler, and a drag inward catches at the top of each.",
+    explanation: "With breakpoints, a screen can fit on the phone and the desktop, yet overflow between them. This one overflows from 700 to 831 px, and at 331 px and below. Each range is listed under the preview and shaded on the ruler, and a drag catches at the top of each, whenever it comes in from above.",
   },
   Topic {
     title: "Controls",

@@ -35,7 +35,10 @@ pub view Preview(screen: Screen) {
       if viewport.main_layout is some(root) {
         <div class="main-slot">
           <Ruler screen={screen}/>
-          <div class="resizable"><Frame id="main" name={screen.name} root={root}/><Handle/></div>
+          <div class="resizable" on.mount={watch_for_cancel(element)}>
+            <Frame id="main" name={screen.name} root={root}/>
+            <Handle/>
+          </div>
         </div>
       }
     </div>
@@ -100,6 +103,13 @@ view Handle() {
     on.move={viewport.drag(value)}
     on.release={viewport.release()}
   />
+}
+
+// The divider sends a canceled drag back to its start, as if the pointer had gone there, so it
+// could catch on the way. These listeners hear of that before it does.
+fn watch_for_cancel(around: HTMLElement) {
+  around.on_keydown(key => if key.key == "Escape" { viewport.forget_catches() }, capture: true)
+  around.on_pointercancel(_ => viewport.forget_catches(), capture: true)
 }
 
 view Ruler(screen: Screen) {

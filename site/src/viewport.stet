@@ -3,7 +3,7 @@ import ./breakpoints { lay_out }
 import ./layout { Placed }
 import ./overflow { Spill, lines_to_blame, spills, worst_by_line }
 import ./ranges { Range, reported_ranges }
-import ./scale { Width, Zoom, dragged_width, to_width, zoom_to_fit }
+import ./scale { Drag, Width, Zoom, to_width, zoom_to_fit }
 import ./tour
 
 pub const phone_width: Width = 375
@@ -25,7 +25,7 @@ pub var width: Width = @device.width
 // The zoom makes room for this width. It holds still in a drag, so the edge stays with the pointer.
 var fitted_width: Width = @width
 var stage_width = 1000
-var grabbed_at: Width = @width
+var last_drag = Drag(@width)
 
 pub live zoom: Zoom = if @device == :both {
   zoom_to_fit(@fitted_width + phone_width, @stage_width - stage_margins - phone_margin)
@@ -63,12 +63,15 @@ pub fn set_width(pixels: Int) {
   release()
 }
 
-pub fn grab() { @grabbed_at = @width }
+pub fn grab() { @last_drag = Drag(@width) }
 
 pub fn drag(distance: Int) {
   tops = @overflows.filter_map(range => range.top).map(top => Int(top))
-  resize(dragged_width(@grabbed_at, distance, @zoom, tops))
+  @last_drag = @last_drag.moved(distance, @zoom, tops)
+  resize(@last_drag.width)
 }
+
+pub fn forget_catches() { @last_drag = Drag(@last_drag.from) }
 
 pub fn release() { @fitted_width = max(@device.width, @width) }
 
