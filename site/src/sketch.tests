@@ -65,6 +65,24 @@ test "a word of any everyday character has room, whether or not it may wrap" {
   expect labels_that_spill(each(Kind.link, Kind.button, Kind.heading), labels) == []
 }
 
+test "stars and ticks stay inside their parts, and the field covers none" {
+  tab = open_with("""
+    screen A
+      row
+        heading "⭐⭐⭐⭐⭐"
+        field "Your review" min 220
+      heading "⭐⭐⭐⭐⭐" max 100
+      text "✅✅✅✅✅✅" max 100
+    """)
+  tab.click("Phone")
+  parts = tab.bounding_boxes(css("#main :is(.kind-heading, .kind-text)"))
+  labels = tab.bounding_boxes(css("#main :is(.kind-heading, .kind-text) .words"))
+  expect parts.map(part => part.width) == [111.0, 100.0, 100.0]
+  expect labels.map(label => (label.width, label.height))
+    == [(111.0, 60.0), (100.0, 60.0), (100.0, 44.0)]
+  expect tab.is_visible("Fits at 375 px")
+}
+
 // How far each select's arrow is from its right edge.
 fn arrow_insets(lines: [Text]) -> List<F64> {
   tab = open_with("screen A\n{lines.join("\n")}")
