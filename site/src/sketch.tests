@@ -83,6 +83,24 @@ test "stars and ticks stay inside their parts, and the field covers none" {
   expect tab.is_visible("Fits at 375 px")
 }
 
+// A run of each character that can be an emoji, and then some that are joined or among others.
+fn emoji_labels() -> List<Text> {
+  ends = unicode.property_ranges("Emoji") else panic("it's a property")
+  var labels = List<Text>()
+  for at in 0..ends.size by 2 {
+    for code in ends[at]..=ends[at + 1] { labels.push("{Char(code)}".repeat(3)) }
+  }
+
+  labels
+    + ["⭐️⭐️⭐️", "❤️❤️❤️", "‼️‼️", "1️⃣2️⃣3️⃣", "👍🏽👍🏽", "👨‍👩‍👧‍👦👩‍💻", "🇬🇧🇫🇷", "(😀)", "Wow⭐⭐!", "$5✅"]
+}
+
+test "a run of any emoji stays inside a part that's at its narrowest" {
+  set_time_limit(120s)
+  kind = each(Kind.heading, :checkbox, :image, :tag, :link)
+  expect labels_that_spill(kind, emoji_labels()) == []
+}
+
 // How far each select's arrow is from its right edge.
 fn arrow_insets(lines: [Text]) -> List<F64> {
   tab = open_with("screen A\n{lines.join("\n")}")
