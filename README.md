@@ -37,6 +37,7 @@ The browser keeps one outline, and **File** opens or downloads others. If it can
 - When a row has room for its gaps, its padding and every child's unstacked width, no child gets less. One whose share by `grow` would be too small is held at its unstacked width, and the others share the rest. That goes for `nostack` rows and fixed ones too. With less room, the children are only held at the least that they need, so a row inside a row may stack first.
 - Nothing is ever squeezed. A part that has too little room keeps its minimum, sticks out and is flagged. A fixed part that's too small for its contents grows to hold them, and is flagged at every width.
 - Labels are measured from a table of Arial's widths, so the numbers are the same on every machine. Characters outside ASCII are estimated, on the wide side for everyday Latin, Greek and Cyrillic letters and punctuation. Heights and line breaks are left to the browser.
+- Emoji stay inside their part. In a heading, a text, a checkbox, a switch or an image, a line may break between any two of them. In any other part, they're given the room.
 - On a stretchy part, `min` replaces the usual minimum, up or down. On one that neither stretches nor has a `width`, it only ever widens it, and `width` is the way to make it smaller.
 
 ## A greatest width
@@ -115,6 +116,7 @@ The browser keeps one outline, and **File** opens or downloads others. If it can
 - A whole outline has no limit. 200 ordinary screens take 0.1 s a keystroke, but a chain of 2,000 pieces takes 5 s, and a label of 10 KB in `list 1499` takes 8 s. So a hostile shared link can freeze its tab.
 - A screen takes longer for each different breakpoint that it has. With 3,000 of them a keystroke takes 0.5 s, and with 750 ranges, or 1,499 grids of 4,000 columns, it takes 1 s.
 - Other scripts have only rough widths, since the numbers must be the same on every machine. A Thai sentence counts as one word, and is flagged where it would wrap. Some Arabic and Armenian letters are wider than their estimate, and could stick out with no flag.
+- An emoji's width is an estimate too, of 1.25 times the font's size, so one from a wider font could stick out with no flag. So could a joined emoji that the font lacks, and draws as several, in a part that's only about one emoji wide.
 - A reload loses Undo and Redo. Until then, each step keeps a copy of the outline. The browser's menus don't know of the steps, so Redo is gray there, and needs Ctrl+Shift+Z, ⇧⌘Z or Ctrl+Y.
 
 ## What's proved
@@ -184,7 +186,7 @@ REVIEWS.md has cases of the first two.
 - All the other reports, including those of a faulty or ignored `max`, a faulty `from`, `under` or `across`, and the wording of every one.
 - That each frame and thumbnail is laid out for its own width, that the verdict, the ruler and All screens give the ranges that were found, and at which width a range is blamed.
 - Which screens can be reached, and at which widths.
-- That the page draws each part with the width, column, flag and link that were worked out, that one with a `max` sits at the left, that Measure adds them up, that labels fit, and where a blamed line's highlight is drawn.
+- That the page draws each part with the width, column, flag and link that were worked out, that one with a `max` sits at the left, that Measure adds them up, that labels and emoji fit, and where a blamed line's highlight is drawn.
 - That every kind of link shows blue and keeps its size, which test/blue_links.py checks in pictures.
 - That the top bar and the toolbar, with all of the Width box's number, fit in windows from 320 px up.
 - That a drag is given the right distance, zoom and tops, and that Escape undoes it.

@@ -128,7 +128,7 @@ const topics = [
       divider
       space
       """,
-    explanation: "Add primary to stress a button, text, tag or card, or to turn on a checkbox or a switch. A space pushes its neighbors apart. The icons are back, bell, cart, check, close, heart, home, mail, map, menu, plus, search, settings and star.",
+    explanation: "Add primary to stress a button, text, tag or card, or to turn on a checkbox or a switch. A space pushes its neighbors apart. Emoji wrap wherever words would. The icons are back, bell, cart, check, close, heart, home, mail, map, menu, plus, search, settings and star.",
   },
   Topic {
     title: "Pieces",

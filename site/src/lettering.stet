@@ -35,6 +35,11 @@ fn stands_alone(c: Char) -> Bool {
   unicode.char_width(c) == 2 or c is '\u{ff66}'..='\u{ff9d}' | '\u{1f1e6}'..='\u{1f1ff}'
 }
 
+// The browser doesn't break between all of those unless it's told to, as with ⭐⭐.
+pub fn may_break_anywhere(text: Str) -> Bool { text.chars.any(stands_alone) }
+
+fn is_skin_tone(c: Char) -> Bool { c is '\u{1f3fb}'..='\u{1f3ff}' }
+
 // Outside ASCII, this is a guess. It's wide enough for all that sketch.tests lists.
 fn Face.hundredths(self, c: Char) -> Int {
   if c is ' '..='~' {
@@ -45,6 +50,7 @@ fn Face.hundredths(self, c: Char) -> Int {
   if within_85.has(c) { return 85 }
   if within_100.has(c) { return 100 }
   if within_115.has(c) { return 115 }
+  if c == '⌨' { return 145 }
   if c >= '\u{2190}' { 125 } else { 75 }
 }
 
@@ -58,11 +64,14 @@ pub fn Face.line_width(self, text: Str) -> Int {
 
 // The narrowest that the text can be wrapped to.
 pub fn Face.longest_word(self, text: Str) -> Int {
-  var longest = 0, word = 0
+  var longest = 0, word = 0, last = ' '
   for c in text.chars {
-    if c == ' ' or stands_alone(c) { word = 0 }
+    // Skin tones are drawn side by side, but no line ever breaks between them.
+    is_joined = is_skin_tone(last) and is_skin_tone(c)
+    if c == ' ' or (stands_alone(c) and not is_joined) { word = 0 }
     if c != ' ' { word += @hundredths(c) }
     longest = max(longest, word)
+    last = c
   }
 
   @to_pixels(longest)

@@ -41,6 +41,7 @@
 }
 .kind-button, .kind-field, .kind-select { min-height: 42px; border-radius: var(--wobble) }
 .kind-button, .kind-field, .kind-select, .kind-link, .kind-tag { white-space: nowrap }
+.breakable { overflow-wrap: anywhere }
 
 .kind-card { border-radius: 200px 7px 160px 8px / 7px 180px 8px 220px }
 .kind-card.stressed { background: #fdf6d8 }

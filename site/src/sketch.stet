@@ -4,6 +4,7 @@ import icons { Icon }
 import unicode
 import ./caret
 import ./layout { Placed }
+import ./lettering { may_break_anywhere }
 import ./mode
 import ./parts { Sketch }
 import ./tour
@@ -104,7 +105,7 @@ view Control(sketch: Sketch) {
   }
 
   if sketch.kind != :icon and not sketch.label.is_empty() {
-    <span class="words">{sketch.label}</span>
+    <span class="words" class.breakable={may_break_anywhere(sketch.label)}>{sketch.label}</span>
   }
   if sketch.kind == :select { <Icon class="chevron" name={icons.chevron_down}/> }
 }
