@@ -106,3 +106,41 @@ test "however tightly the parts are packed, both corners of each follow its own 
     }
   }
 }
+
+fn open_on_phone(body: Str) -> BrowserTab {
+  tab = open_with("screen A\n{body}\nscreen B\nscreen C\nscreen D\npiece P")
+  tab.click("Phone")
+  tab
+}
+
+test "a click in a ring follows that link, though a card is under it or around it" {
+  tab = open_on_phone("""
+    row
+      column max 100
+        row nostack
+          button "Back now"
+          button "Pay" -> C
+      card -> B
+        text
+    card -> B
+      row
+        text "Hi"
+        space -> C
+    """)
+
+  // These are in the middle of each ring, on its line, and then on each card.
+  for (line, x, y, screen) in [
+    (6, 30.0, 25.0, "C"),
+    (6, 30.0, 1.0, "C"),
+    (12, 30.0, 4.0, "C"),
+    (12, 30.0, 1.0, "C"),
+    (7, 200.0, 40.0, "B"),
+    (9, 30.0, 12.0, "B"),
+  ] {
+    tab.point_at(hotspot(line), x, y)
+    tab.pointer_down()
+    tab.pointer_up()
+    expect showing(tab) == screen
+    tab.click("Back")
+  }
+}
