@@ -144,3 +144,59 @@ test "a click in a ring follows that link, though a card is under it or around i
     tab.click("Back")
   }
 }
+
+// In each of these, @ is where a link goes. The first ones put it inside other links.
+const around_a_link: List<Text> = [
+  "card -> B\n row\n  text \"Hi\"\n  @",
+  "card pad 0 -> B\n @",
+  "row -> B\n column -> D\n  @",
+  "row -> B\n column max 9\n  row nostack -> D\n   @\n card -> B\n  text",
+]
+
+// These come after a part that it sticks out of. The last has links that stick out in their turn.
+const under_a_link: List<Text> = [
+  "card -> B\n  text",
+  "column -> B\n  card pad 0 -> B\n   button grow height 60 -> D",
+  "column max 120 -> B\n  row nostack -> B\n   image width 150 height 60 -> D",
+]
+
+// The line of the link that a click here would follow.
+fn link_under(tab: BrowserTab, x: F64, y: F64) -> Text? {
+  frame = tab.bounding_box(css("#main"))
+  tab.point_at(css("#main"), x - frame.x, y - frame.y)
+  hovered = css(".part:has(> .hotspot:hover)")
+  if tab.count(hovered) == 0 { none } else { tab.attribute(hovered, "data-line") }
+}
+
+test "an inner link, or one that sticks out, takes the clicks on itself and its ring, and no more" {
+  set_time_limit(120s)
+  sticking_out = under_a_link.map(
+    neighbor => "row\n column max 50\n  row nostack\n   image width 60 height 60\n   @\n {neighbor}"
+  )
+  holder = each(around_a_link + sticking_out)
+  line = holder.cut('@').0.lines().size + 1
+  tab = open_on_phone("")
+
+  // A button has a border to turn blue, so it only has a ring where it sticks out.
+  for (link, reach) in [
+    ("space width 40 -> C", 4.0),
+    ("column width 40 height 20 -> C", 4.0),
+    ("column width 10 pad 10 -> C", 6.0),
+    ("divider width 40 -> Missing", 6.0),
+    ("button \"Go\" -> C", if holder.contains("max") { 4.0 } else { 0.0 }),
+  ] {
+    paste_outline(
+      tab,
+      "screen A\n{holder.replace("@", link)}\nscreen B\nscreen C\nscreen D\npiece P",
+    )
+    box = tab.bounding_box(css("#main [data-line='{line}']"))
+    for (past, is_on_link) in [(reach - 1.0, true), (reach + 2.0, false)] {
+      for (x, y) in [
+        (box.x + box.width + past, box.y + box.height / 2.0),
+        (box.x + 5.0, box.y - past),
+      ] {
+        expect (link_under(tab, x, y) == "{line}") == is_on_link
+      }
+    }
+  }
+}
