@@ -101,6 +101,7 @@ The browser keeps one outline, and **File** opens or downloads others. If it can
 ## What it shows
 
 - Every link that can be clicked through to a screen shows blue, without the pointer or the focus. A part's own border, picture or letters turn blue. One that has none gets a blue ring, as every linked row, column, grid and list does. So does one that sticks out of a part with a `max` in a row or a grid, where a neighbor may cover it. No part changes its size for that. A link to a missing screen has a dashed red line in place of the ring, and Measure turns links off.
+- A ring, or a dashed line in its place, counts as part of its link, and so does all that's inside it. Where links overlap, a click goes to the inner one, or else to the one that sticks out. Between neighbors that are only close together, it goes to the one whose part it's on.
 - A screen that's cut short says so, without scrolling, in the preview, in Present, in a shared link and in All screens. Nothing says that it fits. Overflows among the parts that are drawn are still flagged and blamed.
 
 ## Undo and Redo
@@ -190,7 +191,7 @@ REVIEWS.md has cases of the first two.
 - That every kind of link shows blue and keeps its size, which test/blue_links.py checks in pictures.
 - That the top bar and the toolbar, with all of the Width box's number, fit in windows from 320 px up.
 - That a drag is given the right distance, zoom and tops, and that Escape undoes it.
-- Clicking through, Undo and Redo, the overview, saving, files and shared links.
+- Clicking through, which of two overlapping links takes a click, Undo and Redo, the overview, saving, files and shared links.
 
 ## Stet's parts
 

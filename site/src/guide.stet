@@ -14,7 +14,7 @@ const topics = [
       screen Sign in
         link "Cancel" -> Home  // A comment
       """,
-    explanation: "Indent a line to put it inside the one above. End any part with an arrow to make it lead to a screen, and it shows blue. Outside quotes, // always begins a comment, so a name that has // needs quotes.",
+    explanation: "Indent a line to put it inside the one above. End any part with an arrow to make it lead to a screen, and it shows blue. A blue ring counts as part of its link. Where links overlap, a click goes to the inner one, or else to the one that sticks out. Outside quotes, // always begins a comment, so a name that has // needs quotes.",
   },
   Topic {
     title: "Rows, columns, cards and lists",

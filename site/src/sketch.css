@@ -144,8 +144,9 @@
   pointer-events: none;
 }
 
-/* A link covers its part, and is covered in turn by the links inside that part. Only its
-   ::after is raised, so the margin that glows around it never takes a click from another link. */
+/* A link's ::after covers its part, and its ::before is its ring, if it has one. Both are raised
+   to its level from layers.stet, where a part is above a neighbor's ring. The margin that only
+   glows isn't raised, so it never takes a click from another link. */
 .hotspot {
   all: unset;
   position: absolute;
@@ -154,8 +155,10 @@
   cursor: pointer;
   --glow: var(--link);
 }
-.hotspot::after { content: ""; position: absolute; z-index: 1; inset: 4px }
+.hotspot::before { position: absolute; z-index: calc(2 * var(--level)); inset: 0 }
+.hotspot::after { content: ""; position: absolute; z-index: calc(2 * var(--level) + 1); inset: 4px }
 .hotspot.broken { --glow: #e5353f; outline: 2px dashed var(--glow) }
+.hotspot.broken::before { content: ""; inset: -2px }
 .hotspot:is(:hover, :focus-visible) {
   background: color-mix(in srgb, var(--glow) 10%, transparent);
   outline: 2px solid var(--glow);
@@ -173,12 +176,8 @@
 .ringed:not(.broken)::before,
 :is(.across, .kind-grid) .has-max .flagged .hotspot:not(.broken)::before {
   content: "";
-  position: absolute;
-  z-index: 1;
-  inset: 0;
   border: 2px solid var(--link);
   border-radius: inherit;
-  pointer-events: none;
 }
 
 /* A ring goes around a flag, and not over it. */

@@ -3,6 +3,7 @@
 import icons { Icon }
 import unicode
 import ./caret
+import ./layers { Layer, layers_of }
 import ./layout { Placed }
 import ./lettering { may_break_anywhere }
 import ./mode
@@ -12,10 +13,14 @@ import ./tour
 const smallest_clear_picture = 16
 
 pub view Drawing(root: Placed) {
-  <div class="drawing" class.measured={mode.is_measuring}><DrawnPart placed={root}/></div>
+  live layer = layers_of(root)
+
+  <div class="drawing" class.measured={mode.is_measuring}>
+    <DrawnPart placed={root} layer={@layer}/>
+  </div>
 }
 
-view DrawnPart(placed: Placed, has_gauge: Bool = false) {
+view DrawnPart(placed: Placed, layer: Layer, has_gauge: Bool = false) {
   sketch = placed.sketch
 
   // A grid's wider columns come first, and its last is never one of them.
@@ -47,11 +52,11 @@ view DrawnPart(placed: Placed, has_gauge: Bool = false) {
     on.click={if mode.is_measuring and event.target_is_self { caret.go_to(sketch.line) }}
   >
     if not mode.is_measuring and sketch.link is some(target) {
-      <Hotspot placed={placed} target={target}/>
+      <Hotspot placed={placed} level={layer.level} target={target}/>
     }
     if sketch.kind.holds {
       for i, child in placed.children key i {
-        <DrawnPart placed={child} has_gauge={placed.is_across or sketch.kind == :grid}/>
+        <DrawnPart placed={child} layer={layer.children[i]} has_gauge={placed.is_across or sketch.kind == :grid}/>
       }
     } else {
       <Control sketch={sketch}/>
@@ -64,7 +69,7 @@ view DrawnPart(placed: Placed, has_gauge: Bool = false) {
   </div>
 }
 
-view Hotspot(placed: Placed, target: Str) {
+view Hotspot(placed: Placed, level: Int, target: Str) {
   sketch = placed.sketch
   name = if sketch.label.is_empty() { sketch.kind.name } else { sketch.label[..] }
 
@@ -72,6 +77,7 @@ view Hotspot(placed: Placed, target: Str) {
     class="hotspot"
     class.broken={not tour.has_screen(target)}
     class.ringed={not has_ink(placed)}
+    style.--level={level}
     aria-label="{name}, leads to {target}"
     on.click={tour.go_to(target)}
   ></button>

@@ -160,10 +160,9 @@ const under_a_link: List<Text> = [
   "column max 120 -> B\n  row nostack -> B\n   image width 150 height 60 -> D",
 ]
 
-// The line of the link that a click here would follow.
+// The line of the link that a click at this point of the frame would follow.
 fn link_under(tab: BrowserTab, x: F64, y: F64) -> Text? {
-  frame = tab.bounding_box(css("#main"))
-  tab.point_at(css("#main"), x - frame.x, y - frame.y)
+  tab.point_at(css("#main"), x, y)
   hovered = css(".part:has(> .hotspot:hover)")
   if tab.count(hovered) == 0 { none } else { tab.attribute(hovered, "data-line") }
 }
@@ -189,12 +188,13 @@ test "an inner link, or one that sticks out, takes the clicks on itself and its 
       tab,
       "screen A\n{holder.replace("@", link)}\nscreen B\nscreen C\nscreen D\npiece P",
     )
+    frame = tab.bounding_box(css("#main"))
     box = tab.bounding_box(css("#main [data-line='{line}']"))
-    for (past, is_on_link) in [(reach - 1.0, true), (reach + 2.0, false)] {
-      for (x, y) in [
-        (box.x + box.width + past, box.y + box.height / 2.0),
-        (box.x + 5.0, box.y - past),
-      ] {
+    (left, top) = (box.x - frame.x, box.y - frame.y)
+
+    // Where there's no other link, any link takes the clicks in the 4 px that glow around it.
+    for (past, is_on_link) in [(reach - 1.0, true), (max(reach, 4.0) + 2.0, false)] {
+      for (x, y) in [(left + box.width + past, top + box.height / 2.0), (left + 5.0, top - past)] {
         expect (link_under(tab, x, y) == "{line}") == is_on_link
       }
     }
