@@ -37,6 +37,7 @@ The browser keeps one outline, and **File** opens or downloads others. If it can
 - When a row has room for its gaps, its padding and every child's unstacked width, no child gets less. One whose share by `grow` would be too small is held at its unstacked width, and the others share the rest. That goes for `nostack` rows and fixed ones too. With less room, the children are only held at the least that they need, so a row inside a row may stack first.
 - Nothing is ever squeezed. A part that has too little room keeps its minimum, sticks out and is flagged. A fixed part that's too small for its contents grows to hold them, and is flagged at every width.
 - Labels are measured from a table of Arial's widths, so the numbers are the same on every machine. Characters outside ASCII are estimated, on the wide side for everyday Latin, Greek and Cyrillic letters and punctuation. Heights and line breaks are left to the browser.
+- A word is measured whole, even with a hyphen or a dash in it, so a long address can be flagged where a browser would break it.
 - Emoji stay inside their part. In a heading, a text, a checkbox, a switch or an image, a line may break between any two of them. In any other part, they're given the room.
 - On a stretchy part, `min` replaces the usual minimum, up or down. On one that neither stretches nor has a `width`, it only ever widens it, and `width` is the way to make it smaller.
 
@@ -95,6 +96,10 @@ The browser keeps one outline, and **File** opens or downloads others. If it can
 - `max`, `from`, `under` and `across` take whole numbers from 1 to 4,000. Otherwise they're reported and ignored, so an earlier one on the line still counts. A line whose `from` isn't less than its `under` is reported, and never shows. Only a grid takes `across`.
 - A number can be at most 4,000, and a larger one is reported. After `min` or `width`, a larger whole number counts as 4,000, however long it is.
 - Outside quotes, `//` always begins a comment, so a name that has `//` needs quotes.
+- A label can't hold quotes. Any double quote ends it, whether it's straight or curly, and even after a backslash.
+- A blank that its piece doesn't have, such as a misspelled one, is drawn as it's written, with no report. If a piece names a blank twice, the last label fills it, with no report either.
+- The link on a `use` goes to the piece's outermost parts that have none. If they all have their own, it's dropped, with no report.
+- An icon whose name isn't in the Guide is drawn as a dashed square, with no report.
 - Names are case-sensitive, and options aren't picked out of them. `screen Home min 400` names a screen "Home min 400".
 - A tab indents to the next multiple of two spaces.
 
@@ -102,6 +107,9 @@ The browser keeps one outline, and **File** opens or downloads others. If it can
 
 - Every link that can be clicked through to a screen shows blue, without the pointer or the focus. A part's own border, picture or letters turn blue. One that has none gets a blue ring, as every linked row, column, grid and list does. So does one that sticks out of a part with a `max` in a row or a grid, where a neighbor may cover it. No part changes its size for that. A link to a missing screen has a dashed red line in place of the ring, and Measure turns links off.
 - A ring, or a dashed line in its place, counts as part of its link, and so does all that's inside it. Where links overlap, a click goes to the inner one, or else to the one that sticks out. Between neighbors that are only close together, it goes to the one whose part it's on.
+- The handle on the preview's edge covers a link that sticks out under it, and takes the click.
+- The screens' tabs don't scroll by themselves, so with many screens, the current one's tab may be out of sight.
+- Measure adds up each row that has two parts or more.
 - A screen that's cut short says so, without scrolling, in the preview, in Present, in a shared link and in All screens. Nothing says that it fits. Overflows among the parts that are drawn are still flagged and blamed.
 
 ## Undo and Redo
@@ -114,10 +122,13 @@ The browser keeps one outline, and **File** opens or downloads others. If it can
 ## Limits
 
 - A screen is cut short past 1,500 parts or 40 levels, where each `use` counts as one, even of an empty piece.
-- A whole outline has no limit. 200 ordinary screens take 0.1 s a keystroke, but a chain of 2,000 pieces takes 5 s, and a label of 10 KB in `list 1499` takes 8 s. So a hostile shared link can freeze its tab.
+- A whole outline has no limit. 200 ordinary screens take 0.1 s a keystroke, but a chain of 2,000 pieces takes 5 s, and a label of 10 KB in `list 1499` takes 8 s. A shared link has no limit either, so a hostile one can freeze its tab.
+- All screens has no limit. It takes 2.5 s to open with 200 screens of 50 parts, and over half a minute with 200 of 1,200.
+- Filling in a blank cuts a label short past 2,000 bytes. It then ends in “…”, with no report.
 - A screen takes longer for each different breakpoint that it has. With 3,000 of them a keystroke takes 0.5 s, and with 750 ranges, or 1,499 grids of 4,000 columns, it takes 1 s.
-- Other scripts have only rough widths, since the numbers must be the same on every machine. A Thai sentence counts as one word, and is flagged where it would wrap. Some Arabic and Armenian letters are wider than their estimate, and could stick out with no flag.
+- Other scripts have only rough widths, since the numbers must be the same on every machine. A Thai sentence counts as one word, and is flagged where it would wrap. Some Arabic and Armenian letters, and signs such as ₩, are wider than their estimate, and could stick out with no flag.
 - An emoji's width is an estimate too, of 1.25 times the font's size, so one from a wider font could stick out with no flag. So could a joined emoji that the font lacks, and draws as several, in a part that's only about one emoji wide.
+- When the browser's storage is full, a tab that couldn't save warns, and ignores what another tab saves. Its next save that fits replaces that work in both, without asking.
 - A reload loses Undo and Redo. Until then, each step keeps a copy of the outline. The browser's menus don't know of the steps, so Redo is gray there, and needs Ctrl+Shift+Z, ⇧⌘Z or Ctrl+Y.
 
 ## What's proved
@@ -127,8 +138,6 @@ The proofs begin once a line has been split into words, labels and arrows. They 
 - A label's width is an estimate. A label that's drawn wider than that can stick out with no flag, on a screen that's said to fit.
 - What the page draws, and where a click goes, are only tested.
 - Nothing proves that the code can't panic or hang.
-
-REVIEWS.md has cases of the first two.
 
 **From a line to its part,** for every outline:
 

@@ -1,5 +1,7 @@
 # Reviews
 
+The five bugs in these two reviews have since been fixed, and their questions answered. README.md says what the page does now.
+
 ## 2027-01-08, of b1945e6
 
 A second review of the same code, which looks where the one below didn't. I drove the built page in Chromium, and found two more bugs. The three below haven't been fixed.

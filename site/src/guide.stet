@@ -128,7 +128,7 @@ const topics = [
       divider
       space
       """,
-    explanation: "Add primary to stress a button, text, tag or card, or to turn on a checkbox or a switch. A space pushes its neighbors apart. Emoji wrap wherever words would. The icons are back, bell, cart, check, close, heart, home, mail, map, menu, plus, search, settings and star.",
+    explanation: "Add primary to stress a button, text, tag or card, or to turn on a checkbox or a switch. A space pushes its neighbors apart. Emoji wrap wherever words would. The icons are back, bell, cart, check, close, heart, home, mail, map, menu, plus, search, settings and star, and any other name draws a dashed square. A label can't hold double quotes, even curly ones.",
   },
   Topic {
     title: "Pieces",
@@ -141,7 +141,7 @@ const topics = [
           avatar
           text "Hello, \{name}"
       """,
-    explanation: "Write a piece once, and use it on any screen or in another piece. The labels that you give it fill in its blanks, in order.",
+    explanation: "Write a piece once, and use it on any screen or in another piece. The labels that you give it fill in its blanks, in order. A misspelled blank is drawn as it's written.",
   },
 ]
 
