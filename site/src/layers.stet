@@ -13,7 +13,12 @@ pub fn layers_of(root: Placed) -> Layer {
 }
 
 fn layer_for(placed: Placed, around: Int, edit highest: Int) -> Layer {
-  level = if placed.is_flagged() { highest + 1 } else { around + Int(placed.sketch.link is not none) }
+  level = if placed.is_flagged() {
+    highest + 1
+  } else {
+    around + Int(placed.sketch.link is not none)
+  }
+
   highest = max(highest, level)
 
   // A part only sticks out to the right, over those that come after it, so they go first.

@@ -56,7 +56,11 @@ view DrawnPart(placed: Placed, layer: Layer, has_gauge: Bool = false) {
     }
     if sketch.kind.holds {
       for i, child in placed.children key i {
-        <DrawnPart placed={child} layer={layer.children[i]} has_gauge={placed.is_across or sketch.kind == :grid}/>
+        <DrawnPart
+          placed={child}
+          layer={layer.children[i]}
+          has_gauge={placed.is_across or sketch.kind == :grid}
+        />
       }
     } else {
       <Control sketch={sketch}/>
