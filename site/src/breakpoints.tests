@@ -1,44 +1,46 @@
 import test_tabs { BrowserTab, css }
 import ./design { read_design }
-import ./helpers { Jumble, hotspot, open_with, set_width, text_of, words }
+import ./helpers {
+  Jumble, first_part, hotspot, open_with, root_of, set_width, text_of, widths, words,
+}
 import ./share_link { to_fragment }
 
 const sidebar = """
-  screen A
-    row
-      icon "menu" under 700
-      column width 220 from 700
-        text
-      field
-      field from 400 under 900
+  row
+    icon "menu" under 700
+    column width 220 from 700
+      text
+    field
+    field from 400 under 900
   """
 
-fn root_of(outline: Str) -> Part { read_design(outline).screens[0].root }
-
-// The widths of what's in the screen's first part.
-fn widths_at(outline: Str, width: Pixels) -> List<Int> {
-  lay_out(root_of(outline), width).children[0].children.map(child => Int(child.width))
-}
-
 test "a row is shared among the parts that show at its frame's width" {
-  expect widths_at(sidebar, 1100) == [220, 836] and widths_at(sidebar, 900) == [220, 636]
-  expect widths_at(sidebar, 899) == [220, 311, 312] and widths_at(sidebar, 700) == [220, 212, 212]
-  expect widths_at(sidebar, 699) == [24, 309, 310] and widths_at(sidebar, 399) == [24, 331]
+  for (frame, expected) in [
+    (1100, [220, 836].list()),
+    (900, [220, 636]),
+    (899, [220, 311, 312]),
+    (700, [220, 212, 212]),
+    (699, [24, 309, 310]),
+    (399, [24, 331]),
+  ] {
+    expect widths(first_part(sidebar, frame)) == expected
+  }
 }
 
 test "a hidden part has no cell in a grid, and doesn't widen its columns" {
-  grid = "screen A\n  grid 2\n    image\n    image min 900 from 1200"
-  expect widths_at(grid, 1100) == [528, 528] and widths_at(grid, 1200) == [1168, 1168, 1168, 1168]
+  grid = "grid 2\n  image\n  image min 900 from 1200"
+  expect widths(first_part(grid, 1100)) == [528, 528]
+    and widths(first_part(grid, 1200)) == [1168, 1168, 1168, 1168]
 }
 
 test "hiding all of a list's lines brings no dummy text" {
-  list = "screen A\n  list 2\n    image from 700"
-  expect widths_at(list, 699) == [] and widths_at(list, 700) == [668, 668]
+  list = "list 2\n  image from 700"
+  expect widths(first_part(list, 699)) == [] and widths(first_part(list, 700)) == [668, 668]
 }
 
 test "a piece's parts and a misspelled part go by their own lines" {
-  outline = "screen A\n row\n  use P\n  colum min 300 from 700\npiece P\n icon under 700\n avatar"
-  expect widths_at(outline, 699) == [24, 40] and widths_at(outline, 700) == [40, 616]
+  body = "row\n use P\n colum min 300 from 700\npiece P\n icon under 700\n avatar"
+  expect widths(first_part(body, 699)) == [24, 40] and widths(first_part(body, 700)) == [40, 616]
 }
 
 test "a line with a faulty breakpoint is reported, and never shows or always does" {
@@ -77,10 +79,11 @@ fn icons_and_columns(tab: BrowserTab, place: Str) -> (Int, Int) {
 
 test "each frame and thumbnail goes by its own width, even in Present or a link" with test_tabs {
   set_time_limit(120s)
-  tab = open_with(sidebar)
+  outline = "screen A\n{sidebar}"
+  tab = open_with(outline)
   for step in 0..3 {
     if step == 1 { tab.click("Present") }
-    if step == 2 { tab.visit("/#{to_fragment(sidebar)}") }
+    if step == 2 { tab.visit("/#{to_fragment(outline)}") }
     expect icons_and_columns(tab, "#phone") == (1, 0) and icons_and_columns(tab, "#main") == (0, 1)
     tab.click("All screens")
     expect icons_and_columns(tab, ".thumbnail") == (1, 0)

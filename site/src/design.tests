@@ -1,3 +1,4 @@
+import ./helpers { with_lines }
 import ./overflow { lines_blamed_at, spills }
 import ./ranges { Range, overflow_ranges }
 import ./row_sums { sums_in }
@@ -14,14 +15,13 @@ test "problems of every sort are gathered" {
 }
 
 test "a screen that's cut short says what the limits are" {
-  expect read_design("screen A\nscreen B\n  list 1500").problems
-      .map(it => "{it.line}: {it.fault.message()}")
+  expect with_lines(read_design("screen A\nscreen B\n  list 1500").problems)
     == ["2: This screen is cut short. It can have 1,500 parts, nested 40 deep."]
 }
 
 test "a link on a screen's or a piece's own line is reported" {
   found = read_design("screen Splash -> Gone\n  text\npiece Card \{title} -> Gone\n  card")
-  expect found.problems.map(it => "{it.line}: {it.fault.message()}") == [
+  expect with_lines(found.problems) == [
     "1: “screen” can't have a link. Put it on a part, or put the whole name in quotes.",
     "3: “piece” can't have a link. Put it on a part, or put the whole name in quotes.",
   ]

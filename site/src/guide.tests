@@ -1,13 +1,10 @@
 import test_tabs
-import ./design { read_design }
-import ./helpers { open_page }
+import ./helpers { open_page, reports, screen_of }
 import ./kinds { Kind }
 import ./ranges { reported_ranges }
 
 test "every example in the guide works" {
-  for topic in topics {
-    expect read_design("screen Test\n{topic.example}").problems == []
-  }
+  for topic in topics { expect reports(topic.example) == [] }
 }
 
 test "the guide shows every kind of part" (kind: Kind) {
@@ -16,7 +13,7 @@ test "the guide shows every kind of part" (kind: Kind) {
 
 test "the guide's example of overflows has the ranges that it's said to" {
   topic = topics.first_where(it => it.title == "Overflows") else panic("it's in the guide")
-  ranges = reported_ranges(read_design("screen Test\n{topic.example}").screens[0].root)
+  ranges = reported_ranges(screen_of(topic.example))
   expect topic.explanation.contains("overflows {ranges.map(it => it.text()).join(", and ")}.")
 }
 

@@ -1,5 +1,11 @@
 import test_tabs { BrowserTab, css, open_blank_tab }
+import ./breakpoints { lay_out }
+import ./design { read_design }
+import ./layout { Placed }
+import ./parts { Part }
+import ./problems { Problem }
 import ./share_link { to_fragment }
+import ./shares { Pixels }
 
 // The links need 308 px to be side by side, which is more than their row's share of a desktop.
 pub const navigation_bar = """
@@ -26,6 +32,27 @@ pub const endless_range = "screen A\n  column width 100 from 700\n    field\n  f
 pub fn nested_columns(levels: Int) -> Text {
   List.filled_by(levels, depth => "{" ".repeat(depth)}column").join("\n")
 }
+
+// The first screen of a whole outline.
+pub fn root_of(outline: Str) -> Part { read_design(outline).screens[0].root }
+
+// A body is what goes under `screen A`, so it begins on line 2.
+pub fn screen_of(body: Str) -> Part { root_of("screen A\n{body}") }
+
+// The body's first part, laid out as the page would in a frame of this width.
+pub fn first_part(body: Str, frame: Pixels) -> Placed {
+  lay_out(screen_of(body), frame).children[0]
+}
+
+pub fn widths(placed: Placed) -> List<Int> { placed.children.map(child => Int(child.width)) }
+
+pub fn width_and_flag(placed: Placed) -> (Int, Bool) { (placed.width, placed.is_flagged()) }
+
+pub fn with_lines(problems: [Problem]) -> List<Text> {
+  problems.map(problem => "{problem.line}: {problem.fault.message()}")
+}
+
+pub fn reports(body: Str) -> List<Text> { with_lines(read_design("screen A\n{body}").problems) }
 
 pub fn open_page(address: Str = "/") -> BrowserTab {
   tab = open_blank_tab()
@@ -66,6 +93,13 @@ pub fn change_outline(tab: BrowserTab, how: Change, outline: Str) {
 
 // The labels that are drawn in the main preview.
 pub fn words(tab: BrowserTab) -> List<Text> { tab.texts(css("#main .words")) }
+
+// Where the browser has really drawn these parts of the main preview. Each is given as its left
+// edge and its width, as in "16+100".
+pub fn drawn_spans(tab: BrowserTab, selector: Str) -> List<Text> {
+  left = tab.bounding_box(css("#main")).x
+  tab.bounding_boxes(css("#main {selector}")).map(box => "{box.x - left}+{box.width}")
+}
 
 // The link on the part that's written on a line of the outline.
 pub fn hotspot(line: Int) -> Text { css("#main [data-line='{line}'] > .hotspot") }

@@ -1,10 +1,10 @@
 import ./breakpoints { lay_out }
-import ./design { read_design }
-import ./helpers { navigation_bar }
+import ./helpers { first_part, navigation_bar, reports, root_of, screen_of, widths }
 import ./overflow { lines_blamed_at }
 import ./parts { Flow }
 import ./ranges { Range, overflow_ranges }
 
+// The first tests build their trees by hand, with no screen around them and nothing to hide.
 fn part(sizing: Sizing, children: [Part] = []) -> Part {
   Part(Sketch { kind: :column, line: 1 }, sizing, children)
 }
@@ -15,8 +15,6 @@ fn stretchy(least: Pixels) -> Part { part(Sizing { min: least }) }
 fn row(flow: Flow, children: [Part]) -> Part {
   part(Sizing { flow, gap: 10, pad: 5 }, children: children)
 }
-
-fn widths(placed: Placed) -> List<Int> { placed.children.map(child => Int(child.width)) }
 
 test "a row shares what its gaps and padding leave" {
   placed = place(row(:across_if_it_fits, [fixed(100), stretchy(50), stretchy(50)]), 431)
@@ -56,8 +54,6 @@ test "a fixed column that's too small for its contents still adds up with its ne
 
 test "an empty row has no gaps" { expect place(row(:always_across, []), 0).width == 10 }
 
-fn root_of(outline: Str) -> Part { read_design(outline).screens[0].root }
-
 // The widths in each row, from the top: "1 2" if they're side by side, and "1 / 2" if stacked.
 fn rows_in(placed: Placed) -> List<Text> {
   inner = placed.children.flat_map(child => rows_in(child))
@@ -65,7 +61,7 @@ fn rows_in(placed: Placed) -> List<Text> {
   [widths(placed).map(width => "{width}").join(if placed.is_across { " " } else { " / " })] + inner
 }
 
-fn rows_at(root: Part, width: Pixels) -> List<Text> { rows_in(place(root, width)) }
+fn rows_at(root: Part, width: Pixels) -> List<Text> { rows_in(lay_out(root, width)) }
 
 const links_across = "32 56 61 78 33"
 
@@ -124,7 +120,7 @@ test "an unstacked width reaches through a piece, and is that of its widest row"
 test "a fixed part keeps its width, though a row in it has to stack" {
   root = image_and_fields(holder: "card width 300")
   expect rows_at(root, 1100) == ["756 300", "268 / 268"]
-  expect not place(root, 1100).has_overflow
+  expect not lay_out(root, 1100).has_overflow
 }
 
 test "a fixed row gives its children their unstacked widths if it has room" {
@@ -135,7 +131,7 @@ test "a fixed row gives its children their unstacked widths if it has room" {
 test "a row that may not stack gives unstacked widths too, and overflows no sooner for it" {
   root = image_and_fields(outer: "row nostack")
   expect rows_at(root, 1100) == ["612 444", "200 200"]
-  expect rows_at(root, 324) == ["48 232", "200 / 200"] and not place(root, 324).has_overflow
+  expect rows_at(root, 324) == ["48 232", "200 / 200"] and not lay_out(root, 324).has_overflow
   expect overflow_ranges(root) == [Range { top: 323 }] and lines_blamed_at(root, 323) == [2]
 }
 
@@ -148,48 +144,44 @@ test "holding one row can bring another down to its unstacked width, and no odd 
   expect rows_at(outer, 641) == ["80 140 81 300", "60 60", "140 140"]
 }
 
-fn grid_at(body: Str, width: Pixels) -> Placed {
-  place(root_of("screen A\n{body}"), width).children[0]
-}
-
 test "a grid has the most columns that fit, and a short last line keeps to them" {
   cards = "grid 6\n  card min 240"
-  expect grid_at(cards, 1100).columns == [258, 258, 258, 258]
-  expect widths(grid_at(cards, 1100)) == [258, 258, 258, 258, 258, 258]
-  expect grid_at(cards, 1028).columns == [240, 240, 240, 240]
-  expect widths(grid_at(cards, 1027)) == [324, 324, 323, 324, 324, 323]
-  expect grid_at(cards, 768).columns == [362, 362]
-  expect grid_at(cards, 375).columns == [343]
-  expect grid_at(cards, 2000).columns == [318, 318, 318, 318, 318, 318]
+  expect first_part(cards, 1100).columns == [258, 258, 258, 258]
+  expect widths(first_part(cards, 1100)) == [258, 258, 258, 258, 258, 258]
+  expect first_part(cards, 1028).columns == [240, 240, 240, 240]
+  expect widths(first_part(cards, 1027)) == [324, 324, 323, 324, 324, 323]
+  expect first_part(cards, 768).columns == [362, 362]
+  expect first_part(cards, 375).columns == [343]
+  expect first_part(cards, 2000).columns == [318, 318, 318, 318, 318, 318]
 
-  root = root_of("screen A\n{cards}")
+  root = screen_of(cards)
   expect overflow_ranges(root) == [Range { top: 271 }] and lines_blamed_at(root, 271) == [3]
 }
 
 test "a grid has no more columns than parts, unless it says how many go across" {
-  expect widths(grid_at("grid 2\n  image", 1100)) == [528, 528]
-  expect widths(grid_at("grid 2 across 4\n  image", 1100)) == [258, 258]
-  expect grid_at("grid 2 across 4\n  image", 1100).columns == [258, 258, 258, 258]
-  expect grid_at("grid 6 across 2\n  image", 1100).columns == [528, 528]
-  expect grid_at("grid across 4\n  image min 500", 1100).columns == [528, 528]
-  expect grid_at("grid", 1100).columns == [1068]
+  expect widths(first_part("grid 2\n  image", 1100)) == [528, 528]
+  expect widths(first_part("grid 2 across 4\n  image", 1100)) == [258, 258]
+  expect first_part("grid 2 across 4\n  image", 1100).columns == [258, 258, 258, 258]
+  expect first_part("grid 6 across 2\n  image", 1100).columns == [528, 528]
+  expect first_part("grid across 4\n  image min 500", 1100).columns == [528, 528]
+  expect first_part("grid", 1100).columns == [1068]
 }
 
 test "in a grid, a stretchy part fills its column whatever its grow, and a fixed one doesn't" {
   mixed = "grid pad 10 gap 20\n  field grow 5\n  image width 100\n  field"
-  expect widths(grid_at(mixed, 1100)) == [336, 100, 336]
-  expect widths(grid_at(mixed, 375)) == [152, 100, 152]
+  expect widths(first_part(mixed, 1100)) == [336, 100, 336]
+  expect widths(first_part(mixed, 375)) == [152, 100, 152]
 }
 
 test "a grid gives up a column before a row in it stacks" {
   pairs = "grid 4\n  row\n    field\n    field"
-  expect grid_at(pairs, 1076).columns == [252, 252, 252, 252]
-  expect grid_at(pairs, 1075).columns.size == 3
-  expect grid_at(pairs, 548).columns == [252, 252] and grid_at(pairs, 547).columns == [515]
+  expect first_part(pairs, 1076).columns == [252, 252, 252, 252]
+  expect first_part(pairs, 1075).columns.size == 3
+  expect first_part(pairs, 548).columns == [252, 252] and first_part(pairs, 547).columns == [515]
 
-  root = root_of("screen A\n{pairs}")
+  root = screen_of(pairs)
   for width in 283..1200 {
-    grid = place(root, width).children[0]
+    grid = lay_out(root, width).children[0]
     expect grid.children.count(it => it.is_stacked()) == if width == 283 { 4 } else { 0 }
     expect not grid.is_stacked()
   }
@@ -203,12 +195,10 @@ test "a row holds a grid as it would a column with the same contents" {
   expect rows_at(root, 535)[..2] == ["259 232", "200 / 200"]
 }
 
-fn screen_of(body: Str) -> Part { root_of("screen A\n{body}") }
-
 test "a part stops stretching at its max, padding included, and overflows no sooner for it" {
   root = screen_of("card max 400\n  field\n  field")
   for (frame, width) in [(1100, 400), (432, 400), (431, 399), (375, 343)] {
-    card = place(root, frame).children[0]
+    card = lay_out(root, frame).children[0]
     expect card.width == width and widths(card) == [width - 32, width - 32]
   }
 
@@ -235,21 +225,21 @@ test "spaces put a card with a max in the middle" {
 test "a width or a min holds a row wider than its parts at their max, and the rest is empty" {
   size = each("width 1068", "min 1068")
   root = screen_of("row {size}\n  field max 200\n  button\n  field max 300")
-  expect rows_at(root, 1100) == ["200 89 300"] and widths(place(root, 1100)) == [1068]
-  expect not place(root, 1100).has_overflow
+  expect rows_at(root, 1100) == ["200 89 300"] and widths(lay_out(root, 1100)) == [1068]
+  expect not lay_out(root, 1100).has_overflow
 }
 
 test "a max doesn't narrow the column that it's in, but a grid's own gives it fewer" {
-  images = grid_at("grid 2\n  image max 300", 1100)
+  images = first_part("grid 2\n  image max 300", 1100)
   expect images.columns == [528, 528] and widths(images) == [300, 300]
-  expect grid_at("grid 6 max 800\n  card min 240", 1100).columns == [259, 259, 258]
+  expect first_part("grid 6 max 800\n  card min 240", 1100).columns == [259, 259, 258]
 }
 
 test "an unstacked width counts as no more than the max, in a grid and in a row" {
-  grid = grid_at("grid 4\n  row max 200\n    field\n    field", 1028)
+  grid = first_part("grid 4\n  row max 200\n    field\n    field", 1028)
   expect grid.columns == [240, 240, 240, 240] and widths(grid) == [200, 200, 200, 200]
   expect grid.children.all(it => it.is_stacked())
-  expect grid_at("grid 4\n  row\n    field\n    field", 1028).columns == [324, 324, 324]
+  expect first_part("grid 4\n  row\n    field\n    field", 1028).columns == [324, 324, 324]
 
   root = screen_of("row\n column max 200\n  row\n   field\n   field\n field")
   expect rows_at(root, 1100) == ["200 856", "200 / 200"]
@@ -262,17 +252,15 @@ test "a row holds a part at its max, if that's less than its unstacked width" {
 
 test "a list's max is for the list, and a piece's parts have their own" {
   root = screen_of("list \"a\" max 300\n  use P\nuse P\npiece P\n  image max 500")
-  expect widths(place(root, 1100)) == [300, 500]
-  expect widths(place(root, 1100).children[0]) == [300, 300]
+  expect widths(lay_out(root, 1100)) == [300, 500]
+  expect widths(lay_out(root, 1100).children[0]) == [300, 300]
 }
-
-fn row_width(body: Str, frame: Pixels) -> Int { lay_out(screen_of(body), frame).children[0].width }
 
 const two_fields = "\n field max 200\n field max 200"
 
 test "a stretchy row stops where its children do, and overflows no sooner for it" {
   root = screen_of("row{two_fields}")
-  expect [1100, 444, 443, 375].map(frame => row_width("row{two_fields}", frame))
+  expect [1100, 444, 443, 375].map(frame => first_part("row{two_fields}", frame).width)
     == [412, 412, 411, 343]
   expect rows_at(root, 1100) == ["200 200"] and rows_at(root, 375) == ["165 166"]
   expect overflow_ranges(root) == [Range { top: 151 }]
@@ -290,8 +278,8 @@ test "such a row keeps to a smaller max, a larger min or a width, with no report
   )
 
   body = "row {options}{two_fields}"
-  expect row_width(body, 1100) == width and rows_at(screen_of(body), 1100) == [fields]
-  expect read_design("screen A\n{body}").problems == []
+  expect first_part(body, 1100).width == width and rows_at(screen_of(body), 1100) == [fields]
+  expect reports(body) == []
 }
 
 test "the width that such a row stops at is its max for the row or the grid around it" {
@@ -301,18 +289,18 @@ test "the width that such a row stops at is its max for the row or the grid arou
   expect rows_at(root, 768) == ["362 362", "175 175"]
 
   expect rows_at(screen_of("row\n {inner}\n field max 150"), 1100) == ["412 150", "200 200"]
-  expect row_width("row\n {inner}\n field max 150", 1100) == 574
-  expect widths(grid_at("grid 2\n {inner}", 1100)) == [412, 412]
+  expect first_part("row\n {inner}\n field max 150", 1100).width == 574
+  expect widths(first_part("grid 2\n {inner}", 1100)) == [412, 412]
 }
 
 test "only shown children stop a row, each at its widest, and only if one of them is stretchy" {
   sometimes = "row\n field max 200\n field from 700"
-  expect row_width(sometimes, 1100) == 1068 and row_width(sometimes, 699) == 200
+  expect first_part(sometimes, 1100).width == 1068 and first_part(sometimes, 699).width == 200
   expect rows_at(screen_of(sometimes), 1100) == ["200 856"]
-  expect row_width("row\n field max 200\n button", 1100) == 301
-  expect row_width("row\n button\n button", 1100) == 1068
+  expect first_part("row\n field max 200\n button", 1100).width == 301
+  expect first_part("row\n button\n button", 1100).width == 1068
 
   cramped = "row\n field max 100\n field max 200"
-  expect row_width(cramped, 1100) == 332 and rows_at(screen_of(cramped), 1100) == ["120 200"]
+  expect first_part(cramped, 1100).width == 332 and rows_at(screen_of(cramped), 1100) == ["120 200"]
   expect lines_blamed_at(screen_of(cramped), 1100) == [3]
 }

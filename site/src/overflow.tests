@@ -1,18 +1,16 @@
-import ./design { read_design }
-import ./layout { place }
+import ./helpers { first_part, reports, screen_of, width_and_flag, widths }
 import ./ranges { Range, overflow_ranges }
 
-fn root_of(body: Str) -> Part { read_design("screen Test\n{body}").screens[0].root }
-
 fn blamed(body: Str, width: Pixels) -> List<Text> {
-  worst_by_line(spills(place(root_of(body), width))).map(it => "{it.sketch.line}: {it.message()}")
+  worst_by_line(spills(lay_out(screen_of(body), width)))
+    .map(it => "{it.sketch.line}: {it.message()}")
 }
 
 test "a row stacks before anything in it overflows" {
   body = "row\n  image min 200\n  card\n    image min 250"
 
   // The screen and the card each have 16 pixels of padding on both sides.
-  expect overflow_ranges(root_of(body)) == [Range { top: 250 + 64 - 1 }]
+  expect overflow_ranges(screen_of(body)) == [Range { top: 250 + 64 - 1 }]
   expect blamed(body, 314) == []
   expect blamed(body, 313) == ["5: This image needs 250 px, and has 249."]
 }
@@ -24,7 +22,7 @@ test "a row that can't stack is to blame, and not its children" {
 
 test "a fixed part that's too small overflows at every width" {
   body = "column width 100\n  image min 150"
-  expect overflow_ranges(root_of(body)) == [Range { bottom: 0, top: none }]
+  expect overflow_ranges(screen_of(body)) == [Range { bottom: 0, top: none }]
   expect blamed(body, 2000) == ["2: This column is fixed at 100 px, but what's in it needs 150."]
 }
 
@@ -35,24 +33,15 @@ test "each line is blamed once, for its worst spill, and the worst line comes fi
   ]
 }
 
-fn reports(body: Str) -> List<Text> {
-  read_design("screen Test\n{body}").problems.map(it => "{it.line}: {it.fault.message()}")
-}
-
-// How wide the first part is, and whether it's flagged.
-fn first_part(body: Str, width: Pixels) -> (Int, Bool) {
-  part = place(root_of(body), width).children[0]
-  (part.width, part.is_flagged())
-}
-
 fn expect_first_overflow_on_line_2(body: Str, width: Pixels) {
-  expect overflow_ranges(root_of(body)) == [Range { top: width }]
-  expect lines_blamed_at(root_of(body), width) == [2]
+  expect overflow_ranges(screen_of(body)) == [Range { top: width }]
+  expect lines_blamed_at(screen_of(body), width) == [2]
 }
 
 test "of several minimums the largest counts, and the line is reported" {
   line = each("field min 300 min 100", "field min 100 min 300", "field min 300 min")
-  expect first_part(line, 375) == (343, false) and first_part(line, 300) == (300, true)
+  expect width_and_flag(first_part(line, 375)) == (343, false)
+    and width_and_flag(first_part(line, 300)) == (300, true)
   expect reports(line)[0] == "2: “field” can't have a second “min”."
   expect_first_overflow_on_line_2(line, 331)
 }
@@ -60,7 +49,7 @@ test "of several minimums the largest counts, and the line is reported" {
 test "a minimum or a width above 4000 counts as 4000, and its report says so" {
   option = each("min", "width")
   line = "field {option} {each("4001", "5000", "+5000px", "99999999999999999999999")}"
-  expect first_part(line, 1100) == (4000, true)
+  expect width_and_flag(first_part(line, 1100)) == (4000, true)
   expect reports(line) == ["2: This number is too large for “{option}”, so it counts as 4000."]
   expect_first_overflow_on_line_2(line, 4031)
 }
@@ -72,7 +61,7 @@ test "a minimum that's negative or isn't whole is reported, and leaves the usual
 }
 
 test "a part whose kind is misspelled keeps its minimum" {
-  expect first_part("colum min 300", 300) == (300, true)
+  expect width_and_flag(first_part("colum min 300", 300)) == (300, true)
   expect reports("colum primary min 300").size == 1
 }
 
@@ -89,16 +78,19 @@ test "a faulty max is reported, and the part is drawn without it" {
     ("button grow max 200", 200, 0),
   )
 
-  expect first_part(line, 1100) == (width, false) and reports(line).size == report_count
+  expect width_and_flag(first_part(line, 1100)) == (width, false)
+    and reports(line).size == report_count
 }
 
 test "a part whose kind is misspelled keeps its max" {
-  expect first_part("crad max 400", 1100) == (400, false) and reports("crad max 400").size == 1
+  expect width_and_flag(first_part("crad max 400", 1100)) == (400, false)
+    and reports("crad max 400").size == 1
 }
 
 test "a min outranks a smaller max, and the part stretches no further" {
   line = each("field min 300 max 200", "field max 200 min 300")
-  expect first_part(line, 1100) == (300, false) and first_part(line, 300) == (300, true)
+  expect width_and_flag(first_part(line, 1100)) == (300, false)
+    and width_and_flag(first_part(line, 300)) == (300, true)
   expect_first_overflow_on_line_2(line, 331)
 }
 
@@ -115,17 +107,17 @@ test "a max that's too small squeezes nothing, and something is flagged at every
     ),
   )
 
-  expect first_part(body, 1100).0 == width and blamed(body, 1100) == [blame]
-  expect overflow_ranges(root_of(body)) == [Range { bottom: 0, top: none }]
+  expect first_part(body, 1100).width == width and blamed(body, 1100) == [blame]
+  expect overflow_ranges(screen_of(body)) == [Range { bottom: 0, top: none }]
 
-  in_row = place(root_of("row\n  {body.replace("\n", "\n  ")}\n  space"), 1100).children[0]
-  expect in_row.children.map(it => it.width) == [width, 1056 - width]
+  in_row = first_part("row\n  {body.replace("\n", "\n  ")}\n  space", 1100)
+  expect widths(in_row) == [width, 1056 - width]
 }
 
 test "a max that's just large enough isn't flagged" {
   expect_first_overflow_on_line_2("field max 120", 151)
   expect_first_overflow_on_line_2("field min 80 max 80", 111)
-  expect overflow_ranges(root_of("card max 152\n field")) == [Range { top: 183 }]
+  expect overflow_ranges(screen_of("card max 152\n field")) == [Range { top: 183 }]
 }
 
 // How much of the width each takes from what's in it.
@@ -152,7 +144,7 @@ test "the first overflow is blamed on just the images that need most" (images: [
     if need == widest { expected.push(4 * at + 4) }
   }
 
-  root = root_of(body.join("\n"))
+  root = screen_of(body.join("\n"))
   expect overflow_ranges(root) == [Range { top: widest - 1 }]
   expect lines_blamed_at(root, widest - 1) == expected
 }
@@ -174,9 +166,9 @@ test "generated outlines overflow at the widths that are said" (choices: [(u8, u
     "{" ".repeat(indent % 4)}{sample_parts[kind % sample_parts.size]} {option} {most}"
   })
 
-  root = root_of(lines.join("\n"))
+  root = screen_of(lines.join("\n"))
   [Range { bottom: 0, top }] = overflow_ranges(root) else panic("there's one, from 0")
   for width in 0..600 by 7 {
-    expect place(root, width).has_overflow == not (top is some(limit) and width > limit)
+    expect lay_out(root, width).has_overflow == not (top is some(limit) and width > limit)
   }
 }

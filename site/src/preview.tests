@@ -1,5 +1,7 @@
 import test_tabs { BrowserTab, css, open_blank_tab }
-import ./helpers { endless_range, nested_columns, open_with, paste_outline, set_width, two_ranges }
+import ./helpers {
+  drawn_spans, endless_range, nested_columns, open_with, paste_outline, set_width, two_ranges,
+}
 
 with test_tabs
 
@@ -7,12 +9,6 @@ with test_tabs
 const pair = "screen A\n  row\n    image width 100\n    image min 250"
 
 fn verdict(tab: BrowserTab) -> List<Text> { tab.texts(css("#verdict :is(strong, p, li)")) }
-
-// Each image's left edge and width, as the browser has really drawn it.
-fn drawn_images(tab: BrowserTab) -> List<Text> {
-  left = tab.bounding_box(css("#main")).x
-  tab.bounding_boxes(css("#main .kind-image")).map(box => "{box.x - left}+{box.width}")
-}
 
 fn grab_handle(tab: BrowserTab) {
   tab.point_at(css(".handle"), 10.0, 100.0)
@@ -25,11 +21,11 @@ fn move_edge_to(tab: BrowserTab, x: F64) { tab.point_at(css(".main-slot"), x + 1
 test "the browser draws the widths that the page worked out" {
   tab = open_with(pair)
   tab.click("Tablet")
-  expect drawn_images(tab) == ["16+100", "128+624"]
+  expect drawn_spans(tab, ".kind-image") == ["16+100", "128+624"]
   set_width(tab, 394)
-  expect drawn_images(tab) == ["16+100", "128+250"]
+  expect drawn_spans(tab, ".kind-image") == ["16+100", "128+250"]
   set_width(tab, 393)
-  expect drawn_images(tab) == ["16+100", "16+361"]
+  expect drawn_spans(tab, ".kind-image") == ["16+100", "16+361"]
   expect tab.bounding_box(css(".danger-zone")).width == 281.0
 }
 

@@ -1,11 +1,8 @@
-import ./design { read_design }
-import ./helpers { Jumble, text_of }
+import ./helpers { Jumble, root_of, screen_of, text_of }
 import ./overflow { lines_blamed_at }
 
-fn root_of(outline: Str) -> Part { read_design(outline).screens[0].root }
-
 fn reported(body: Str) -> List<Text> {
-  root = root_of("screen A\n{body}")
+  root = screen_of(body)
   reported_ranges(root).map(range => {
     lines = lines_blamed_at(root, range.blamed_width()).map(line => "{line}")
     "{range.text()}: {lines.join(" ")}"

@@ -1,5 +1,5 @@
-import ./design { read_design }
-import ./layout { place }
+import ./breakpoints { lay_out }
+import ./helpers { reports, screen_of, widths }
 import ./ranges { Range, overflow_ranges }
 
 fn min_and_weight(kind: Kind, label: Str, settings: Settings) -> (Int, Int) {
@@ -31,19 +31,18 @@ test "an icon's name takes no room" {
 }
 
 test "a minimum only widens a part that doesn't stretch, and a width makes it smaller" {
-  found = read_design("""
-    screen A
-      avatar min 0
-      avatar min 20
-      avatar min 60
-      avatar width 20
-      icon min 0
-    """)
-  expect found.problems == []
-  expect place(found.screens[0].root, 1100).children.map(it => it.width) == [40, 40, 60, 20, 24]
+  body = """
+    avatar min 0
+    avatar min 20
+    avatar min 60
+    avatar width 20
+    icon min 0
+    """
+  expect reports(body) == []
+  expect widths(lay_out(screen_of(body), 1100)) == [40, 40, 60, 20, 24]
 }
 
 test "a stretchy part's minimum can be less than its usual one" {
   (line, first) = each(("field min 40", 71), ("avatar grow min 20", 51))
-  expect overflow_ranges(read_design("screen A\n{line}").screens[0].root) == [Range { top: first }]
+  expect overflow_ranges(screen_of(line)) == [Range { top: first }]
 }

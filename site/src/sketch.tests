@@ -2,7 +2,7 @@ import test_tabs { BoundingBox, BrowserTab, css, role }
 import unicode
 import ./breakpoints { lay_out }
 import ./design { read_design }
-import ./helpers { navigation_bar, open_page, open_with, paste_outline, set_width }
+import ./helpers { drawn_spans, navigation_bar, open_page, open_with, paste_outline, set_width }
 import ./kinds { Kind }
 import ./samples { Sample }
 
@@ -124,20 +124,18 @@ test "nested rows, cards and lists are drawn to the pixel" {
   tab.click("Tablet")
 
   // The row starts at 16 + 16 + 3 = 35, so it is 698 wide, and has 684 left after its gaps.
-  left = tab.bounding_box(css("#main")).x
-  expect tab.bounding_boxes(css("#main .across > .part")).map(box => "{box.x - left}+{box.width}")
-    == ["35+228", "270+228", "505+228"]
+  expect drawn_spans(tab, ".across > .part") == ["35+228", "270+228", "505+228"]
 }
 
-// Each part of the first grid, as its left edge and width, with a slash between the grid's lines.
+// The span of each part of the first grid, with a slash between the grid's lines.
 fn drawn_cells(tab: BrowserTab, width: Int) -> Text {
   set_width(tab, width)
-  left = tab.bounding_box(css("#main")).x
-  boxes = tab.bounding_boxes(css("#main [data-line='2'] > .part"))
+  selector = "[data-line='2'] > .part"
+  tops = tab.bounding_boxes(css("#main {selector}")).map(box => box.y)
   var cells = List<Text>()
-  for at, box in boxes {
-    if at > 0 and box.y != boxes[at - 1].y { cells.push("/") }
-    cells.push("{box.x - left}+{box.width}")
+  for at, span in drawn_spans(tab, selector) {
+    if at > 0 and tops[at] != tops[at - 1] { cells.push("/") }
+    cells.push(span)
   }
 
   cells.join(" ")
@@ -169,13 +167,6 @@ test "a fixed part is drawn at its column's left, and empty columns keep their r
   expect drawn_cells(tab, 1100) == "16+258 286+258"
 }
 
-// The left edge and the width of each part that's drawn for a line.
-fn drawn_for(tab: BrowserTab, line: Int) -> Text {
-  left = tab.bounding_box(css("#main")).x
-  boxes = tab.bounding_boxes(css("#main [data-line='{line}']"))
-  boxes.map(box => "{box.x - left}+{box.width}").join(" ")
-}
-
 test "a part with a max is drawn at the left of whatever holds it, unless spaces move it" {
   tab = open_unzoomed("screen A")
   for (body, line, expected) in [
@@ -189,7 +180,7 @@ test "a part with a max is drawn at the left of whatever holds it, unless spaces
     ("row\n space\n card grow 9 max 400\n  field\n space", 4, "350+400"),
   ] {
     paste_outline(tab, "screen A\n{body}")
-    expect drawn_for(tab, line) == expected
+    expect drawn_spans(tab, "[data-line='{line}']").join(" ") == expected
   }
 }
 
