@@ -1,8 +1,7 @@
 import test_tabs { BrowserTab, css }
 import ./design { read_design }
-import ./helpers {
-  Jumble, first_part, hotspot, open_with, root_of, set_width, text_of, widths, words,
-}
+import ./helpers { first_part, hotspot, open_with, screen_of, set_width, widths, words }
+import ./jumbles { JumbledLine, Pick, holders, parts_with_breakpoints }
 import ./share_link { to_fragment }
 
 const sidebar = """
@@ -58,12 +57,38 @@ test "a line with a faulty breakpoint is reported, and never shows or always doe
   }
 }
 
-test "any screen is laid out as it would be with its hidden lines left blank" (jumble: Jumble) {
-  root = root_of(text_of(jumble))
+test "any screen is laid out as it would be with its hidden lines left blank" (picks: [Pick; 7]) {
+  root = screen_of(parts_with_breakpoints.body(picks))
+  lines = parts_with_breakpoints.lines(picks)
   for width in [150, 199, 200, 299, 300, 301, 399, 400, 1100] {
     expect described(lay_out(root, width))
-      == described(place(root_of(text_of(jumble, as_shown_at: width)), width))
+      == described(place(screen_of(with_hidden_left_blank(lines, width)), width))
   }
+}
+
+// The same body with no breakpoints, where each line that's hidden at this width is blank.
+fn with_hidden_left_blank(lines: [JumbledLine], width: Int) -> Text {
+  var kept = List<Text>()
+  for at, line in lines {
+    around = holders_around(lines, at)
+    is_kept = shows_at(line, width) and around.all(holder => shows_at(holder, width))
+    kept.push(if is_kept { "{" ".repeat(around.size)}{line.opening}" } else { "" })
+  }
+
+  kept.join("\n")
+}
+
+fn holders_around(lines: [JumbledLine], at: Int) -> List<JumbledLine> {
+  parent = lines[..at].find_last_where(line => line.indent < lines[at].indent) else return []
+  holders_around(lines, parent) + [lines[parent]].filter(line => holders.has(line.opening))
+}
+
+fn shows_at(line: JumbledLine, width: Int) -> Bool {
+  (number_after("from ", line) else 0) <= width < (number_after("under ", line) else 9999)
+}
+
+fn number_after(word: Str, line: JumbledLine) -> Int? {
+  line.options.filter_map(option => option.strip_prefix(word)?.to_int()).first()
 }
 
 // Each part's line, room, width and columns, in the order that they're drawn.

@@ -1,4 +1,5 @@
 import ./helpers { with_lines }
+import ./jumbles { Pick, anything }
 import ./overflow { lines_blamed_at, spills }
 import ./ranges { Range, overflow_ranges }
 import ./row_sums { sums_in }
@@ -63,48 +64,12 @@ test "a name may hold an option's words, or two slashes if it's quoted" {
   expect found.screens.map(screen => screen.name) == ["Home min 400", "a//b"]
 }
 
-const openings: List<Text> = [
-  "screen A", "screen B", "piece A", `piece B {x}`, "use A", "use B", "row", "row nostack", "card",
-  "list 3", "grid 3", "button", "text", "image", "->", "",
-]
-
-const details: List<Text> = [
-  "",
-  "",
-  `"{x} {"`,
-  `"`,
-  "min 0",
-  "min 4000",
-  "max 1",
-  "max 300",
-  "width 1",
-  "width 300",
-  "grow 4000",
-  "pad 4000",
-  "gap 0",
-  "from 700",
-  "under 700",
-  "across 4000",
-  "min",
-  "-> A",
-  "-> C",
-  "->",
-  "//",
-]
-
-data Jumbled { indent: u8, opening: u8, details: [u8; 2] }
-
-fn Jumbled.text(self) -> Text {
-  rest = @details.map(choice => details[choice % details.size]).join(" ")
-  "{" ".repeat(@indent % 4)}{openings[@opening % openings.size]} {rest}"
-}
-
 // The proofs don't rule out a panic, and the editor looks up each of these lines in the text.
 test "any jumble of lines is laid out, and every remark is about one of them" (
-  lines: List<Jumbled>,
+  picks: List<Pick>,
   width: Width,
 ) {
-  text = "screen A\n{lines.map(line => line.text()).join("\n")}"
+  text = "screen A\n{anything.body(picks)}"
   found = read_design(text)
   var remarks = found.problems.map(it => (it.line, it.fault.message()))
   for screen in found.screens {

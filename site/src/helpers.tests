@@ -108,40 +108,3 @@ pub fn set_width(tab: BrowserTab, width: Int) {
   tab.type("Width", "{width}")
   tab.press("enter")
 }
-
-const jumbled_parts: List<Text> = [
-  "row", "row nostack", "card", "column width 130", "grid 2", "grid across 3", "row max 200",
-  "field", "icon", "image min 167", "image min 168", "image min 267", "image width 300",
-  "image max 150",
-]
-
-// With so few, the ends of the ranges often meet.
-const jumbled_breakpoints: List<Int> = [200, 300, 301, 400]
-
-pub data JumbledLine { indent: u8, part: u8, from: u8, under: u8 }
-pub type Jumble = [JumbledLine; 7]
-
-// A screen with these lines. Given a width, it has no breakpoints, and the hidden lines are blank.
-pub fn text_of(jumble: Jumble, as_shown_at: Int? = none) -> Text {
-  var text = "screen A", deepest = 0, hidden_depth: Int? = none
-  for line in jumble {
-    part = jumbled_parts[line.part % jumbled_parts.size]
-    depth = max(0, deepest - line.indent % 3)
-    deepest = depth + Int(line.part % jumbled_parts.size < 7)
-    from = jumbled_breakpoints.get(line.from % 9)
-    under = jumbled_breakpoints.get(line.under % 9)
-
-    text.add("\n")
-    if as_shown_at is some(width) {
-      if hidden_depth is some(hidden) and depth > hidden { continue }
-      hidden_depth = if (from else 0) <= width < (under else 9999) { none } else { depth }
-      if hidden_depth is none { text.add("{" ".repeat(depth)}{part}") }
-    } else {
-      text.add("{" ".repeat(depth)}{part}")
-      if from is some(width) { text.add(" from {width}") }
-      if under is some(width) { text.add(" under {width}") }
-    }
-  }
-
-  text
-}

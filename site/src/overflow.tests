@@ -1,4 +1,5 @@
 import ./helpers { first_part, reports, screen_of, width_and_flag, widths }
+import ./jumbles { Pick, sized_parts }
 import ./ranges { Range, overflow_ranges }
 
 fn blamed(body: Str, width: Pixels) -> List<Text> {
@@ -149,24 +150,8 @@ test "the first overflow is blamed on just the images that need most" (images: [
   expect lines_blamed_at(root, widest - 1) == expected
 }
 
-const sample_parts: List<Text> = [
-  "row",
-  "row nostack",
-  "card",
-  "list 2",
-  "grid 2",
-  "image",
-  `button "Go"`,
-]
-
-test "generated outlines overflow at the widths that are said" (choices: [(u8, u8, u8); 8]) {
-  lines = choices.map(((indent, kind, size)) => {
-    option = ["", "", "min {size}", "grow {size % 3 + 1}", "width {Int(size) + 150}"][size % 5]
-    most = if kind >= 192 { "max {Int(indent) + 100}" } else { "" }
-    "{" ".repeat(indent % 4)}{sample_parts[kind % sample_parts.size]} {option} {most}"
-  })
-
-  root = screen_of(lines.join("\n"))
+test "generated outlines overflow at the widths that are said" (picks: [Pick; 8]) {
+  root = screen_of(sized_parts.body(picks))
   [Range { bottom: 0, top }] = overflow_ranges(root) else panic("there's one, from 0")
   for width in 0..600 by 7 {
     expect lay_out(root, width).has_overflow == not (top is some(limit) and width > limit)

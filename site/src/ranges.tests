@@ -1,4 +1,5 @@
-import ./helpers { Jumble, root_of, screen_of, text_of }
+import ./helpers { screen_of }
+import ./jumbles { Pick, parts_with_breakpoints }
 import ./overflow { lines_blamed_at }
 
 fn reported(body: Str) -> List<Text> {
@@ -51,9 +52,9 @@ test "a range that's narrower than any frame isn't reported" {
   expect reported("field from 33") == ["from 33 to 151 px: 2"]
 }
 
-test "any screen's ranges are those that are found by trying each width" (jumble: Jumble) {
+test "any screen's ranges are those that are found by trying each width" (picks: [Pick; 7]) {
   set_time_limit(120s)
-  root = root_of(text_of(jumble))
+  root = screen_of(parts_with_breakpoints.body(picks))
   ranges = overflow_ranges(root)
   for width in List.filled_by(450, i => i) + [1100, 9999] {
     holding = ranges.count(range => range.bottom <= width <= (range.top else width))
