@@ -2,8 +2,10 @@ import test_tabs { BrowserTab, css, open_blank_tab }
 import ./breakpoints { lay_out }
 import ./design { read_design }
 import ./layout { Placed }
+import ./overflow { lines_blamed_at }
 import ./parts { Part }
 import ./problems { Problem }
+import ./ranges { Range, overflow_ranges }
 import ./share_link { to_fragment }
 import ./shares { Pixels }
 
@@ -47,6 +49,11 @@ pub fn first_part(body: Str, frame: Pixels) -> Placed {
 pub fn widths(placed: Placed) -> List<Int> { placed.children.map(child => Int(child.width)) }
 
 pub fn width_and_flag(placed: Placed) -> (Int, Bool) { (placed.width, placed.is_flagged()) }
+
+pub fn expect_first_overflow_on_line_2(body: Str, width: Pixels) {
+  expect overflow_ranges(screen_of(body)) == [Range { top: width }]
+  expect lines_blamed_at(screen_of(body), width) == [2]
+}
 
 pub fn with_lines(problems: [Problem]) -> List<Text> {
   problems.map(problem => "{problem.line}: {problem.fault.message()}")

@@ -1,4 +1,5 @@
 import random
+import ./helpers { expect_first_overflow_on_line_2, first_part, reports, width_and_flag }
 import ./tokens { split_line }
 
 fn parsed(line: Str) -> (Item, List<Fault>) {
@@ -151,4 +152,53 @@ test "an option that's given twice is reported, and the last counts unless it's 
 
 test "a faulty line keeps its link, so that the link is still checked" {
   expect parsed(each("buton -> Home", "button wide -> Home", "use -> Home")).0.link == "Home"
+}
+
+test "of several minimums the largest counts, and the line is reported" {
+  line = each("field min 300 min 100", "field min 100 min 300", "field min 300 min")
+  expect width_and_flag(first_part(line, 375)) == (343, false)
+    and width_and_flag(first_part(line, 300)) == (300, true)
+  expect reports(line)[0] == "2: “field” can't have a second “min”."
+  expect_first_overflow_on_line_2(line, 331)
+}
+
+test "a minimum or a width above 4000 counts as 4000, and its report says so" {
+  option = each("min", "width")
+  line = "field {option} {each("4001", "5000", "+5000px", "99999999999999999999999")}"
+  expect width_and_flag(first_part(line, 1100)) == (4000, true)
+  expect reports(line) == ["2: This number is too large for “{option}”, so it counts as 4000."]
+  expect_first_overflow_on_line_2(line, 4031)
+}
+
+test "a minimum that's negative or isn't whole is reported, and leaves the usual one" {
+  line = "field min {each("300.5", "99999999999999999999999.5", "-99999999999999999999999")}"
+  expect reports(line) == ["2: “min” needs a whole number from 0 to 4000."]
+  expect_first_overflow_on_line_2(line, 151)
+}
+
+test "a part whose kind is misspelled keeps its minimum" {
+  expect width_and_flag(first_part("colum min 300", 300)) == (300, true)
+  expect reports("colum primary min 300").size == 1
+}
+
+test "a faulty max is reported, and the part is drawn without it" {
+  (line, width, report_count) = each(
+    ("text max", 1068, 1),
+    ("text max 0", 1068, 1),
+    ("text max 5000", 1068, 1),
+    ("text max 300 max 500", 500, 1),
+    ("image width 100 max 300", 100, 1),
+    ("image width 300 max 100", 300, 1),
+    ("button max 200", 89, 1),
+    ("button max 20", 89, 1),
+    ("button grow max 200", 200, 0),
+  )
+
+  expect width_and_flag(first_part(line, 1100)) == (width, false)
+    and reports(line).size == report_count
+}
+
+test "a part whose kind is misspelled keeps its max" {
+  expect width_and_flag(first_part("crad max 400", 1100)) == (400, false)
+    and reports("crad max 400").size == 1
 }

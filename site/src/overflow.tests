@@ -1,4 +1,4 @@
-import ./helpers { first_part, reports, screen_of, width_and_flag, widths }
+import ./helpers { expect_first_overflow_on_line_2, first_part, screen_of, widths }
 import ./jumbles { Pick, sized_parts }
 import ./ranges { Range, overflow_ranges }
 
@@ -32,67 +32,6 @@ test "each line is blamed once, for its worst spill, and the worst line comes fi
     "7: This image needs 200 px, and has 136. It's used from line 5.",
     "2: This image needs 170 px, and has 168.",
   ]
-}
-
-fn expect_first_overflow_on_line_2(body: Str, width: Pixels) {
-  expect overflow_ranges(screen_of(body)) == [Range { top: width }]
-  expect lines_blamed_at(screen_of(body), width) == [2]
-}
-
-test "of several minimums the largest counts, and the line is reported" {
-  line = each("field min 300 min 100", "field min 100 min 300", "field min 300 min")
-  expect width_and_flag(first_part(line, 375)) == (343, false)
-    and width_and_flag(first_part(line, 300)) == (300, true)
-  expect reports(line)[0] == "2: “field” can't have a second “min”."
-  expect_first_overflow_on_line_2(line, 331)
-}
-
-test "a minimum or a width above 4000 counts as 4000, and its report says so" {
-  option = each("min", "width")
-  line = "field {option} {each("4001", "5000", "+5000px", "99999999999999999999999")}"
-  expect width_and_flag(first_part(line, 1100)) == (4000, true)
-  expect reports(line) == ["2: This number is too large for “{option}”, so it counts as 4000."]
-  expect_first_overflow_on_line_2(line, 4031)
-}
-
-test "a minimum that's negative or isn't whole is reported, and leaves the usual one" {
-  line = "field min {each("300.5", "99999999999999999999999.5", "-99999999999999999999999")}"
-  expect reports(line) == ["2: “min” needs a whole number from 0 to 4000."]
-  expect_first_overflow_on_line_2(line, 151)
-}
-
-test "a part whose kind is misspelled keeps its minimum" {
-  expect width_and_flag(first_part("colum min 300", 300)) == (300, true)
-  expect reports("colum primary min 300").size == 1
-}
-
-test "a faulty max is reported, and the part is drawn without it" {
-  (line, width, report_count) = each(
-    ("text max", 1068, 1),
-    ("text max 0", 1068, 1),
-    ("text max 5000", 1068, 1),
-    ("text max 300 max 500", 500, 1),
-    ("image width 100 max 300", 100, 1),
-    ("image width 300 max 100", 300, 1),
-    ("button max 200", 89, 1),
-    ("button max 20", 89, 1),
-    ("button grow max 200", 200, 0),
-  )
-
-  expect width_and_flag(first_part(line, 1100)) == (width, false)
-    and reports(line).size == report_count
-}
-
-test "a part whose kind is misspelled keeps its max" {
-  expect width_and_flag(first_part("crad max 400", 1100)) == (400, false)
-    and reports("crad max 400").size == 1
-}
-
-test "a min outranks a smaller max, and the part stretches no further" {
-  line = each("field min 300 max 200", "field max 200 min 300")
-  expect width_and_flag(first_part(line, 1100)) == (300, false)
-    and width_and_flag(first_part(line, 300)) == (300, true)
-  expect_first_overflow_on_line_2(line, 331)
 }
 
 test "a max that's too small squeezes nothing, and something is flagged at every width" {

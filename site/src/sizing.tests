@@ -1,5 +1,7 @@
 import ./breakpoints { lay_out }
-import ./helpers { reports, screen_of, widths }
+import ./helpers {
+  expect_first_overflow_on_line_2, first_part, reports, screen_of, width_and_flag, widths,
+}
 import ./ranges { Range, overflow_ranges }
 
 fn min_and_weight(kind: Kind, label: Str, settings: Settings) -> (Int, Int) {
@@ -45,4 +47,11 @@ test "a minimum only widens a part that doesn't stretch, and a width makes it sm
 test "a stretchy part's minimum can be less than its usual one" {
   (line, first) = each(("field min 40", 71), ("avatar grow min 20", 51))
   expect overflow_ranges(screen_of(line)) == [Range { top: first }]
+}
+
+test "a min outranks a smaller max, and the part stretches no further" {
+  line = each("field min 300 max 200", "field max 200 min 300")
+  expect width_and_flag(first_part(line, 1100)) == (300, false)
+    and width_and_flag(first_part(line, 300)) == (300, true)
+  expect_first_overflow_on_line_2(line, 331)
 }

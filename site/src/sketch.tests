@@ -246,3 +246,18 @@ fn selector_for(part: Placed) -> Text {
 
   "#main .kind-{part.sketch.kind.name}[data-line='{part.sketch.line}']{flag}{link}"
 }
+
+test "no gauge covers another, however the rows are nested" {
+  tab = open_with(navigation_bar)
+  tab.click("Desktop")
+  tab.click("Measure")
+  outlines = ["row", "row pad 5", "column", "list 2", "card", "grid 4 gap 0"].map(holder => {
+    "screen A\n row\n  image\n  {holder}\n   row\n    field\n    field\n    field"
+  })
+
+  for outline in outlines + [navigation_bar] {
+    paste_outline(tab, outline)
+    gauges = tab.bounding_boxes(css("#main .gauge"))
+    for i, gauge in gauges { expect not gauges[..i].any(other => other.overlaps(gauge)) }
+  }
+}
