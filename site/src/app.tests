@@ -1,5 +1,8 @@
 import test_tabs { BrowserTab, css, open_blank_tab, open_tab, role }
-import ./helpers { nested_columns, open_page, open_with, paste_outline, words }
+import ./helpers {
+  drawn_spans, hotspot, nested_columns, open_page, open_unzoomed, open_with, paste_outline,
+  set_width, words,
+}
 import ./share_link { to_fragment }
 
 with test_tabs
@@ -10,6 +13,44 @@ test "the sketches follow the outline" {
   expect tab.texts(css("#main .words")) == ["Hello", "Row", "Row"]
   tab.type("Outline", "")
   expect tab.is_visible("No screens yet")
+}
+
+// This is the example in README.md.
+const search_and_results = """
+  screen Home
+    row
+      field "Search" min 200 grow 3
+      button "Go" primary -> Results
+
+  screen Results
+    list 3
+      use Result "A good walk"
+
+  piece Result \{title}
+    row nostack -> Home
+      image width 80 height 60
+      text "\{title}"
+  """
+
+test "the README's example does what it's said to" {
+  set_time_limit(120s)
+  tab = open_unzoomed(search_and_results)
+  expect tab.is_visible("No problems in the outline")
+  for (frame, field, button) in [
+    (1100, "16+997", "1025+59"),
+    (375, "16+272", "300+59"),
+    (303, "16+200", "228+59"),
+    (302, "16+270", "16+59"),
+  ] {
+    set_width(tab, frame)
+    expect drawn_spans(tab, ":is(.kind-field, .kind-button)") == [field, button]
+  }
+
+  expect tab.is_visible("The first overflow is at 231 px, on line 3.")
+  tab.click(hotspot(4))
+  expect words(tab) == List<Text>.filled(3, "A good walk")
+  tab.click(css("#main .kind-row:first-child > .hotspot"))
+  expect words(tab) == ["Search", "Go"]
 }
 
 test "the page opens with a grid, and with links on the desktop and a menu on the phone" {

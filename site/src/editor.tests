@@ -224,6 +224,16 @@ test "a run of the same keys is one step, and a new line, Tab or a move begins a
   }
 }
 
+test "a run of Deletes is one step, and a Backspace elsewhere is another" {
+  tab = open_with("screen A\n  text")
+  for key in "home delete delete delete end backspace".words() { tab.press(key) }
+  expect tab.value("Outline") == "screen A\nex"
+  for (keys, line) in [("ctrl+z", "ext"), ("ctrl+z", "  text"), ("ctrl+y", "ext")] {
+    tab.press(keys)
+    expect tab.value("Outline") == "screen A\n{line}"
+  }
+}
+
 test "Undo and Redo work with the focus elsewhere, and put the caret where the change is" {
   tab = open_with("screen Ä\nscreen B")
   for key in ["up", "x", "down"] { tab.press(key) }

@@ -74,6 +74,14 @@ pub fn open_with(outline: Str) -> BrowserTab {
   tab
 }
 
+// The window is wide enough for the desktop's frame to be drawn at full size.
+pub fn open_unzoomed(outline: Str) -> BrowserTab {
+  tab = open_with(outline)
+  tab.resize(1800, 900)
+  tab.click("Desktop")
+  tab
+}
+
 // This leaves the caret at the end, so an outline that ends in a screen shows that screen.
 pub fn paste_outline(tab: BrowserTab, outline: Str) {
   tab.type("Outline", "")

@@ -1,5 +1,5 @@
 import random
-import ./helpers { expect_first_overflow_on_line_2, first_part, reports, width_and_flag }
+import ./helpers { expect_first_overflow_on_line_2, first_part, reports, width_and_flag, widths }
 import ./tokens { split_line }
 
 fn parsed(line: Str) -> (Item, List<Fault>) {
@@ -201,4 +201,34 @@ test "a faulty max is reported, and the part is drawn without it" {
 test "a part whose kind is misspelled keeps its max" {
   expect width_and_flag(first_part("crad max 400", 1100)) == (400, false)
     and reports("crad max 400").size == 1
+}
+
+test "a bad number cancels an earlier gap or width, but not a max" {
+  body = "row gap 30 gap 5000\n image width 100 width 0\n image max 100 max 0"
+  expect reports(body) == [
+    "2: “row” can't have a second “gap”.",
+    "2: “gap” needs a whole number from 0 to 4000.",
+    "3: “image” can't have a second “width”.",
+    "3: “width” needs a whole number from 1 to 4000.",
+    "4: “image” can't have a second “max”.",
+    "4: “max” needs a whole number from 1 to 4000.",
+  ]
+
+  row = first_part(body, 1100)
+  expect widths(row) == [956, 100] and row.sizing.gap == 12
+}
+
+test "a bad number cancels just these options" {
+  options = "width min max grow height gap pad across from under".words().list()
+  canceled = options.filter(option => parsed("grid {option} 9 {option} 1.5").0 == parsed("grid").0)
+  expect canceled == ["width", "grow", "height", "gap", "pad"]
+}
+
+test "a curly quote ends a label, even one that began with a straight one" {
+  line = `text "Tap “Save” to go on"`
+  expect first_part(line, 375).sketch.label == "Tap "
+  expect reports(line) == [
+    "2: “text” can't have a second label.",
+    "2: “Save” isn't an option here. If it's a label, put it in quotes.",
+  ]
 }

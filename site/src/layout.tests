@@ -304,3 +304,13 @@ test "only shown children stop a row, each at its widest, and only if one of the
   expect first_part(cramped, 1100).width == 332 and rows_at(screen_of(cramped), 1100) == ["120 200"]
   expect lines_blamed_at(screen_of(cramped), 1100) == [3]
 }
+
+test "a row that stops doesn't stop the card around it, and still stacks below its minimums" {
+  body = "card pad 0\n row\n  field min 150 max 200\n  field min 150 max 200"
+  (frame, card_width, row_width, fields) =
+    each((1100, 1068, 412, "200 200"), (344, 312, 312, "150 150"), (343, 311, 311, "200 / 200"))
+
+  card = first_part(body, frame)
+  expect card.width == card_width and widths(card) == [row_width] and rows_in(card) == [fields]
+  expect not lay_out(screen_of(body), frame).has_overflow
+}

@@ -1,5 +1,5 @@
 import test_tabs { css }
-import ./helpers { endless_range, nested_columns, open_with, two_ranges, words }
+import ./helpers { endless_range, hotspot, nested_columns, open_with, two_ranges, words }
 
 with test_tabs
 
@@ -92,4 +92,27 @@ test "hidden links still lead somewhere, but each width is reached only by those
       "D; Leads nowhere; Can't be reached from the first screen",
       "E; Leads nowhere; Can't be reached at 375 or 1100 px",
     ].join("; ")
+}
+
+test "a screen is only in red once it doesn't fit the phone" {
+  (image, said, red_count) = each((343, "Fits down to 375 px", 0), (344, "Fits down to 376 px", 1))
+  tab = open_with("screen A\n  image width {image}")
+  tab.click("All screens")
+  expect tab.texts(css(".overview li > p:nth-of-type(2)")) == [said]
+  expect tab.count(css(".overview .failing")) == red_count
+}
+
+test "a blank that's named twice takes the last label, and a use's link may be dropped" {
+  tab = open_with("""
+    screen A
+      use P "one" "two" -> B
+    screen B
+    piece P \{a} \{a}
+      button "\{a}" -> A
+    """)
+  expect tab.is_visible("No problems in the outline") and words(tab) == ["two"]
+  expect tab.attribute(hotspot(5), "aria-label") == "two, leads to A"
+  tab.click("All screens")
+  expect tab.texts(css(".overview li > :is(button, p:not(:nth-of-type(2)))")).join("; ")
+    == "A; Leads to A; B; Leads nowhere; Can't be reached from the first screen"
 }

@@ -55,3 +55,13 @@ test "a min outranks a smaller max, and the part stretches no further" {
     and width_and_flag(first_part(line, 300)) == (300, true)
   expect_first_overflow_on_line_2(line, 331)
 }
+
+test "a word is measured whole, though it has hyphens" {
+  hyphenated = `text "a-very-long-word-that-a-browser-would-break-at-hyphens"`
+  expect width_and_flag(first_part(hyphenated, 375)) == (410, true)
+  expect_first_overflow_on_line_2(hyphenated, 441)
+
+  spaced = hyphenated.replace("-", " ")
+  expect width_and_flag(first_part(spaced, 375)) == (343, false)
+  expect_first_overflow_on_line_2(spaced, 127)
+}

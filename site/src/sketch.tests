@@ -2,7 +2,9 @@ import test_tabs { BoundingBox, BrowserTab, css, role }
 import unicode
 import ./breakpoints { lay_out }
 import ./design { read_design }
-import ./helpers { drawn_spans, navigation_bar, open_page, open_with, paste_outline, set_width }
+import ./helpers {
+  drawn_spans, navigation_bar, open_page, open_unzoomed, open_with, paste_outline, set_width,
+}
 import ./kinds { Kind }
 import ./samples { Sample }
 
@@ -101,6 +103,32 @@ test "a run of any emoji stays inside a part that's at its narrowest" {
   expect labels_that_spill(kind, emoji_labels()) == []
 }
 
+// The path of each stroke in the icon that's drawn for a line. A circle or a box has none.
+fn strokes_of(tab: BrowserTab, line: Int) -> List<Text?> {
+  strokes = "#main [data-line='{line}'] svg > *"
+  List.filled_by(
+    tab.count(css(strokes)),
+    at => tab.attribute(css("{strokes}:nth-child({at + 1})"), "d"),
+  )
+}
+
+test "each of the Guide's icons has its own picture, and any other name has a dashed square" {
+  set_time_limit(120s)
+  named =
+    "back bell cart check close heart home mail map menu plus search settings star".words().list()
+  labels = named.map(name => "\"{name}\"") + [`"rocket"`, `"Search"`, ""]
+  tab = open_unzoomed("screen A{labels.map(label => "\n  icon {label}").join("")}")
+  expect tab.is_visible("No problems in the outline")
+  expect drawn_spans(tab, ".picture") == List<Text>.filled(17, "16+24")
+
+  pictures = List.filled_by(17, at => strokes_of(tab, at + 2))
+  expect Set.of(pictures[..15]).size == 15 and Set.of(pictures[14..]).size == 1
+  expect icon_named("rocket") == icons.square_dashed
+
+  tab.click("Guide")
+  expect tab.has_text(css("dialog"), "The icons are {named[..13].join(", ")} and {named[13]},")
+}
+
 // How far each select's arrow is from its right edge.
 fn arrow_insets(lines: [Text]) -> List<F64> {
   tab = open_with("screen A\n{lines.join("\n")}")
@@ -139,14 +167,6 @@ fn drawn_cells(tab: BrowserTab, width: Int) -> Text {
   }
 
   cells.join(" ")
-}
-
-// The window is wide enough for the desktop's frame to be drawn at full size.
-fn open_unzoomed(outline: Str) -> BrowserTab {
-  tab = open_with(outline)
-  tab.resize(1800, 900)
-  tab.click("Desktop")
-  tab
 }
 
 test "a grid is drawn to the pixel, line after line, with its gap both ways" {
