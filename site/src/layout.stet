@@ -1,6 +1,6 @@
 // Gives each part of a screen its width. Heights are left to the browser.
 import ./columns { are_even, divide_into_columns, is_most_that_fit }
-import ./parts { Part, Sizing, Sketch, widest_unstacked }
+import ./parts { Part, Sizing, Sketch, largest_unstacked }
 import ./shares { Demand, Pixels, is_not_ahead, share_out }
 
 // A part at one width of the preview. These claims hold for every part, however deep it is.
@@ -9,7 +9,7 @@ pub type Placed {
   pub readonly sizing: Sizing,
   pub readonly room: Pixels,  // The width that it may take. It's flagged if it takes more.
   pub readonly width: Pixels,
-  pub readonly widest: Pixels?,  // Where it would stop stretching.
+  pub readonly stretch_limit: Pixels?,
   pub readonly is_across: Bool,
   pub readonly columns: List<Pixels>,  // Only a grid has these.
   pub readonly children: List<Placed>,
@@ -64,14 +64,9 @@ spec fn Placed.width_across(self) -> Int {
   @children.sum(child => child.width) + @sizing.gap * max(0, @children.size - 1) + 2 * @sizing.pad
 }
 
-// Whether it's stretchy, and hasn't reached its `max`.
-spec fn Placed.is_below_max(self) -> Bool {
-  @sizing.weight > 0 and if @sizing.max is some(most) { @width < most }
-}
-
-// Nor has it reached the width that acts as its `max`, if it's a row whose children all stop.
+// Whether it would be wider with more room.
 spec fn Placed.can_stretch(self) -> Bool {
-  @is_below_max() and if @widest is some(widest) { @width < widest }
+  @sizing.weight > 0 and if @stretch_limit is some(limit) { @width < limit }
 }
 
 spec fn Placed.has_outgrown_its_size(self) -> Bool {
@@ -83,8 +78,9 @@ pub spec fn overflows_in(part: Part, room: Int) -> Bool { part.never_fits or roo
 // Whether it's stacked, or a row at any depth inside it is. Parts that are fixed or at their `max`
 // aren't looked into.
 pub spec fn has_stacked_row(placed: Placed) -> Bool {
-  placed.is_below_max()
-    and (placed.is_stacked() or any child in placed.children { has_stacked_row(child) })
+  if placed.sizing.weight == 0 { return false }
+  if placed.sizing.max is some(most) and placed.width >= most { return false }
+  placed.is_stacked() or any child in placed.children { has_stacked_row(child) }
 }
 
 // A part that fits has a stacked row exactly when it has less room than its unstacked width.
@@ -97,7 +93,7 @@ pub spec fn stacks_just_when_short(part: Part, offered: Int, placed: Placed) -> 
 pub spec fn mirrors(part: Part, placed: Placed) -> Bool {
   placed.sizing == part.sizing
     and placed.sketch == part.sketch
-    and placed.widest == part.widest
+    and placed.stretch_limit == part.stretch_limit
     and placed.children.size == part.children.size
     and every i, child in part.children { mirrors(child, placed.children[i]) }
 }
@@ -141,29 +137,27 @@ spec fn held_at(row: Part, width: Int, child: Part) -> Int {
   if width >= all_unstacked { child.unstacked } else { child.need }
 }
 
-// A grid has the most columns that can each hold its widest part, and its parts take them in turn.
+// A grid has the most columns that can each hold any of its parts unstacked, and its parts take
+// them in turn.
 spec fn follows_grid_rules(grid: Part, placed: Placed) -> Bool {
   inside = placed.width - 2 * grid.sizing.pad
-  widest = widest_unstacked(grid.children)
+  each = largest_unstacked(grid.children)
   limit = if grid.sizing.max_columns is some(stated) { Int(stated) } else { grid.children.size }
-  is_most_that_fit(placed.columns.size, widest, grid.sizing.gap, inside, limit)
+  is_most_that_fit(placed.columns.size, each, grid.sizing.gap, inside, limit)
     and every i, child in placed.children {
       sits_in_column(child, placed.columns[i % placed.columns.size])
     }
 }
 
-// A stretchy part fills its column, up to its `max` or its widest, and any other keeps its width.
-// Only a flagged one is wider.
+// A stretchy part fills its column, up to its limit, and any other keeps its width. Only a flagged
+// one is wider.
 spec fn sits_in_column(placed: Placed, column: Int) -> Bool {
-  filled = if placed.sizing.max is some(most) and most < column { Int(most) } else { column }
-  if placed.is_flagged() { return placed.width > filled or placed.sizing.weight == 0 }
-  placed.width <= column
-    and placed.width
-      == if placed.sizing.weight > 0 {
-        min(filled, placed.widest else filled)
-      } else {
-        placed.sizing.min
-      }
+  if placed.sizing.weight == 0 {
+    return placed.is_flagged() or (placed.width == placed.sizing.min and placed.width <= column)
+  }
+
+  filled = min(column, placed.stretch_limit else column)
+  if placed.is_flagged() { placed.width > filled } else { placed.width == filled }
 }
 
 pub fn place(part: Part, offered: Pixels) -> Placed {
@@ -173,6 +167,10 @@ pub fn place(part: Part, offered: Pixels) -> Placed {
 
   room = room_for(part, offered)
   width = max(room, part.least)
+
+  // No limit keeps a part from its unstacked width.
+  prove min(width, part.unstacked) == min(max(offered, part.least), part.unstacked)
+
   is_across = part.sizing.flow.is_row() and part.abreast <= width
   columns = columns_of(part, width)
   children = if is_across {
@@ -189,7 +187,7 @@ pub fn place(part: Part, offered: Pixels) -> Placed {
     sizing: part.sizing,
     room,
     width,
-    widest: part.widest,
+    stretch_limit: part.stretch_limit,
     is_across,
     columns,
     children,
@@ -199,12 +197,13 @@ pub fn place(part: Part, offered: Pixels) -> Placed {
 
 fn room_for(part: Part, offered: Pixels) -> Pixels {
   claim result <= offered
+
+  // The limit has already allowed for the `max`.
   claim if part.sizing.weight > 0 {
-    result == min(min(offered, part.sizing.max else offered), part.widest else offered)
+    result == min(min(offered, part.sizing.max else offered), part.stretch_limit else offered)
   }
 
-  wanted = if part.sizing.weight == 0 { part.sizing.min } else { part.widest else offered }
-  part.sizing.up_to_max(min(offered, wanted))
+  min(offered, part.stretch_limit else offered)
 }
 
 spec fn is_placing(part: Part, offered: Pixels, placed: Placed) -> Bool {
@@ -236,7 +235,7 @@ fn columns_of(part: Part, width: Pixels) -> List<Pixels> {
   if part.sizing.flow != :in_columns { return [] }
   limit: Size = if part.sizing.max_columns is some(stated) { stated } else { part.children.size }
   room = width - 2 * part.sizing.pad
-  divide_into_columns(room, part.sizing.gap, widest_unstacked(part.children), limit)
+  divide_into_columns(room, part.sizing.gap, largest_unstacked(part.children), limit)
 }
 
 fn place_in_columns(part: Part, columns: [Pixels]) -> List<Placed> {
@@ -267,8 +266,8 @@ fn place_across(part: Part, width: Pixels) -> List<Placed> {
   }
 
   claim if every child in result { not child.can_stretch() } {
-    (every child in part.children { child.widest is not none })
-      and result.sum(child => child.width) == part.children.sum(child => child.widest else 0)
+    (every child in part.children { child.stretch_limit is not none })
+      and result.sum(child => child.width) == part.children.sum(child => child.width_when_stopped())
   }
 
   claim every i in 0..result.size { result[i].has_overflow == part.children[i].never_fits }
@@ -290,7 +289,7 @@ fn place_across(part: Part, width: Pixels) -> List<Placed> {
   demands = part.children.map(child => Demand {
     least: if fits_unstacked { child.unstacked } else { child.need },
     weight: child.sizing.weight,
-    most: child.widest,
+    most: child.final_width(),
   })
 
   widths = share_out(room, demands)

@@ -36,8 +36,18 @@ pub data Sizing {
 // The width of the gaps in a row of `count` children.
 pub fn Sizing.gaps(self, count: Size) -> Pixels { @gap * max(0, count - 1) }
 
+// The width of a row whose `count` children add up to `total`, with its gaps and padding.
+fn Sizing.side_by_side(self, total: Pixels, count: Size) -> Pixels {
+  total + @gaps(count) + 2 * @pad
+}
+
 // How much of this width it can stretch to.
-pub fn Sizing.up_to_max(self, width: Pixels) -> Pixels { min(width, @max else width) }
+fn Sizing.up_to_max(self, width: Pixels) -> Pixels { min(width, @max else width) }
+
+// Whether its fixed width or its `max` is less than this.
+fn Sizing.is_too_small_for(self, width: Pixels) -> Bool {
+  (@weight == 0 and width > @min) or width > @up_to_max(width)
+}
 
 pub type Part {
   pub readonly sketch: Sketch,
@@ -52,8 +62,9 @@ pub type Part {
   // The least width at which it fits with no row stacked, apart from those in fixed parts. It
   // doesn't ask for more than its `max`, and nor does `need`, unless `least` is more.
   pub readonly unstacked: Pixels,
-  // It's never drawn wider than this. It's none if nothing stops it stretching.
-  pub readonly widest: Pixels?,
+  // The most room that it takes, or none if nothing stops it stretching. This allows for its `max`,
+  // so the layout needn't. If it's less than `least`, the part is flagged at every width.
+  pub readonly stretch_limit: Pixels?,
   // Whether it, or something in it, has a fixed width or a `max` that's too small for its contents.
   pub readonly never_fits: Bool,
 }
@@ -82,19 +93,18 @@ pub type Part {
   }
   // Its unstacked width is no more than its `max`, unless it can't be drawn that narrow.
   claim if @sizing.max is some(most) { @unstacked <= most or @unstacked == @least }
-  // It stops at its `max`. A row stops where its children do, if that's sooner, unless none of them
-  // is stretchy. Neither can make it narrower than its least width.
+  // A fixed part stops at its own width, and any other at its `max`. A row stops where its children
+  // do, if that's sooner, unless none of them is stretchy. They can't stop it short of `least`.
   claim if @sizing.weight == 0 {
-    @widest == @least
+    @stretch_limit == min(@sizing.min, @sizing.max else @sizing.min)
   } else if @sizing.flow.is_row() and do_all_stop(@children) {
-    full = @children.sum(child => child.widest else 0) + @sizing.gaps(@children.size)
-    @widest is some(widest) and widest == max(@least, @sizing.to_hold(full))
-  } else if @sizing.max is some(most) {
-    @widest == max(@least, most)
+    inside = @children.sum(child => child.width_when_stopped()) + @sizing.gaps(@children.size)
+    full = max(@least, inside + 2 * @sizing.pad)
+    @stretch_limit is some(limit) and limit == min(full, @sizing.max else full)
   } else {
-    @widest is none
+    @stretch_limit == @sizing.max
   }
-  claim if @widest is some(widest) { widest >= @unstacked }
+  claim if @stretch_limit is some(limit) { max(@least, limit) >= @unstacked }
   claim @never_fits
     == ((@sizing.weight == 0 and @need > @sizing.min)
       or (@sizing.max is some(most)
@@ -102,8 +112,12 @@ pub type Part {
       or @children.any(child => child.never_fits))
 
 spec fn do_all_stop(parts: [Part]) -> Bool {
-  (any part in parts { part.sizing.weight > 0 }) and every part in parts { part.widest is not none }
+  (any part in parts { part.sizing.weight > 0 })
+    and every part in parts { part.stretch_limit is not none }
 }
+
+// The claims say this in place of `final_width`, so that they don't share a slip with the code.
+pub spec fn Part.width_when_stopped(self) -> Int { max(@least, @stretch_limit else 0) }
 
 // The width that it asks for, to hold contents that are this wide.
 spec fn Sizing.to_hold(self, inside: Int) -> Int {
@@ -114,45 +128,57 @@ spec fn Sizing.to_hold(self, inside: Int) -> Int {
 pub fn Part.new(take sketch: Sketch, sizing: Sizing, take children: List<Part>) -> Part {
   claim result.sketch == sketch and result.sizing == sizing and result.children == children
 
-  padding = 2 * sizing.pad
-  abreast = children.sum(child => child.need) + sizing.gaps(children.size) + padding
-  own = max(sizing.min, sizing.label_width + padding)
-  rigid = if sizing.flow == :always_across { max(own, abreast) } else { own }
-  widest_child = children.max_by(child => child.need)?.need else 0
-  whole = max(rigid, widest_child + padding)
+  abreast = sizing.side_by_side(children.sum(child => child.need), children.size)
+  for_itself = width_for_itself(sizing, abreast)
+
+  // Its children can go one below another, so it only has to hold the one that needs most.
+  largest_need = children.max_by(child => child.need)?.need else 0
+  with_contents = max(for_itself, largest_need + 2 * sizing.pad)
 
   // A fixed part grows to hold its contents, so that they don't run over its neighbors.
-  least = if sizing.weight == 0 { whole } else { rigid }
-  need = max(least, sizing.up_to_max(whole))
-  never_fits = (sizing.weight == 0 and whole > sizing.min)
-    or whole > sizing.up_to_max(whole)
-    or children.any(child => child.never_fits)
-
-  unstacked_inside = if sizing.flow.is_row() {
-    children.sum(child => child.unstacked) + sizing.gaps(children.size)
-  } else {
-    widest_unstacked(children)
-  }
-
-  wanted = sizing.up_to_max(unstacked_inside + padding)
-  unstacked = if sizing.weight == 0 { need } else { max(need, wanted) }
-  widest = stretch_limit(sizing, children).map(limit => max(limit, least))
-  Part { sketch, sizing, children, abreast, least, need, unstacked, widest, never_fits }
+  least = if sizing.weight == 0 { with_contents } else { for_itself }
+  need = max(least, sizing.up_to_max(with_contents))
+  unstacked = unstacked_width(sizing, children, need)
+  stretch_limit = limit_of(sizing, children, least)
+  never_fits = sizing.is_too_small_for(with_contents) or children.any(child => child.never_fits)
+  Part { sketch, sizing, children, abreast, least, need, unstacked, stretch_limit, never_fits }
 }
 
-fn stretch_limit(sizing: Sizing, children: [Part]) -> Pixels? {
-  if sizing.weight == 0 { return sizing.min }
+// The width that it keeps even while its children stick out: its minimum, or room for its label. A
+// row that can't stack keeps room for all its children too.
+fn width_for_itself(sizing: Sizing, abreast: Pixels) -> Pixels {
+  when_empty = max(sizing.min, sizing.label_width + 2 * sizing.pad)
+  if sizing.flow == :always_across { max(when_empty, abreast) } else { when_empty }
+}
+
+fn unstacked_width(sizing: Sizing, children: [Part], need: Pixels) -> Pixels {
+  if sizing.weight == 0 { return need }
+
+  with_nothing_stacked = if sizing.flow.is_row() {
+    sizing.side_by_side(children.sum(child => child.unstacked), children.size)
+  } else {
+    largest_unstacked(children) + 2 * sizing.pad
+  }
+
+  max(need, sizing.up_to_max(with_nothing_stacked))
+}
+
+fn limit_of(sizing: Sizing, children: [Part], least: Pixels) -> Pixels? {
+  if sizing.weight == 0 { return sizing.up_to_max(sizing.min) }
 
   stops_with_children = sizing.flow.is_row()
     and children.any(child => child.sizing.weight > 0)
-    and children.all(child => child.widest is not none)
+    and children.all(child => child.stretch_limit is not none)
   if not stops_with_children { return sizing.max }
 
-  inside = children.sum(child => child.widest else 0) + sizing.gaps(children.size)
-  sizing.up_to_max(inside + 2 * sizing.pad)
+  full = sizing.side_by_side(children.sum(child => child.final_width() else 0), children.size)
+  sizing.up_to_max(max(least, full))
 }
 
-pub fn widest_unstacked(parts: [Part]) -> Pixels {
+// Its width once it has stopped stretching, if it ever does. A limit squeezes nothing.
+pub fn Part.final_width(self) -> Pixels? { @stretch_limit.map(limit => max(limit, @least)) }
+
+pub fn largest_unstacked(parts: [Part]) -> Pixels {
   claim every part in parts { result >= part.unstacked }
   claim if parts.is_empty() {
     result == 0
