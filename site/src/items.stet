@@ -4,17 +4,20 @@ import ./kinds { Kind }
 import ./problems { Fault }
 import ./tokens { Token, name_of }
 import ./wording {
-  drops_no_size, has_digit, has_sizes, has_sizes_up_to, is_read_from, keeps_every_size,
-  meets_every_min, number_in, options_in, size_in,
+  drops_no_size, has_digit, has_sizes_and_breakpoints, has_sizes_and_breakpoints_up_to,
+  is_read_from, keeps_every_size, meets_every_min, number_in, options_in, size_in,
 }
 
 const max_number = 4000
+
+// No line can say `grow 0`, so a part that has a `grow` always stretches by it.
+pub type Grow = u16 where it >= 1
 
 pub data Settings {
   width: u16? = none,
   min: u16? = none,
   max: u16? = none,
-  grow: u16? = none,
+  grow: Grow? = none,
   height: u16? = none,
   gap: u16? = none,
   pad: u16? = none,
@@ -24,6 +27,11 @@ pub data Settings {
   under: u16? = none,
   stacks: Bool = true,
   is_primary: Bool = false,
+}
+
+// Whether a part of this kind stretches, with these settings. If not, it's fixed.
+pub fn Settings.stretches(self, kind: Kind) -> Bool {
+  @width is none and (kind.stretches or @grow is not none)
 }
 
 // A line either draws a part or uses a piece, whose blanks its labels fill in.
@@ -73,7 +81,9 @@ pub fn read_item(tokens: [Token], edit faults: List<Fault>) -> Item {
     faults.push(:misplaced("a second label", kind.name))
   }
 
-  Item { subject: :part(kind), labels, settings: read_settings(kind, words, edit faults), link }
+  settings = read_settings(kind, words, edit faults)
+  report_clashes(kind, settings, edit faults)
+  Item { subject: :part(kind), labels, settings, link }
 }
 
 fn cut_link(tokens: [Token], edit faults: List<Fault>) -> (List<Token>, Text?) {
@@ -106,19 +116,27 @@ fn takes_label(kind: Kind) -> Bool {
   kind is not (:row | :column | :grid | :card | :avatar | :divider | :space)
 }
 
-type Option =
-  | width
-  | min
-  | max
-  | grow
-  | height
-  | gap
-  | pad
-  | across
-  | from
-  | under
-  | nostack
-  | primary
+// What comes after an option. A size is a number that counts as the largest if it's too large.
+type Argument = nothing | number(lowest: u8) | number_or_one | size(lowest: u8)
+
+// A number that's missing or can't be used is always reported. It then either cancels what the same
+// option said earlier on the line, or is ignored.
+type BadNumber = cancels | is_ignored
+
+table Option | takes: Argument | bad_number: BadNumber? {
+  width      | :size(1)        | :cancels
+  min        | :size(0)        | :is_ignored
+  max        | :number(1)      | :is_ignored
+  grow       | :number_or_one  | :cancels
+  height     | :number(1)      | :cancels
+  gap        | :number(0)      | :cancels
+  pad        | :number(0)      | :cancels
+  across     | :number(1)      | :is_ignored
+  from       | :number(1)      | :is_ignored
+  under      | :number(1)      | :is_ignored
+  nostack    | :nothing        | none
+  primary    | :nothing        | none
+}
 
 fn suits(option: Option, kind: Kind) -> Bool {
   match option {
@@ -131,7 +149,7 @@ fn suits(option: Option, kind: Kind) -> Bool {
 }
 
 fn read_settings(kind: Kind, words: [Text], edit faults: List<Fault>) -> Settings {
-  claim has_sizes(words, result)
+  claim has_sizes_and_breakpoints(words, result)
   claim meets_every_min(words, result.min else 0)
   claim faults.size > old faults.size or drops_no_size(words, words.size, result)
   claim every fault in faults {
@@ -146,7 +164,7 @@ fn read_settings(kind: Kind, words: [Text], edit faults: List<Fault>) -> Setting
   while unread.pop() is some(word) {
     invariant unread.size <= words.size
     invariant every i in 0..unread.size { unread[i] == words[words.size - 1 - i] }
-    invariant has_sizes_up_to(words, words.size - unread.size, settings)
+    invariant has_sizes_and_breakpoints_up_to(words, words.size - unread.size, settings)
     invariant (settings.min is none or given.has(:min))
       and (settings.width is none or given.has(:width))
     invariant faults.size > old faults.size
@@ -155,12 +173,9 @@ fn read_settings(kind: Kind, words: [Text], edit faults: List<Fault>) -> Setting
     match Option.from_name(word.lower_ascii()) {
       none => faults.push(:unknown_option(word))
       some(option) if suits(option, kind) => {
-        if given.has(option) {
-          faults.push(:misplaced("a second “{option.name}”", kind.name))
-        }
-
+        if given.has(option) { faults.push(:repeated(option.name, kind.name)) }
         given.add(option)
-        settings.set(option, edit unread, edit faults)
+        settings.set(option, read_argument(option, edit unread, edit faults))
       }
       some(_) => {
         faults.push(:misplaced("“{word}”", kind.name))
@@ -169,12 +184,37 @@ fn read_settings(kind: Kind, words: [Text], edit faults: List<Fault>) -> Setting
     }
   }
 
+  settings
+}
+
+// `number` is none if the option's number was bad, or if it takes none.
+fn Settings.set(edit self, option: Option, number: u16?) {
+  if number is none and option.bad_number == :is_ignored { return }
+
+  match option {
+    :width => @width = number
+    :min => @min = number.map(stated => max(stated, @min else 0))
+    :max => @max = number
+    :grow => @grow = number.map(weight => Grow(weight))
+    :height => @height = number
+    :gap => @gap = number
+    :pad => @pad = number
+    :across => @across = number
+    :from => @from = number
+    :under => @under = number
+    :nostack => @stacks = false
+    :primary => @is_primary = true
+  }
+}
+
+// Reports the options that were each read well, but don't go together.
+fn report_clashes(kind: Kind, settings: Settings, edit faults: List<Fault>) {
   if settings.width is not none and (settings.min is not none or settings.grow is not none) {
     faults.push(:fixed_and_stretchy)
   }
 
   if settings.max is some(most) {
-    if settings.width is not none or (not kind.stretches and settings.grow is none) {
+    if not settings.stretches(kind) {
       faults.push(:max_without_stretch)
     } else if (settings.min else 0) > most {
       faults.push(:min_over_max)
@@ -184,34 +224,18 @@ fn read_settings(kind: Kind, words: [Text], edit faults: List<Fault>) -> Setting
   if settings.from is some(from) and settings.under is some(under) and from >= under {
     faults.push(:never_shown)
   }
-
-  settings
 }
 
 // `unread` has the words that follow the option, with the next one last.
-fn Settings.set(edit self, option: Option, edit unread: List<Text>, edit faults: List<Fault>) {
-  match option {
-    :width => @width = read_size("width", 1, edit unread, edit faults)
-    :min => if read_size("min", 0, edit unread, edit faults) is some(stated) {
-      @min = max(stated, @min else 0)
-    }
-    :max => update_number(edit @max, "max", edit unread, edit faults)
-    :grow if is_number_next(unread) => @grow = read_number("grow", 1, edit unread, edit faults)
-    :grow => @grow = 1
-    :height => @height = read_number("height", 1, edit unread, edit faults)
-    :gap => @gap = read_number("gap", 0, edit unread, edit faults)
-    :pad => @pad = read_number("pad", 0, edit unread, edit faults)
-    :across => update_number(edit @across, "across", edit unread, edit faults)
-    :from => update_number(edit @from, "from", edit unread, edit faults)
-    :under => update_number(edit @under, "under", edit unread, edit faults)
-    :nostack => @stacks = false
-    :primary => @is_primary = true
+fn read_argument(option: Option, edit unread: List<Text>, edit faults: List<Fault>) -> u16? {
+  match option.takes {
+    :nothing => none
+    :number(lowest) => read_number(option.name, lowest, edit unread, edit faults)
+    :number_or_one if is_number_next(unread) =>
+      read_number(option.name, 1, edit unread, edit faults)
+    :number_or_one => 1
+    :size(lowest) => read_size(option.name, lowest, edit unread, edit faults)
   }
-}
-
-// A number that can't be used is ignored, so it doesn't cancel an earlier one.
-fn update_number(edit kept: u16?, option: Str, edit unread: List<Text>, edit faults: List<Fault>) {
-  if read_number(option, 1, edit unread, edit faults) is some(stated) { kept = stated }
 }
 
 fn is_number_next(unread: [Text]) -> Bool {

@@ -8,6 +8,7 @@ pub type Fault =
   | bad_number(option: Text, low: Int, high: Int)
   | capped_number(option: Text, high: Int)
   | misplaced(what: Text, kind: Text)
+  | repeated(option: Text, kind: Text)
   | fixed_and_stretchy
   | max_without_stretch
   | min_over_max
@@ -36,6 +37,7 @@ pub fn Fault.message(self) -> Text {
     :capped_number(option, high) =>
       "This number is too large for “{option}”, so it counts as {high}."
     :misplaced(what, kind) => "“{kind}” can't have {what}."
+    :repeated(option, kind) => "“{kind}” can't have a second “{option}”."
     :fixed_and_stretchy => "“width” makes this fixed, so it can't have “min” or “grow” too."
     :max_without_stretch => "This doesn't stretch, so its “max” is ignored."
     :min_over_max => "This has a “min” that's more than its “max”, so the “min” counts."

@@ -46,17 +46,17 @@ pub fn sizing_of(kind: Kind, label: Str, settings: Settings) -> Sizing {
   claim is_sized_by(kind, settings, result)
 
   label_width = kind.trim + narrowest_label(kind, label)
-  weight = if settings.width is not none { 0 } else { settings.grow else u16(kind.stretches) }
+  stretches = settings.stretches(kind)
   least: Int = if settings.width is some(width) {
     max(width, settings.min else 0)
-  } else if kind.stretches or settings.grow is not none {
+  } else if stretches {
     max(label_width, settings.min.map(stated => Int(stated)) else usual_min(kind, label))
   } else {
     max(max(label_width, usual_min(kind, label)), settings.min else 0)
   }
 
   // No part may be narrower than its `min`, so that outranks its `max`.
-  most: Pixels? = if weight > 0 and settings.max is some(stated) {
+  most: Pixels? = if stretches and settings.max is some(stated) {
     max(stated, settings.min else 0)
   } else {
     none
@@ -65,7 +65,7 @@ pub fn sizing_of(kind: Kind, label: Str, settings: Settings) -> Sizing {
   Sizing {
     min: least,
     max: most,
-    weight,
+    weight: if stretches { settings.grow else 1 } else { 0 },
     label_width,
     flow: flow_of(kind, settings.stacks),
     gap: settings.gap else usual_gap(kind),

@@ -3,7 +3,8 @@ import ./items { Item, Settings }
 import ./kinds { Kind }
 import ./tokens { Token }
 
-// Whether the item has the link, the kind and the sizes that the words give, or uses their piece.
+// Whether the item has the link, the kind, the sizes and the breakpoints that the words give, or
+// uses their piece.
 pub spec fn is_read_from(tokens: [Token], item: Item) -> Bool {
   opaque
   first = tokens.first() else return false
@@ -20,7 +21,7 @@ pub spec fn is_read_from(tokens: [Token], item: Item) -> Bool {
 
 spec fn has_subject(keyword: Str, details: [Token], item: Item) -> Bool {
   if Kind.from_name(keyword) is some(kind) {
-    item.subject == :part(kind) and has_sizes(words_in(details), item.settings)
+    item.subject == :part(kind) and has_sizes_and_breakpoints(words_in(details), item.settings)
   } else if keyword == "use" and details.size > 0 {
     first_label = details.find_where(token => token is not :word(_)) else details.size
     item.subject is :piece(name) and name == name_in(details[..max(1, first_label)])
@@ -35,11 +36,11 @@ pub spec fn words_in(tokens: [Token]) -> [Text] {
   tokens.filter(token => token is :word(_)).map(token => token.text())
 }
 
-pub spec fn has_sizes(words: [Text], settings: Settings) -> Bool {
-  has_sizes_up_to(words, words.size, settings)
+pub spec fn has_sizes_and_breakpoints(words: [Text], settings: Settings) -> Bool {
+  has_sizes_and_breakpoints_up_to(words, words.size, settings)
 }
 
-pub spec fn has_sizes_up_to(words: [Text], end: Int, settings: Settings) -> Bool {
+pub spec fn has_sizes_and_breakpoints_up_to(words: [Text], end: Int, settings: Settings) -> Bool {
   settings.min == largest_min(words, end)
     and settings.max == last_usable(words, end, "max")
     and settings.width == last_given(words, end, "width")
