@@ -4,9 +4,8 @@ import widgets/dialog
 import ./breakpoints { lay_out }
 import ./design { Screen }
 import ./document
+import ./findings { Findings, findings_for }
 import ./flow { reachable_names, targets_of }
-import ./ranges { Range, reported_ranges }
-import ./scale
 import ./sketch { Drawing }
 import ./tour
 import ./viewport { Device, phone_width }
@@ -52,7 +51,7 @@ pub view Overview(on.close) {
 
 view Thumbnail(screen: Screen, is_reachable: Bool, unreachable_at: [Int], on.choose) {
   live on_phone = lay_out(screen.root, phone_width)
-  live overflows = reported_ranges(screen.root)
+  live findings = findings_for(screen.root)
 
   targets = targets_of(screen.root)
     .map(name => if tour.has_screen(name) { name } else { "{name} (missing)" })
@@ -66,8 +65,8 @@ view Thumbnail(screen: Screen, is_reachable: Bool, unreachable_at: [Int], on.cho
     <p>
       if targets.is_empty() { "Leads nowhere" } else { "Leads to {targets.join(", ")}" }
     </p>
-    <p class.failing={@overflows.any(range => range.reaches(phone_width))}>
-      {describe(@overflows, screen.is_cut_short)}
+    <p class.failing={@findings.ranges.any(range => range.reaches(phone_width))}>
+      {describe(@findings, screen.is_cut_short)}
     </p>
     if not is_reachable {
       <p class="failing">"Can't be reached from the first screen"</p>
@@ -77,14 +76,12 @@ view Thumbnail(screen: Screen, is_reachable: Bool, unreachable_at: [Int], on.cho
   </li>
 }
 
-fn describe(overflows: [Range], is_cut_short: Bool) -> Text {
-  first: Int = match overflows {
-    [] => scale.narrowest - 1
-    [Range { bottom: 0, top: some(top) }] => top
-    else => return "Overflows {overflows.map(range => range.text()).join(", and ")}"
+fn describe(findings: Findings, is_cut_short: Bool) -> Text {
+  match findings.only_top() {
+    some(top) if is_cut_short => "What's drawn overflows at {top} px"
+    some(top) => "Fits down to {top + 1} px"
+    none => "Overflows {findings.ranges.map(range => range.text()).join(", and ")}"
   }
-
-  if is_cut_short { "What's drawn overflows at {first} px" } else { "Fits down to {first + 1} px" }
 }
 
 fn any_of(widths: [Int]) -> Text {

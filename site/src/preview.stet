@@ -2,7 +2,6 @@
 import browser
 import icons { Icon }
 import extra/panes/divider { Divider }
-import ./breakpoints { has_breakpoints }
 import ./design { Screen }
 import ./layout { Placed }
 import ./mode
@@ -34,7 +33,7 @@ pub view Preview(screen: Screen) {
 
       if viewport.main_layout is some(root) {
         <div class="main-slot">
-          <Ruler screen={screen}/>
+          <Ruler/>
           <div class="resizable" on.mount={watch_for_cancel(element)}>
             <Frame id="main" name={screen.name} root={root}/>
             <Handle/>
@@ -112,13 +111,8 @@ fn watch_for_cancel(around: HTMLElement) {
   around.on_pointercancel(_ => viewport.forget_catches(), capture: true)
 }
 
-view Ruler(screen: Screen) {
-  // When a screen without breakpoints can't overflow, this marks where its own padding would.
-  live shaded: List<Range> = if viewport.overflows.is_empty() and not has_breakpoints(screen.root) {
-    [Range { top: scale.narrowest - 1 }]
-  } else {
-    viewport.overflows
-  }
+view Ruler() {
+  live shaded = viewport.findings.shaded()
 
   step = 100 * 50.ceil_div(viewport.zoom)
 

@@ -1,22 +1,20 @@
 // Says where the current screen overflows, and what's overflowing now.
 import icons { Icon }
-import ./breakpoints { has_breakpoints }
 import ./design { Screen }
 import ./editor { LineNote }
 import ./layout { Placed }
 import ./mode
 import ./overflow { lines_blamed_at }
-import ./ranges { Range }
 import ./row_sums { sums_in }
 import ./scale
 import ./shares { Pixels }
 import ./viewport
 
 pub view Verdict(screen: Screen) {
-  overflows = not viewport.main_spills.is_empty()
+  is_overflowing = not viewport.main_spills.is_empty()
 
   // The parts that were left out of a screen might not fit.
-  fits = not overflows and not screen.is_cut_short
+  fits = not is_overflowing and not screen.is_cut_short
 
   <section id="verdict" aria-label="Overflow">
     <div class="summary">
@@ -24,7 +22,7 @@ pub view Verdict(screen: Screen) {
         <Icon name={if fits { icons.circle_check } else { icons.triangle_alert }}/>
         if fits {
           "Fits at {viewport.width} px"
-        } else if overflows {
+        } else if is_overflowing {
           "Overflows at {viewport.width} px"
         } else {
           "Cut short"
@@ -56,22 +54,17 @@ view Sums(root: Placed) {
 }
 
 view Ranges(screen: Screen) {
-  match viewport.overflows {
-    [] => <p>"Nothing {if screen.is_cut_short { "that's drawn" } else { "here" }} can overflow."</p>
-    [Range { bottom: 0, top: none }] => {
+  match viewport.findings.extent {
+    :nowhere(_) if screen.is_cut_short => <p>"Nothing that's drawn can overflow."</p>
+    :nowhere(_) => <p>"Nothing here can overflow."</p>
+    :up_to(top) => <Blame screen={screen} lead="The first overflow is at {top} px" width={top}/>
+    :everywhere(blames_narrowest) => {
       <p>"No width is wide enough."</p>
-      // Without breakpoints, the lines that always overflow are listed at whatever width is
-      // showing.
-      if has_breakpoints(screen.root) {
+      if blames_narrowest {
         <Blame screen={screen} lead="It overflows at {scale.narrowest} px" width={scale.narrowest}/>
       }
     }
-    [Range { bottom: 0, top: some(top) }] => <Blame
-      screen={screen}
-      lead="The first overflow is at {top} px"
-      width={top}
-    />
-    else => for range in viewport.overflows {
+    :in_ranges => for range in viewport.findings.ranges {
       <div class="range">
         <Blame screen={screen} lead="It overflows {range.text()}" width={range.blamed_width()}/>
       </div>

@@ -1,8 +1,8 @@
 // How wide the preview is, and how the current screen is laid out at that width.
 import ./breakpoints { lay_out }
+import ./findings { findings_for, no_findings }
 import ./layout { Placed }
 import ./overflow { Spill, lines_to_blame, spills, worst_by_line }
-import ./ranges { Range, reported_ranges }
 import ./scale { Drag, Width, Zoom, to_width, zoom_to_fit }
 import ./tour
 
@@ -41,7 +41,7 @@ pub live phone_layout: Placed? = if @device == :both {
   none
 }
 
-pub live overflows: List<Range> = tour.screen.map(screen => reported_ranges(screen.root)) else []
+pub live findings = tour.screen.map(screen => findings_for(screen.root)) else no_findings
 pub live main_spills = spills_in(@main_layout)
 pub live phone_spills = spills_in(@phone_layout)
 pub live blamed_lines = lines_to_blame(@main_spills + @phone_spills)
@@ -66,7 +66,7 @@ pub fn set_width(pixels: Int) {
 pub fn grab() { @last_drag = Drag(@width) }
 
 pub fn drag(distance: Int) {
-  tops = @overflows.filter_map(range => range.top).map(top => Int(top))
+  tops = @findings.ranges.filter_map(range => range.top).map(top => Int(top))
   @last_drag = @last_drag.moved(distance, @zoom, tops)
   resize(@last_drag.width)
 }
