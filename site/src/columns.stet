@@ -41,6 +41,21 @@ pub fn divide_into_columns(room: Pixels, gap: Pixels, least: Pixels, limit: Size
   columns
 }
 
+// Neighboring columns that have the same width.
+pub data Run { count: Int, width: Pixels }
+
+// A grid's columns are even, so they make one run, or a wider one and then a narrower one.
+pub fn runs_of(columns: [Pixels]) -> List<Run> {
+  narrow = columns.last() else return []
+  wide_count = columns.count(column => column > narrow)
+  narrow_run = Run { count: columns.size - wide_count, width: narrow }
+  if wide_count == 0 { return [narrow_run] }
+  [Run { count: wide_count, width: narrow + 1 }, narrow_run]
+}
+
+expect runs_of([324, 324, 323]) == [Run { count: 2, width: 324 }, Run { count: 1, width: 323 }]
+expect runs_of([492, 492]) == [Run { count: 2, width: 492 }] and runs_of([]) == []
+
 test divide_into_columns {
   995, 12, 240, 6 => [324, 324, 323]
   996, 12, 240, 6 => [240, 240, 240, 240]

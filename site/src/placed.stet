@@ -54,6 +54,9 @@ pub type Placed {
 
 pub fn Placed.is_flagged(self) -> Bool { @width > @room }
 
+// Whether its children can have neighbors to their right.
+pub fn Placed.sets_side_by_side(self) -> Bool { @is_across or @sizing.flow == :in_columns }
+
 pub fn Placed.is_stacked(self) -> Bool {
   @sizing.flow.is_row() and not @is_across and @children.size > 1
 }

@@ -172,16 +172,9 @@
 /* This and the ring are raised, so that nothing in the part or beside it can cover them. */
 .kind-card:has(> .hotspot)::before { z-index: 1; border-color: var(--link) }
 
-/* What sticks out of a part with a max may be under its neighbor, so its links are ringed too. */
-.ringed:not(.broken)::before,
-:is(.across, .kind-grid) .has-max .flagged .hotspot:not(.broken)::before {
-  content: "";
-  border: 2px solid var(--link);
-  border-radius: inherit;
-}
-
-/* A ring goes around a flag, and not over it. */
-.flagged > .ringed:not(.broken)::before { inset: -2px }
+/* rings.stet decides which links have these. */
+.ringed::before { content: ""; border: 2px solid var(--link); border-radius: inherit }
+.ringed.around-flag::before { inset: -2px }
 
 .measured .part > :not(.part) { pointer-events: none }
 .measured { cursor: crosshair }

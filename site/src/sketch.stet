@@ -1,16 +1,15 @@
 // Draws a screen that has been laid out. Every width and gap is set from the layout, so the
 // browser only decides the heights.
 import icons { Icon }
-import unicode
 import ./caret
+import ./columns { runs_of }
 import ./layers { Layer, layers_of }
 import ./layout { Placed }
 import ./lettering { may_break_anywhere }
 import ./mode
 import ./parts { Sketch }
+import ./rings { Ring, Surroundings, ring_for }
 import ./tour
-
-const smallest_clear_picture = 16
 
 pub view Drawing(root: Placed) {
   live layer = layers_of(root)
@@ -20,20 +19,20 @@ pub view Drawing(root: Placed) {
   </div>
 }
 
-view DrawnPart(placed: Placed, layer: Layer, has_gauge: Bool = false) {
+view DrawnPart(
+  placed: Placed,
+  layer: Layer,
+  around: Surroundings = :open,
+  has_gauge: Bool = false,
+) {
   sketch = placed.sketch
-
-  // A grid's wider columns come first, and its last is never one of them.
-  narrow = placed.columns.last() else 0
-  wide_count = placed.columns.count(column => column > narrow)
-  narrow_count = placed.columns.size - wide_count
+  inside = around.inside(placed)
 
   <div
     class="part kind-{sketch.kind.name}"
     class.across={placed.is_across}
     class.stressed={sketch.is_primary}
     class.stand-in={sketch.is_stand_in}
-    class.has-max={placed.sizing.max is not none}
     class.flagged={placed.is_flagged()}
     class.at-caret={caret.line == sketch.line}
     role="presentation"
@@ -42,24 +41,24 @@ view DrawnPart(placed: Placed, layer: Layer, has_gauge: Bool = false) {
     style.min-height={if sketch.height is some(height) { "{height}px" }}
     style.--part-gap="{placed.sizing.gap}px"
     style.--part-pad="{placed.sizing.pad}px"
-    style.grid-template-columns={
-      if wide_count > 0 {
-        "repeat({wide_count}, {narrow + 1}px) repeat({narrow_count}, {narrow}px)"
-      } else if narrow_count > 0 {
-        "repeat({narrow_count}, {narrow}px)"
-      }
-    }
+    style.grid-template-columns={match runs_of(placed.columns) {
+      [all] => "repeat({all.count}, {all.width}px)"
+      [wide, narrow] =>
+        "repeat({wide.count}, {wide.width}px) repeat({narrow.count}, {narrow.width}px)"
+      else => none
+    }}
     on.click={if mode.is_measuring and event.target_is_self { caret.go_to(sketch.line) }}
   >
     if not mode.is_measuring and sketch.link is some(target) {
-      <Hotspot placed={placed} level={layer.level} target={target}/>
+      <Hotspot sketch={sketch} target={target} level={layer.level} ring={ring_for(placed, inside)}/>
     }
     if sketch.kind.holds {
       for i, child in placed.children key i {
         <DrawnPart
           placed={child}
           layer={layer.children[i]}
-          has_gauge={placed.is_across or sketch.kind == :grid}
+          around={inside}
+          has_gauge={placed.sets_side_by_side()}
         />
       }
     } else {
@@ -73,36 +72,20 @@ view DrawnPart(placed: Placed, layer: Layer, has_gauge: Bool = false) {
   </div>
 }
 
-view Hotspot(placed: Placed, level: Int, target: Str) {
-  sketch = placed.sketch
+// A broken link has a dashed line in place of any ring.
+view Hotspot(sketch: Sketch, target: Str, level: Int, ring: Ring) {
+  is_broken = not tour.has_screen(target)
   name = if sketch.label.is_empty() { sketch.kind.name } else { sketch.label[..] }
 
   <button
     class="hotspot"
-    class.broken={not tour.has_screen(target)}
-    class.ringed={not has_ink(placed)}
+    class.broken={is_broken}
+    class.ringed={not is_broken and ring != :absent}
+    class.around-flag={not is_broken and ring == :around_flag}
     style.--level={level}
     aria-label="{name}, leads to {target}"
     on.click={tour.go_to(target)}
   ></button>
-}
-
-// Whether the part itself has a border, a picture or letters, which its link turns blue.
-fn has_ink(placed: Placed) -> Bool {
-  match placed.sketch.kind {
-    :card | :button | :field | :select | :checkbox | :switch | :image => true
-    :avatar | :icon => placed.width >= smallest_clear_picture
-    :heading | :text | :link | :tag => has_letters(placed.sketch.label)
-    :row | :column | :grid | :list | :divider | :space => false
-  }
-}
-
-// Emoji keep their own colors, and these two marks can make one of a letter or a digit.
-fn has_letters(label: Str) -> Bool {
-  if label.contains("\u{fe0f}") or label.contains("\u{20e3}") { return false }
-  label.chars.any(
-    c => (unicode.is_letter(c) or c.is_digit()) and not unicode.is_default_ignorable(c)
-  )
 }
 
 view Control(sketch: Sketch) {
