@@ -6,9 +6,12 @@ import ./layout { Placed }
 // part that does, is above those that it can reach.
 pub data Layer { level: Int, children: List<Layer> }
 
+// Where nothing sticks out, a link's level counts it and the links around it. Parts only nest so
+// deep, so any level above this one is above all those links.
+const highest_ordinary_level = max_nesting
+
 pub fn layers_of(root: Placed) -> Layer {
-  // The levels up to this are for links that don't stick out.
-  var highest = max_nesting
+  var highest = highest_ordinary_level
   layer_for(root, 0, edit highest)
 }
 

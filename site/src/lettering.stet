@@ -29,6 +29,16 @@ const within_85 = Set.of("¼½¾ÒÓÔÕÖØĜĞĠĢĲŌŎŐŵẁẃẅỌỎỐ
 const within_100 = Set.of("ÆæŒœŴẀẂẄƠƯỚỜỞỠỢỨỪỬỮỰΈΉΎЂЋЖФЪЫфыюљњ—―…‰™".chars.list())
 const within_115 = Set.of("ЉЊШЩЮ№".chars.list())
 
+// The usual guesses. Everyday letters come before Unicode's arrows. From there on are symbols,
+// emoji and East Asian scripts, which may come from any font, so each is given an emoji's width.
+const first_arrow = '\u{2190}'
+const emoji_width = 125
+const letter_width = 75
+
+// This is the one emoji that sketch.tests finds to be wider than the rest, at just over 144.
+const keyboard = '⌨'
+const keyboard_width = 145
+
 // Chinese, Japanese, Korean and emoji are wide, and a line may break between any two of them. It
 // may break between half-width kana, and between flags, too.
 fn stands_alone(c: Char) -> Bool {
@@ -50,8 +60,8 @@ fn Face.hundredths(self, c: Char) -> Int {
   if within_85.has(c) { return 85 }
   if within_100.has(c) { return 100 }
   if within_115.has(c) { return 115 }
-  if c == '⌨' { return 145 }
-  if c >= '\u{2190}' { 125 } else { 75 }
+  if c == keyboard { return keyboard_width }
+  if c >= first_arrow { emoji_width } else { letter_width }
 }
 
 fn Face.to_pixels(self, hundredths: Int) -> Int { (hundredths * @pixels).ceil_div(100) }

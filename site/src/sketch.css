@@ -13,6 +13,11 @@
   text-align: left;
   direction: ltr;
   isolation: isolate;
+
+  /* These are raised above the parts, and so are links, which .hotspot puts at 2 and up. A gauge
+     never meets a link or a blue border, since Measure draws neither. */
+  --z-blue-border: 1;
+  --z-gauge: 2;
 }
 
 /* The browser may neither stretch nor shrink a part. */
@@ -144,9 +149,9 @@
   pointer-events: none;
 }
 
-/* A link's ::after covers its part, and its ::before is its ring, if it has one. Both are raised
-   to its level from layers.stet, where a part is above a neighbor's ring. The margin that only
-   glows isn't raised, so it never takes a click from another link. */
+/* A link's ::after covers its part, and its ::before is its ring, if it has one. Its level from
+   layers.stet is at least 1, and has two z-indexes, so that a part is above a neighbor's ring. The
+   margin that only glows isn't raised, so it never takes a click from another link. */
 .hotspot {
   all: unset;
   position: absolute;
@@ -154,9 +159,11 @@
   border-radius: 8px;
   cursor: pointer;
   --glow: var(--link);
+  --z-ring: calc(2 * var(--level));
+  --z-part: calc(2 * var(--level) + 1);
 }
-.hotspot::before { position: absolute; z-index: calc(2 * var(--level)); inset: 0 }
-.hotspot::after { content: ""; position: absolute; z-index: calc(2 * var(--level) + 1); inset: 4px }
+.hotspot::before { position: absolute; z-index: var(--z-ring); inset: 0 }
+.hotspot::after { content: ""; position: absolute; z-index: var(--z-part); inset: 4px }
 .hotspot.broken { --glow: #e5353f; outline: 2px dashed var(--glow) }
 .hotspot.broken::before { content: ""; inset: -2px }
 .hotspot:is(:hover, :focus-visible) {
@@ -170,7 +177,7 @@
 :is(.kind-row, .kind-column, .kind-grid, .kind-list):has(> .hotspot) { color: var(--link) }
 
 /* This and the ring are raised, so that nothing in the part or beside it can cover them. */
-.kind-card:has(> .hotspot)::before { z-index: 1; border-color: var(--link) }
+.kind-card:has(> .hotspot)::before { z-index: var(--z-blue-border); border-color: var(--link) }
 
 /* rings.stet decides which links have these. */
 .ringed::before { content: ""; border: 2px solid var(--link); border-radius: inherit }
@@ -180,7 +187,7 @@
 .measured { cursor: crosshair }
 .gauge {
   position: absolute;
-  z-index: 2;
+  z-index: var(--z-gauge);
   inset: -16px 0 auto;
   display: flex;
   justify-content: center;
