@@ -5,11 +5,13 @@ import widgets/tabs
 import widgets/toasts
 import ./document
 import ./tour
-import ./editor { Editor, hear_undo_keys }
+import ./editor { Editor }
 import ./mode
 import ./overview { Overview }
 import ./preview { Preview }
+import ./saving
 import ./top_bar { TopBar }
+import ./writing { hear_undo_keys }
 
 const side_by_side = [
   Pane { label: "Outline pane", size: 430, least: 240 },
@@ -40,7 +42,7 @@ view Page() {
       </p>
     }
 
-    if document.is_unsaved {
+    if saving.is_unsaved {
       <p class="alert warning" role="alert">
         "Your outline isn't saved in this browser. To keep it, download it from the File menu."
       </p>

@@ -1,7 +1,7 @@
 // The line that the caret is on, which ties the outline to the sketches.
 import browser
-import ./document
 import ./tour
+import ./writing
 
 // This is none while the focus is elsewhere.
 pub var line: Int? = none
@@ -16,7 +16,7 @@ pub fn follow() {
 
 pub fn leave() { @line = none }
 
-pub fn go_to(number: Int) { put_after(document.text.lines()[..number].join("\n")) }
+pub fn go_to(number: Int) { put_after(writing.text.lines()[..number].join("\n")) }
 
 pub fn put_after(before: Str) {
   Window.focus("outline")

@@ -1,9 +1,9 @@
-// The outline's steps of Undo and Redo. Each is a whole outline, so no two can be mixed. The
-// browser's own steps are changes to whatever is in the field, and it doesn't always redo them.
+// The outline, with its steps of Undo and Redo. Each is a whole outline, so no two can be mixed.
+// The browser's own steps are changes to whatever is in the field, and it doesn't always redo them.
 import extra/undo
 
 // The outline as an edit left it. Positions are in bytes.
-pub data Draft { text: Text, caret: Int }
+data Draft { text: Text, caret: Int }
 
 // A run of the same keys is one step. So is a word from an input method, and so are the two halves
 // of dragging some text.
@@ -20,7 +20,10 @@ table edit_named(input_type: Str) -> Edit {
 }
 
 pub type Drafts {
-  current: Draft,
+  // The outline. The field writes straight to this, between `begin_edit` and `finish_edit`.
+  pub text: Text,
+  // The last edit's result, which is what Undo goes back to once the field has written over it.
+  kept: Draft,
   history: undo.History<Draft>,
   last_edit: Edit = :other,
   is_caret_unmoved: Bool = false,
@@ -28,19 +31,20 @@ pub type Drafts {
 
 pub fn Drafts.new(text: Str) -> Drafts {
   Drafts {
-    current: Draft { text, caret: text.size },
+    text,
+    kept: Draft { text, caret: text.size },
     history: undo.History<Draft>.new(max_steps: Size.largest()),
   }
 }
 
 // Takes note of what's selected as an edit begins. Without this, the edit begins a new step.
 pub fn Drafts.begin_edit(edit self, selection: (Int, Int)?) {
-  @is_caret_unmoved = selection == some((@current.caret, @current.caret))
+  @is_caret_unmoved = selection == some((@kept.caret, @kept.caret))
 }
 
 // `input_type` is the browser's name for the edit, if it was made in the field.
-pub fn Drafts.keep(edit self, take draft: Draft, input_type: Str = "") {
-  if draft.text == @current.text { return }
+pub fn Drafts.finish_edit(edit self, caret: Int, input_type: Str = "") {
+  if @text == @kept.text { return }
 
   kind = edit_named(input_type)
   is_same_step = match kind {
@@ -50,7 +54,7 @@ pub fn Drafts.keep(edit self, take draft: Draft, input_type: Str = "") {
     :lifting | :other => false
   }
 
-  before = replace(edit @current, draft)
+  before = replace(edit @kept, Draft { text: @text, caret })
   if not is_same_step { @history.record(before) }
   @last_edit = kind
   @is_caret_unmoved = false
@@ -58,18 +62,28 @@ pub fn Drafts.keep(edit self, take draft: Draft, input_type: Str = "") {
 
 pub fn Drafts.end_step(edit self) { @last_edit = :other }
 
+// This is a step of its own.
+pub fn Drafts.replace_all(edit self, outline: Str) {
+  @text = outline
+  @finish_edit(outline.size)
+}
+
 pub type Direction = undo | redo
 
-// Returns the outline that this brings back, with the caret where it changed.
-pub fn Drafts.step(edit self, direction: Direction) -> Draft? {
+// Returns where the outline changed, for the caret to go to, or none if there's no step to take.
+pub fn Drafts.step(edit self, direction: Direction) -> Int? {
   @end_step()
-  after_caret = @current.text.size - @current.caret
-  match direction {
-    :undo if @history.undo(edit @current) => Draft {
-      text: @current.text,
-      caret: max(0, @current.text.size - after_caret),
-    }
-    :redo if @history.redo(edit @current) => @current
-    else => none
+
+  // An earlier draft's caret is at its own edit, and not at the one that's being undone. But an
+  // edit leaves alone what comes after its caret, so its place can be found by counting from the
+  // end.
+  after_caret = @kept.text.size - @kept.caret
+  has_stepped = match direction {
+    :undo => @history.undo(edit @kept)
+    :redo => @history.redo(edit @kept)
   }
+
+  if not has_stepped { return none }
+  @text = @kept.text
+  if direction == :undo { max(0, @text.size - after_caret) } else { @kept.caret }
 }

@@ -1,14 +1,11 @@
 // The outline's field, and the list of what's wrong with it.
-import browser
 import icons { Icon }
 import extra/code_view { Mark }
-import widgets/shortcuts
 import ./caret
 import ./document
-import ./drafts { Direction }
-import ./mode
 import ./problems { Problem }
 import ./viewport
+import ./writing
 
 pub view Editor() {
   // The field keeps the person's own outline while a shared one is shown.
@@ -20,19 +17,11 @@ pub view Editor() {
 
   <div class="editor">
     <div class="sheet" role="presentation" on.click={caret.follow()}>
-      <document.Field
-        marks={marks_on(document.text, @found.map(problem => problem.line))}
-        on.beforeinput={before_input(event)}
-        on.input={
-          document.finish_edit(event)
-          caret.follow()
-        }
-        on.compositionstart={document.end_step()}
+      <writing.Field
+        marks={marks_on(writing.text, @found.map(problem => problem.line))}
+        on.input={caret.follow()}
         on.keyup={caret.follow()}
-        on.blur={
-          document.end_step()
-          caret.leave()
-        }
+        on.blur={caret.leave()}
       />
       if caret.line is some(line) {
         <div class="band" id="caret-line" style.--line={line}></div>
@@ -58,37 +47,6 @@ pub view Editor() {
       </ul>
     </section>
   </div>
-}
-
-// The browser's own Undo and Redo come here, from its menus or from keys that the page didn't hear.
-fn before_input(event: TextEvent) {
-  match event.input_type {
-    "historyUndo" => take_step(:undo)
-    "historyRedo" => take_step(:redo)
-    else => return document.begin_edit(event)
-  }
-
-  event.prevent_default()
-}
-
-// These keys work wherever the focus is, except that any other field keeps them for itself.
-pub fn hear_undo_keys(event: KeyEvent) {
-  direction: Direction = match shortcuts.keys_of(event) else "" {
-    "mod+z" => :undo
-    "mod+shift+z" => :redo
-    "mod+y" if event.ctrl => :redo
-    else => return
-  }
-
-  if event.in_text_field and browser.document.active_element?.id != "outline" { return }
-  event.prevent_default()
-  take_step(direction)
-}
-
-// An outline that's hidden, or behind a dialog, is left alone.
-fn take_step(direction: Direction) {
-  if mode.is_presenting or browser.document.query_selector("dialog:modal") is not none { return }
-  if document.step(direction) is some(at) { caret.put_after(document.text.first_bytes(at)) }
 }
 
 // A remark about a line, which goes to that line when it's pressed.

@@ -6,6 +6,7 @@ import widgets/toasts
 import ./document
 import ./mode
 import ./samples { Sample }
+import ./writing
 
 action start_from(outline: Text) {
   skip if running
@@ -36,7 +37,7 @@ pub view FileMenu() {
 
     <hr/>
     <menus.MenuItem on.click={Window.click_match("#file", 0)}>"Open a text file…"</menus.MenuItem>
-    <menus.MenuItem on.click={Files.download(File([document.text], "outline.txt"))}>
+    <menus.MenuItem on.click={Files.download(File([writing.text], "outline.txt"))}>
       "Download the outline"
     </menus.MenuItem>
   </menus.Menu>

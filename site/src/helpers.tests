@@ -31,6 +31,8 @@ pub const two_ranges = "screen A\n  image width 800 from 700\n  field min 300"
 // It overflows at 700 px and up, and at 331 px and below.
 pub const endless_range = "screen A\n  column width 100 from 700\n    field\n  field min 300"
 
+pub const mine = "screen Mine\n  text \"My work\""
+
 pub fn nested_columns(levels: Int) -> Text {
   List.filled_by(levels, depth => "{" ".repeat(depth)}column").join("\n")
 }

@@ -8,6 +8,7 @@ import ./file_menu { FileMenu }
 import ./guide { GuideButton }
 import ./mode
 import ./share_link { to_fragment }
+import ./writing
 
 pub view TopBar() {
   <header>
@@ -53,7 +54,7 @@ view ShareButton() {
   var link: Text? = none
 
   fn make_link() {
-    @link = "{window.origin}{window.location.pathname}#{to_fragment(document.text)}"
+    @link = "{window.origin}{window.location.pathname}#{to_fragment(writing.text)}"
   }
 
   <button class="ghost" aria-label="Share" on.click={make_link()}>

@@ -1,10 +1,9 @@
 import test_tabs { css }
-import ./helpers { hotspot, open_page, open_with, words }
+import ./helpers { hotspot, mine, open_page, open_with, words }
 
 with test_tabs
 
 const theirs = "screen A\n  button \"Café\" -> B\nscreen B\n  text \"The end\""
-const mine = "screen Mine\n  text \"My work\""
 
 test "a colleague clicks through a shared link, from its first screen" {
   tab = open_with(theirs)
