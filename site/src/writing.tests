@@ -28,38 +28,14 @@ fn expect_redo(tab: BrowserTab) {
   expect tab.value("Outline") == shortened and words(tab) == ["Go"]
 }
 
-type Detour = present | present_at_another_width | narrow | narrow_and_back
-
-fn take_detour(tab: BrowserTab, detour: Detour) {
-  match detour {
-    :present => {
-      tab.click("Present")
-      tab.click("Edit")
-    }
-    // The browser has one history for all the page's fields.
-    :present_at_another_width => {
-      tab.click("Present")
-      set_width(tab, 500)
-      tab.click("Edit")
-    }
-    :narrow => tab.resize(700, 900)
-    :narrow_and_back => {
-      tab.resize(700, 900)
-      tab.resize(1440, 900)
-    }
-  }
-}
-
-test "a deletion can be undone and redone after a detour" {
-  set_time_limit(120s)
-  tab = delete_last_line()
-  take_detour(tab, each(Detour.all))
-  expect_undo(tab)
-  expect_redo(tab)
-}
-
 // Everything that changes the page around the field, without editing the outline.
-type Step = present_or_edit | resize | measure | look_at_all_screens | open_a_shared_link
+type Step =
+  | present_or_edit
+  | resize
+  | type_a_width
+  | measure
+  | look_at_all_screens
+  | open_a_shared_link
 
 // Takes the steps, and then comes back to the outline.
 fn wander(tab: BrowserTab, steps: [Step]) {
@@ -68,6 +44,7 @@ fn wander(tab: BrowserTab, steps: [Step]) {
       :present_or_edit => click_first(tab, ["Present", "Edit", "My outline"])
       :resize =>
         tab.resize(if tab.bounding_box(css(".app")).width < 760.0 { 760 } else { 759 }, 900)
+      :type_a_width => set_width(tab, 500)
       :measure => click_first(tab, ["Measure"])
       :look_at_all_screens => {
         tab.click("All screens")
@@ -94,6 +71,21 @@ fn click_first(tab: BrowserTab, labels: [Str]) {
   if labels.first_where(label => tab.is_visible(role(:button, label))) is some(label) {
     tab.click(label)
   }
+}
+
+test "a deletion can be undone and redone after Present, or in a window of another width" {
+  set_time_limit(120s)
+  tab = delete_last_line()
+  steps = each(
+    [Step.present_or_edit].list(),
+    [:present_or_edit, :type_a_width],
+    [:resize],
+    [:resize, :resize],
+  )
+
+  wander(tab, steps)
+  expect_undo(tab)
+  expect_redo(tab)
 }
 
 test "Undo and Redo carry on through anything but an edit or a reload" {
