@@ -74,9 +74,8 @@ pub type Direction = undo | redo
 pub fn Drafts.step(edit self, direction: Direction) -> Int? {
   @end_step()
 
-  // An earlier draft's caret is at its own edit, and not at the one that's being undone. But an
-  // edit leaves alone what comes after its caret, so its place can be found by counting from the
-  // end.
+  // An earlier draft's caret is at its own edit, and not at the one that's being undone. That one
+  // left alone what comes after its caret, so its place is found by counting from the end.
   after_caret = @kept.text.size - @kept.caret
   has_stepped = match direction {
     :undo => @history.undo(edit @kept)

@@ -78,15 +78,15 @@ test "the first overflow is blamed on just the images that need most" (images: [
     image => "{image.holders[0].line}\n {image.holders[1].line}\n  image min {image.steps * 16}\n  space"
   )
   needs = images.map(image => 32 + image.holders.sum(it => it.padding) + image.steps * 16)
-  widest = needs.max() else panic("there are four")
+  most_needed = needs.max() else panic("there are four")
   var expected = List<Int>()
   for at, need in needs {
-    if need == widest { expected.push(4 * at + 4) }
+    if need == most_needed { expected.push(4 * at + 4) }
   }
 
   root = screen_of(body.join("\n"))
-  expect overflow_ranges(root) == [Range { top: widest - 1 }]
-  expect lines_blamed_at(root, widest - 1) == expected
+  expect overflow_ranges(root) == [Range { top: most_needed - 1 }]
+  expect lines_blamed_at(root, most_needed - 1) == expected
 }
 
 test "generated outlines overflow at the widths that are said" (picks: [Pick; 8]) {
