@@ -107,6 +107,7 @@ pub proof fn no_minimum_is_dropped(text: Str, screen: Screen, width: Pixels) {
 
 // Wherever an arrow is typed, it leads to a screen that's drawn, or else its line is reported.
 pub proof fn no_arrow_is_a_silent_dead_end(text: Str, number: Int) {
+  require read_outline(text) returns _
   require 1 <= number <= text.lines().size and split_line(text.lines()[number - 1]).has(:arrow)
   require every problem in read_design(text).problems { problem.line != number }
   claim any definition in read_outline(text).definitions {
